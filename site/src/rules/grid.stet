@@ -1,0 +1,52 @@
+// The board is a stack of layers, each cut into the same grid of square cells. A spot is a place in
+// that grid, so a layer and a spot together name one cell.
+import ./vector { Vector, at }
+
+pub const layer_count = 6
+pub const columns = 380
+pub const rows = 270
+pub const spot_count = columns * rows
+
+// Lengths are in desk units, which are about a pixel on a laptop. The board's top left corner is at
+// zero.
+pub const cell_size = 2.0
+pub const board_width = F64(columns) * cell_size
+pub const board_height = F64(rows) * cell_size
+pub const board_middle = at(board_width / 2.0, board_height / 2.0)
+
+// Layer 0 is the newest page, on top.
+pub type Layer = Int where 0 <= it < layer_count
+pub type Spot = Int where 0 <= it < spot_count
+
+pub fn spot_in(column: Int, row: Int) -> Spot? {
+  if 0 <= column < columns and 0 <= row < rows { row * columns + column } else { none }
+}
+
+// The column or the row that a coordinate falls in, which may be off the board.
+pub fn line_at(coordinate: F64) -> Int {
+  (coordinate / cell_size).floor().to_int_clamped(-100_000, 100_000)
+}
+
+pub fn spot_at(point: Vector) -> Spot? { spot_in(line_at(point.x), line_at(point.y)) }
+
+pub fn center_of(spot: Spot) -> Vector {
+  at(F64(spot % columns) + 0.5, F64(spot / columns) + 0.5) * cell_size
+}
+
+// The spots that share a side with this one.
+pub fn neighbors_of(spot: Spot) -> List<Spot> {
+  (column, row) = (spot % columns, spot / columns)
+  [(-1, 0), (1, 0), (0, -1), (0, 1)].filter_map(((across, down)) => {
+    spot_in(column + across, row + down)
+  })
+}
+
+// How far a point is inside the board's nearest side. It's negative outside.
+pub fn depth_inside(point: Vector) -> F64 {
+  min(min(point.x, board_width - point.x), min(point.y, board_height - point.y))
+}
+
+expect spot_at(at(-0.1, 5.0)) is none and spot_at(at(760.0, 5.0)) is none
+expect spot_at(at(5.0, 3.0)) == 382 and center_of(382) == at(5.0, 3.0)
+expect neighbors_of(379) == [378, 759]
+expect depth_inside(at(750.0, 100.0)) == 10.0
