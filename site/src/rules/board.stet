@@ -1,0 +1,144 @@
+// What has become of every cell of every layer. All peeling goes through the methods here, so
+// nothing else in the page can break these rules.
+import ./grid { Layer, Spot, layer_count, spot_count }
+import ./paste { Haste, Paste, sheet_strength }
+
+pub type State = stuck | lifted | torn_away
+
+// Cells of one layer that have come up together. It's a flap while it hangs on, and a scrap once
+// it's torn away. A piece's number is its place in the board's list.
+pub data Piece { layer: Layer, spots: List<Spot>, is_torn_away: Bool = false }
+
+// What happened when a piece pulled at a cell.
+pub type Outcome = peeled | torn | covered | already_up
+
+// `holes` has an entry for each spot of each layer. It names the piece that took that cell, and is
+// none while the cell is stuck.
+pub type Board { holes: List<List<Size?>>, pub readonly pieces: List<Piece> }
+  claim @holes.size == layer_count and every layer in @holes { layer.size == spot_count }
+  // No cell is up while another is stuck over it.
+  claim every layer in 1..layer_count {
+    every spot in 0..spot_count {
+      @holes[layer][spot] is none or @holes[layer - 1][spot] is not none
+    }
+  }
+  // Each piece matches its hole: it has every cell of the hole, no others, and none twice.
+  claim every layer in 0..layer_count {
+    every spot in 0..spot_count {
+      if @holes[layer][spot] is some(number) {
+        number < @pieces.size and @pieces[number].layer == layer and @pieces[number].spots.has(spot)
+      }
+    }
+  }
+  claim every number, piece in @pieces {
+    every spot in piece.spots { @holes[piece.layer][spot] == number }
+  }
+  claim every piece in @pieces {
+    every later in 0..piece.spots.size {
+      every earlier in 0..later { piece.spots[earlier] != piece.spots[later] }
+    }
+  }
+
+pub fn Board.new() -> Board {
+  claim result.pieces.is_empty()
+  claim every layer: Layer {
+    every spot: Spot { result.state(layer, spot) == :stuck }
+  }
+
+  Board { holes: List.filled(layer_count, List<Size?>.filled(spot_count, none)), pieces: [] }
+}
+
+// The number of the piece that took a cell.
+pub fn Board.taker(self, layer: Layer, spot: Spot) -> Size? { @holes[layer][spot] }
+
+pub fn Board.is_stuck(self, layer: Layer, spot: Spot) -> Bool { @holes[layer][spot] is none }
+
+pub fn Board.state(self, layer: Layer, spot: Spot) -> State {
+  number = @holes[layer][spot] else return :stuck
+  if @pieces[number].is_torn_away { :torn_away } else { :lifted }
+}
+
+// The uppermost layer that's still stuck at a spot. It's none where the board is bare.
+pub fn Board.top_layer(self, spot: Spot) -> Layer? {
+  claim every layer: Layer { (result == layer) == @is_exposed(layer, spot) }
+
+  for layer in 0..layer_count {
+    if @is_stuck(layer, spot) { return layer }
+  }
+
+  none
+}
+
+// Whether a cell is stuck, with nothing stuck over it.
+pub fn Board.is_exposed(self, layer: Layer, spot: Spot) -> Bool {
+  claim result
+    == (@is_stuck(layer, spot) and every above in 0..layer { not @is_stuck(above, spot) })
+
+  @is_stuck(layer, spot) and (layer == 0 or not @is_stuck(layer - 1, spot))
+}
+
+// Begins a piece that has no cells yet, and returns its number.
+pub fn Board.add_piece(edit self, layer: Layer) -> Size {
+  claim result == old @pieces.size and @pieces == old @pieces + [Piece { layer, spots: [] }]
+  claim identical(@holes, old @holes)
+
+  @pieces.push(Piece { layer, spots: [] })
+  @pieces.size - 1
+}
+
+// Has a flap pull at a cell of its layer.
+pub fn Board.pull(edit self, number: Size, spot: Spot, paste: Paste, haste: Haste) -> Outcome {
+  require number < @pieces.size and not @pieces[number].is_torn_away
+  spec sheet = old @pieces[number].layer
+
+  // It peels when the paste is weaker than the sheet, and tears otherwise.
+  claim if old @is_exposed(sheet, spot) {
+    is_weaker = paste.hold_at(sheet, spot, haste) < sheet_strength(sheet)
+    result == if is_weaker { Outcome.peeled } else { Outcome.torn }
+  } else {
+    result == if old @is_stuck(sheet, spot) { Outcome.covered } else { Outcome.already_up }
+  }
+
+  claim if result == :peeled {
+    @state(sheet, spot) == :lifted and @taker(sheet, spot) == number
+  } else {
+    identical(self, old self)
+  }
+
+  // No other cell changes, and no other piece.
+  claim every layer: Layer {
+    every other: Spot {
+      (layer, other) == (sheet, spot) or @state(layer, other) == old @state(layer, other)
+    }
+  }
+
+  claim @pieces.size == old @pieces.size
+  claim every other, piece in old @pieces { other == number or @pieces[other] == piece }
+
+  layer = @pieces[number].layer
+  if not @is_stuck(layer, spot) { return :already_up }
+  if not @is_exposed(layer, spot) { return :covered }
+  if paste.hold_at(layer, spot, haste) >= sheet_strength(layer) { return :torn }
+  @holes[layer][spot] = number
+  @pieces[number].spots.push(spot)
+  :peeled
+}
+
+// Turns a flap into a scrap of just the same cells.
+pub fn Board.tear_away(edit self, number: Size) {
+  require number < @pieces.size
+  claim @pieces.size == old @pieces.size and @pieces[number].spots == old @pieces[number].spots
+  claim every layer: Layer {
+    every spot: Spot {
+      was_taken = old @taker(layer, spot) == number
+      @state(layer, spot) == if was_taken { State.torn_away } else { old @state(layer, spot) }
+    }
+  }
+
+  @pieces[number].is_torn_away = true
+}
+
+// How many of a layer's cells are no longer stuck.
+pub fn Board.peeled_count(self, layer: Layer) -> Int {
+  @pieces.sum(piece => if piece.layer == layer { piece.spots.size } else { 0 })
+}
