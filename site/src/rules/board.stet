@@ -118,7 +118,7 @@ pub fn Board.pull(edit self, number: Size, spot: Spot, paste: Paste, haste: Hast
   layer = @pieces[number].layer
   if not @is_stuck(layer, spot) { return :already_up }
   if not @is_exposed(layer, spot) { return :covered }
-  if paste.hold_at(layer, spot, haste) >= sheet_strength(layer) { return :torn }
+  if not paste.gives(layer, spot, haste) { return :torn }
   @holes[layer][spot] = number
   @pieces[number].spots.push(spot)
   :peeled

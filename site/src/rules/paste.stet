@@ -43,14 +43,19 @@ pub fn Paste.dry_at(self, layer: Layer, spot: Spot) -> DryPaste {
   point = grid.center_of(spot)
   seed = u64(@seed) * 16 + u64(layer) * 2
   brushed = Noise { grid_spacing: 110.0, seed, octaves: 2 }.sample(point.x, point.y)
-  blots = Noise { grid_spacing: 260.0, seed: seed + 1, octaves: 4, gain: 0.42 }
+  blots = Noise { grid_spacing: 420.0, seed: seed + 1, octaves: 4, gain: 0.42 }
 
   // The rim has dried out, so there's always somewhere to begin.
   freshness = ramp(grid.depth_inside(point), 10.0, 70.0)
-  stubbornness = ramp(blots.sample(point.x, point.y) * freshness, 0.46, 0.58)
+  stubbornness = ramp(blots.sample(point.x, point.y) * freshness, 0.46, 0.56)
   (34.0 + 8.0 * freshness + 20.0 * brushed + 170.0 * stubbornness).to_int_clamped(0, 240)
 }
 
 pub fn Paste.hold_at(self, layer: Layer, spot: Spot, haste: Haste) -> Int {
   hold(@dry_at(layer, spot), @damp.of_spot(spot), haste)
+}
+
+// Whether the paste under a cell lets go before the sheet does.
+pub fn Paste.gives(self, layer: Layer, spot: Spot, haste: Haste) -> Bool {
+  @hold_at(layer, spot, haste) < sheet_strength(layer)
 }

@@ -1,0 +1,154 @@
+// A strip that's being peeled. It meets the stuck sheet at a crease, which the pull drives forward
+// a step at a time. A tear runs on from each end of the crease, and where the two meet, the strip
+// comes free.
+import extra/perlin { Noise }
+import ./board { Board }
+import ./fold { Fold }
+import ./grid { Layer, Spot }
+import ./paste { Haste, Paste, sheet_strength }
+import ./vector { Vector, ramp }
+
+const nail_half_width = 15.0
+
+// A step is shorter than a cell, so that the crease misses none.
+const step = 1.5
+const sharpest_turn = 0.05
+
+// Cells further behind the crease than this have been torn past, and can't be picked up again.
+const crease_depth = 5.0
+
+// How far the crease may overhang the cells that still hold on.
+const overhang = 4.0
+
+const fibers = Noise { grid_spacing: 26.0, octaves: 3, gain: 0.8 }
+
+pub type Strip {
+  pub readonly piece: Size,
+  pub readonly layer: Layer,
+  pub readonly crease: Fold,
+  pub readonly half_width: F64 = nail_half_width,
+  pub readonly length: F64 = 0.0,
+  // The stuck cells just past the crease that the strip is still joined to.
+  front: Set<Spot>,
+  // Whether the latest step tore against paste that was too strong.
+  pub readonly is_snagged: Bool = false,
+}
+
+// Lifts the cell at `spot`, and its neighbors across the width of a fingernail.
+pub fn begin(edit board: Board, paste: Paste, spot: Spot, heading: Vector) -> Strip? {
+  layer = try board.top_layer(spot)
+  if not paste.gives(layer, spot, 0) { return none }
+  crease = Fold { middle: grid.center_of(spot) + heading * step, heading }
+  var strip = Strip { piece: board.add_piece(layer), layer, crease, front: Set.of([spot]) }
+  strip.peel_to_crease(edit board, paste, 0)
+  strip
+}
+
+// Whether nothing joins the strip to its sheet any more. Another strip may have taken what did.
+pub fn Strip.is_free(self, board: Board) -> Bool {
+  @half_width < 1.0 or not @front.any(spot => board.is_stuck(@layer, spot))
+}
+
+// The left end of the crease, and then the right.
+pub fn Strip.ends(self) -> [Vector; 2] {
+  reach = @crease.heading.rightward() * @half_width
+  [@crease.middle - reach, @crease.middle + reach]
+}
+
+// Peels as far as it takes for the point that was at `grip` to reach `hand`.
+pub fn Strip.pull(
+  edit self,
+  edit board: Board,
+  paste: Paste,
+  grip: Vector,
+  hand: Vector,
+  haste: Haste,
+) {
+  wanted = fold.between(grip, hand) else return
+  while not @is_free(board) and @is_taut(grip, hand, wanted) {
+    @advance_crease(wanted)
+    @steer_tears(board, paste, haste)
+    @peel_to_crease(edit board, paste, haste)
+    @draw_in_ends()
+  }
+}
+
+// A strip that's laid back the way it came is slack, whichever side the hand strays to.
+fn Strip.is_taut(self, grip: Vector, hand: Vector, wanted: Fold) -> Bool {
+  is_doubled_back =
+    grip.distance_to(hand) >= -@crease.ahead(grip) and wanted.heading.dot(@crease.heading) > -0.2
+  is_doubled_back and @ends().any(end => wanted.ahead(end) < -step)
+}
+
+// The crease swings toward the pull. It pivots on one end at most, so that neither goes backward.
+fn Strip.advance_crease(edit self, wanted: Fold) {
+  limit = min(sharpest_turn, step / (2.0 * @half_width))
+  turn = @crease.heading.angle_to(wanted.heading).clamp(-limit, limit)
+  distance = max(min(-wanted.ahead(@crease.middle), step), max(turn.abs() * @half_width, 0.3))
+  @crease.heading = @crease.heading.turned(turn)
+  @crease.middle += @crease.heading * distance
+  @length += distance
+}
+
+fn Strip.steer_tears(edit self, board: Board, paste: Paste, haste: Haste) {
+  [left, right] = @ends()
+  @set_ends(
+    -@half_width + @slant_at(left, board, paste, haste) * step,
+    @half_width - @slant_at(right, board, paste, haste) * step,
+  )
+}
+
+// How far the tear at `end` cuts inward for each unit that it runs. The harder the paste holds and
+// the wider the strip, the sooner it tapers. Over weak or wet paste it spreads instead.
+fn Strip.slant_at(self, end: Vector, board: Board, paste: Paste, haste: Haste) -> F64 {
+  // Beside a hole there's nothing to tear, so the strip follows the edge until it gets too wide.
+  along_edge = -1.3 + @half_width / 80.0 + F64(haste) / 150.0
+  spot = grid.spot_at(end) else return min(along_edge, 0.0)
+  if not board.is_stuck(@layer, spot) { return min(along_edge, 0.0) }
+
+  load = min(F64(paste.hold_at(@layer, spot, haste)) / F64(sheet_strength(@layer)), 1.2)
+  opening_flare = 1.35 * (-@length / 48.0).exp()
+  wander = 0.8 * fibers.sample(end.x + 1000.0 * F64(@layer), end.y)
+  thin_neck = 0.25 * ramp(@half_width, 12.0, 3.0)
+  0.85 * (load - 0.33) + @half_width / 1800.0 + thin_neck - opening_flare + wander
+}
+
+// Moves the ends along the crease, to these distances from its present middle.
+fn Strip.set_ends(edit self, left: F64, right: F64) {
+  @crease.middle += @crease.heading.rightward() * ((left + right) / 2.0)
+  @half_width = (right - left) / 2.0
+}
+
+// Pulls at each joined cell that the crease has passed. One that peels joins its own neighbors to
+// the strip, so a strip is always in one piece, and goes round whatever won't come up.
+fn Strip.peel_to_crease(edit self, edit board: Board, paste: Paste, haste: Haste) {
+  var joined = List<Spot>()
+  for spot in @front { joined.push(spot) }
+  @front.clear()
+  @is_snagged = false
+  while joined.pop() is some(spot) {
+    center = grid.center_of(spot)
+    ahead = @crease.ahead(center)
+    if ahead > 0.0 {
+      @front.add(spot)
+    } else if ahead > -crease_depth and @crease.aside(center).abs() <= @half_width {
+      match board.pull(@piece, spot, paste, haste) {
+        :peeled => joined.extend(grid.neighbors_of(spot).filter(it => board.is_stuck(@layer, it)))
+        :torn => @is_snagged = true
+        :covered | :already_up => {}
+      }
+    }
+  }
+}
+
+// Where a side of the strip has torn off, the tear goes on from what's left.
+fn Strip.draw_in_ends(edit self) {
+  var left = @half_width, right = -@half_width
+  for spot in @front {
+    aside = @crease.aside(grid.center_of(spot))
+    left = min(left, aside - overhang)
+    right = max(right, aside + overhang)
+  }
+
+  @set_ends(max(left, -@half_width), min(right, @half_width))
+}
