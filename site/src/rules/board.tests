@@ -1,5 +1,3 @@
-import ./vector { at }
-
 // The first spot of the top layer whose dry paste is in a range.
 fn spot_with_paste(paste: Paste, least: Int, most: Int) -> Spot {
   for spot in 0..spot_count {
