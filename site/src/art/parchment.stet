@@ -56,7 +56,7 @@ pub fn stain(pen: Pen, paste: Paste, above: Layer) {
   stains = stencil(columns, rows, [168, 112, 30], (x, y) => {
     share = at((F64(x) + 0.5) / F64(columns), (F64(y) + 0.5) / F64(rows))
     spot = grid.spot_at(at(share.x * sheet_size.x, share.y * sheet_size.y) - margin) else return 0.0
-    0.26 * ramp(F64(paste.dry_at(above, spot)), 45.0, 170.0)
+    0.17 * ramp(F64(paste.dry_at(above, spot)), 45.0, 170.0)
   })
 
   draw_sheet(pen, stains)

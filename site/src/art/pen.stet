@@ -104,3 +104,27 @@ pub fn cast_shadow(pen: Pen, darkness: F64, blur: F64, drop: F64) {
   pen.shadow_offset_x = drop * resolution * 0.45
   pen.shadow_offset_y = drop * resolution
 }
+
+pub fn stroke_circle(pen: Pen, center: Vector, radius: F64) {
+  circle(pen, center, radius)
+  pen.stroke()
+}
+
+pub fn fill_circle(pen: Pen, center: Vector, radius: F64, color: Str) {
+  circle(pen, center, radius)
+  pen.fill_style = color
+  pen.fill()
+}
+
+// Colors a shape in, and outlines it with the pen's ink.
+pub fn paint_shape(pen: Pen, corners: [Vector], color: Str) {
+  shape = path_of([corners.map(corner => corner)])
+  pen.fill_style = color
+  pen.fill(shape)
+  pen.stroke(shape)
+}
+
+pub fn set_ink(pen: Pen, color: Str, width: F64) {
+  pen.stroke_style = color
+  pen.line_width = width
+}
