@@ -3,12 +3,14 @@ import browser
 import ../rules/dice { Dice }
 import ../rules/leaves { Leaf }
 import ../rules/paste { Paste }
-import ../rules/camera { Area }
-import ../rules/vector { at }
 import ./alphabet { Hand }
 import ./leaves/almanac
+import ./leaves/geometry
+import ./leaves/gilded_board
 import ./leaves/herbal
+import ./leaves/labyrinth
 import ./leaves/sea_chart
+import ./leaves/star_atlas
 import ./parchment
 import ./pen { Pen, blank_sheet }
 import ./scribe { Scribe }
@@ -25,7 +27,10 @@ fn paint(leaf: Leaf, paste: Paste) -> Pen {
     :herbal => herbal.paint(edit scribe)
     :sea_chart => sea_chart.paint(edit scribe)
     :almanac => almanac.paint(edit scribe)
-    else => scribe.fill(Area { low: at(40.0, 36.0), high: at(720.0, 510.0) }, 9.0, [])
+    :star_atlas => star_atlas.paint(edit scribe)
+    :geometry => geometry.paint(edit scribe)
+    :labyrinth => labyrinth.paint(edit scribe)
+    :gilded_board => gilded_board.paint(edit scribe)
   }
 
   parchment.age(pen, leaf.color, edit dice)
