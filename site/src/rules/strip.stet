@@ -66,8 +66,8 @@ pub fn Strip.pull(
 ) {
   wanted = fold.between(grip, hand) else return
   while not @is_free(board) and @is_taut(grip, hand, wanted) {
-    @advance_crease(wanted)
-    @steer_tears(board, paste, haste)
+    distance = @advance_crease(wanted)
+    @steer_tears(distance, board, paste, haste)
     @peel_to_crease(edit board, paste, haste)
     @draw_in_ends()
   }
@@ -81,20 +81,22 @@ fn Strip.is_taut(self, grip: Vector, hand: Vector, wanted: Fold) -> Bool {
 }
 
 // The crease swings toward the pull. It pivots on one end at most, so that neither goes backward.
-fn Strip.advance_crease(edit self, wanted: Fold) {
+// Returns how far its middle moved.
+fn Strip.advance_crease(edit self, wanted: Fold) -> F64 {
   limit = min(sharpest_turn, step / (2.0 * @half_width))
   turn = @crease.heading.angle_to(wanted.heading).clamp(-limit, limit)
   distance = max(min(-wanted.ahead(@crease.middle), step), max(turn.abs() * @half_width, 0.3))
   @crease.heading = @crease.heading.turned(turn)
   @crease.middle += @crease.heading * distance
   @length += distance
+  distance
 }
 
-fn Strip.steer_tears(edit self, board: Board, paste: Paste, haste: Haste) {
+fn Strip.steer_tears(edit self, distance: F64, board: Board, paste: Paste, haste: Haste) {
   [left, right] = @ends()
   @set_ends(
-    -@half_width + @slant_at(left, board, paste, haste) * step,
-    @half_width - @slant_at(right, board, paste, haste) * step,
+    -@half_width + @slant_at(left, board, paste, haste) * distance,
+    @half_width - @slant_at(right, board, paste, haste) * distance,
   )
 }
 

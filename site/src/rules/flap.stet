@@ -1,0 +1,81 @@
+// A strip that's still joined to its page, folded back over itself.
+import math { pi }
+import ./board { Board }
+import ./fold { Fold }
+import ./paste { Haste, Paste }
+import ./pose { Pose }
+import ./strip { Strip }
+import ./vector { Vector, easing, ramp }
+
+// A flap rolls a little past the level, and then settles onto the page.
+const overshoot = 0.3
+
+// This is more than the board's diagonal.
+const longest_flap = 1000.0
+
+// `grip` is where the part that's held used to lie. `fold` is at the strip's crease while the flap
+// is taut, and falls behind that as it's laid back down.
+pub type Flap { pub readonly strip: Strip, grip: Vector, pub readonly fold: Fold }
+
+// A flap that has just been scraped up by a nail at `hand`.
+pub fn Flap.new(take strip: Strip, hand: Vector) -> Flap {
+  crease = strip.crease
+  grip = hand - crease.heading * max(crease.ahead(hand) + 2.0, 6.0)
+  Flap { strip, grip, fold: crease }
+}
+
+// The fold isn't sharp, and a longer flap rolls more loosely.
+fn Flap.roll_radius(self) -> F64 { (@strip.length * 0.09).clamp(1.5, 8.0) }
+
+// The length of flap that goes round the roll, and so doesn't lie beyond it.
+fn Flap.roll_length(self) -> F64 { pi * @roll_radius() }
+
+// Where a point of the part that's turned over has landed.
+pub fn Flap.landing_of(self, point: Vector) -> Vector {
+  @fold.mirror(point) - @fold.heading * @roll_length()
+}
+
+pub fn Flap.take_hold(edit self, hand: Vector) {
+  @grip = @fold.mirror(hand + @fold.heading * @roll_length())
+}
+
+pub fn Flap.pull(edit self, edit board: Board, paste: Paste, hand: Vector, haste: Haste) {
+  direction = (hand - @grip).direction() else return
+  past_hand = hand + direction * @roll_length()
+  @strip.pull(edit board, paste, @grip, past_hand, haste)
+  @fold = @fold_toward(past_hand - @grip)
+}
+
+// The fold follows the hand as far as it can without crossing the crease, where the page is stuck.
+fn Flap.fold_toward(self, reach: Vector) -> Fold {
+  forward = @strip.crease.heading
+  swing = forward.angle_to(reach).clamp(-1.3, 1.3) * ramp(reach.dot(forward), 0.0, 30.0)
+  heading = forward.turned(swing)
+  var distance = max(reach.dot(heading), 0.0) / 2.0
+  for end in @strip.ends() { distance = min(distance, (end - @grip).dot(heading)) }
+  Fold { middle: @grip + heading * distance, heading }
+}
+
+// Left alone, a flap springs back open as far as it has been peeled.
+pub fn Flap.relax(edit self, seconds: F64) {
+  crease = @strip.crease
+  share = easing(9.0, seconds)
+  @fold.middle += (crease.middle - @fold.middle) * share
+  @fold.heading = @fold.heading.turned(@fold.heading.angle_to(crease.heading) * share)
+  if @fold.middle.distance_to(crease.middle) < 0.2 and @fold.heading.dot(crease.heading) > 0.99999 {
+    @fold = crease
+  }
+}
+
+pub fn Flap.is_at_rest(self) -> Bool { @fold == @strip.crease }
+
+pub fn Flap.pose(self) -> Pose {
+  radius = @roll_radius()
+  roll = (pi + overshoot) * radius
+  joints = pose.bend(longest_flap, longest_flap, along => {
+    if along > -roll { return min(along, 0.0) / radius }
+    -pi - overshoot * ((along + roll) / (5.0 * radius)).exp()
+  })
+
+  Pose { anchor: @fold, place: @fold, joints }
+}
