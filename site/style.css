@@ -26,6 +26,9 @@ main > canvas {
 
 .wood { object-fit: cover }
 
+#desk { cursor: grab; touch-action: none }
+#desk.is-holding { cursor: grabbing }
+
 /* The bars lie over the canvas. Their heights are also in src/rules/camera.stet. */
 main > header {
   position: absolute;

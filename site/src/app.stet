@@ -1,18 +1,6 @@
 import browser
 import ./art/wood
-import ./rules/board { Board }
-import ./rules/paste { Paste }
-import ./scene/scene { Scene }
-
-fn show(canvas: HTMLCanvasElement) {
-  pen = canvas.get_context("2d") else return
-  board = Board()
-  var scene = Scene(board, Paste { seed: 2 })
-  loop {
-    scene.draw(pen, board)
-    await Window.wait_for(["resize"])
-  }
-}
+import ./session
 
 view Page() {
   <main class="dark">
@@ -27,7 +15,12 @@ view Page() {
       id="desk"
       role="img"
       aria-label="The board of pasted pages"
-      on.mount={await show(element)}
+      class.is-holding={session.desk.grasp is not :open}
+      on.mount={await session.animate(element)}
+      on.pointerdown={session.press(event)}
+      on.pointermove={session.follow(event)}
+      on.pointerup={session.release(event)}
+      on.pointercancel={session.cancel(event)}
     ></canvas>
     <header>
       <h1>"Peel the Old Pages"</h1>

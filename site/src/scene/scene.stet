@@ -1,26 +1,62 @@
-// Draws the board on the page's canvas.
+// Draws the desk on the page's canvas.
 import browser
 import ../art/pages
-import ../art/pen { Pen, blank, cast_shadow, draw_sheet }
+import ../art/pen { Pen, blank, cast_shadow, draw_sheet, set_ink, stroke_line }
 import ../rules/board { Board }
 import ../rules/camera
+import ../rules/desk { Desk }
 import ../rules/grid { board_height, board_width }
-import ../rules/paste { Paste }
+import ../rules/pose { Pose }
+import ../rules/vector { Vector }
+import ./sprite { Sprite, Workbench }
 import ./stack { Stack }
 
-// The pictures that are kept between frames, for one board.
-pub type Scene { pages: List<Pen>, stack: Stack, shadow: Pen }
-
-pub fn Scene.new(board: Board, paste: Paste) -> Scene {
-  leaves = pages.paint_all(paste)
-  Scene { stack: Stack(board, leaves), pages: leaves, shadow: board_shadow() }
+// The pictures that are kept between frames, for one board. Sprites are found by their piece.
+pub type Scene {
+  pages: List<Pen>,
+  stack: Stack,
+  shadow: Pen,
+  bench: Workbench,
+  sprites: Map<Size, Sprite> = Map(),
 }
 
-pub fn Scene.draw(edit self, pen: Pen, board: Board) {
+pub fn Scene.new(desk: Desk) -> Scene {
+  leaves = pages.paint_all(desk.paste)
+  Scene {
+    stack: Stack(desk.board, leaves),
+    pages: leaves,
+    shadow: board_shadow(),
+    bench: Workbench(),
+  }
+}
+
+pub fn Scene.draw(edit self, pen: Pen, desk: Desk) {
   aim(pen)
-  @stack.catch_up(board, @pages)
+  @stack.catch_up(desk.board, @pages)
   pen.draw_image(@shadow.canvas, -100, -100, board_width + 200.0, board_height + 200.0)
   draw_sheet(pen, @stack.picture)
+  if desk.grasp is :scraping(nail) { draw_scratch(pen, nail.scratch) }
+  for flap in desk.flaps { @draw_piece(pen, desk.board, flap.strip.piece, flap.pose()) }
+  @sprites.retain((piece, _) => desk.flaps.any(flap => flap.strip.piece == piece))
+}
+
+fn Scene.draw_piece(edit self, pen: Pen, board: Board, piece: Size, pose: Pose) {
+  if not @sprites.has(piece) { @sprites[piece] = Sprite(board, piece) }
+  if edit @sprites.get(piece) is some(sprite) {
+    sprite.update(board, piece, @pages[board.pieces[piece].layer], pose, @bench)
+    sprite.draw(pen)
+  }
+}
+
+// The groove that the nail leaves gets deeper as it goes.
+fn draw_scratch(pen: Pen, points: [Vector]) {
+  pen.line_cap = :round
+  for i in 1..points.size {
+    set_ink(pen, "rgb(60 35 10 / 0.3)", F64(i) * 0.45)
+    stroke_line(pen, [points[i - 1] + 1.0, points[i] + 1.0])
+    set_ink(pen, "#fbf3dc", F64(i) * 0.4)
+    stroke_line(pen, [points[i - 1], points[i]])
+  }
 }
 
 // Gives the canvas a pixel for each of the screen's, clears it, and has it measure in desk units.

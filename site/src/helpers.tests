@@ -1,0 +1,35 @@
+// Page tests work in desk units, which are pixels in a window of this size.
+import test_tabs { BrowserTab, TestColor, css, open_blank_tab, wait }
+
+pub fn canvas() -> Text { css("#desk") }
+
+pub fn open_desk() -> BrowserTab {
+  tab = open_blank_tab()
+  tab.resize(1280, 780)
+  tab.set_frame_rate(20)
+  tab.visit("/")
+  wait(100ms)
+  tab
+}
+
+pub fn point_at(tab: BrowserTab, x: F64, y: F64) { tab.point_at(canvas(), x + 260.0, y + 106.0) }
+
+pub fn color_at(tab: BrowserTab, x: F64, y: F64) -> TestColor {
+  tab.color_at(canvas(), x + 260.0, y + 106.0)
+}
+
+// Presses at one point and moves to another, a frame at a time, without letting go.
+pub fn pull(tab: BrowserTab, from: (F64, F64), to: (F64, F64), frames: Int) {
+  point_at(tab, from.0, from.1)
+  tab.pointer_down()
+  for frame in 1..=frames {
+    share = F64(frame) / F64(frames)
+    point_at(tab, from.0 + (to.0 - from.0) * share, from.1 + (to.1 - from.1) * share)
+    wait(50ms)
+  }
+
+  wait(150ms)
+}
+
+// The herbal is cream or brown, and the sea under it is green.
+pub fn is_sea(color: TestColor) -> Bool { color.a == 255 and color.g > color.r }

@@ -1,0 +1,78 @@
+// The page's state, and the loop that moves it and draws it.
+import browser
+import ./rules/camera
+import ./rules/desk { Desk }
+import ./rules/vector { at }
+import ./scene/scene { Scene }
+
+pub var desk = Desk(2)
+
+// The pointer that's down. Any others are ignored until it lifts.
+var working_pointer: Int? = none
+
+// Whether something has happened that the canvas doesn't show yet.
+var is_stale = true
+
+pub fn press(event: PointerEvent) {
+  if event.button != 0 or @working_pointer is not none { return }
+  follow(event)
+  @working_pointer = event.id
+  @desk.press()
+}
+
+pub fn follow(event: PointerEvent) {
+  if @working_pointer is some(id) and id != event.id { return }
+  @desk.point_at(camera.fitted_to(event.width, event.height).to_desk(at(event.x, event.y)))
+  @is_stale = true
+}
+
+pub fn release(event: PointerEvent) {
+  if @working_pointer != event.id { return }
+  follow(event)
+  @desk.release()
+  @working_pointer = none
+}
+
+pub fn cancel(event: PointerEvent) {
+  if @working_pointer == event.id { let_go() }
+}
+
+fn let_go() {
+  @desk.let_go()
+  @working_pointer = none
+  @is_stale = true
+}
+
+// A button that's let go in another window is never reported.
+task let_go_on_leaving {
+  loop {
+    await Window.wait_for(["blur"])
+    let_go()
+  }
+}
+
+task redraw_on_resizing {
+  loop {
+    await Window.wait_for(["resize"])
+    @is_stale = true
+  }
+}
+
+pub fn animate(canvas: HTMLCanvasElement) {
+  pen = canvas.get_context("2d") else return
+  var scene = Scene(@desk)
+  loop {
+    await until @is_stale
+    var last_frame = await Window.next_frame()
+    loop {
+      scene.draw(pen, @desk)
+      @is_stale = false
+      now = await Window.next_frame()
+      if @desk.is_still() and not @is_stale { break }
+
+      // A hidden tab gets no frames, so a long gap counts as a short one.
+      @desk.advance(min(now - last_frame, 100.0) / 1000.0)
+      last_frame = now
+    }
+  }
+}
