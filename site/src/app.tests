@@ -1,4 +1,4 @@
-import test_tabs { wait }
+import test_tabs { BrowserTab, TestColor, wait }
 import ./helpers { color_at, is_sea, open_desk, point_at, pull }
 
 with test_tabs
@@ -21,4 +21,28 @@ test "pulling an edge uncovers the next page as far as the fold, and no further"
   point_at(tab, 700.0, 271.0)
   wait(300ms)
   expect is_sea(color_at(tab, 140.0, 271.0)) and not is_sea(color_at(tab, 250.0, 271.0))
+}
+
+fn is_gold(color: TestColor) -> Bool { color.r > 240 and color.g > 200 and color.b < 130 }
+
+// Whether the gold line round a hole crosses a short stretch of the column at `x`.
+fn is_marked(tab: BrowserTab, x: F64, top: F64) -> Bool {
+  List.filled_by(12, i => color_at(tab, x, top + 2.0 * F64(i))).any(is_gold)
+}
+
+test "a freed strip lands on the desk, and picking it up marks its hole" {
+  set_time_limit(2m)
+  tab = open_desk()
+  pull(tab, (0.0, 271.0), (900.0, 271.0), 8)
+  expect color_at(tab, 900.0, 271.0).a > 0
+  tab.pointer_up()
+  wait(2s)
+  expect color_at(tab, 900.0, 271.0).a == 255 and not is_marked(tab, 80.0, 204.0)
+
+  pull(tab, (900.0, 271.0), (900.0, 400.0), 2)
+  expect is_marked(tab, 80.0, 204.0)
+  tab.pointer_up()
+  wait(1s)
+  expect not is_marked(tab, 80.0, 204.0)
+  expect color_at(tab, 900.0, 400.0).a == 255 and color_at(tab, 900.0, 240.0).a == 0
 }

@@ -65,6 +65,8 @@ pub fn animate(canvas: HTMLCanvasElement) {
     await until @is_stale
     var last_frame = await Window.next_frame()
     loop {
+      fit = camera.fitted_to(F64(canvas.client_width), F64(canvas.client_height))
+      @desk.fit_to(fit.in_view)
       scene.draw(pen, @desk)
       @is_stale = false
       now = await Window.next_frame()

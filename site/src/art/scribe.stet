@@ -1,10 +1,9 @@
 // Writes in an invented language. Its words recur, as a real language's do.
 import browser
 import math { pi, tau }
-import ../rules/camera { Area }
 import ../rules/dice { Dice }
 import ../rules/leaves { Leaf }
-import ../rules/vector { Vector, at, toward }
+import ../rules/vector { Area, Vector, at, toward }
 import ./alphabet { Hand, Letter }
 import ./pen { Pen, add_line }
 

@@ -1,10 +1,7 @@
 // Fits the board into the window, between the bars at the top and the bottom, and leaves some desk
 // around it for the scraps.
 import ./grid { board_height, board_middle, board_width }
-import ./vector { Vector, at }
-
-// A rectangle on the desk.
-pub data Area { low: Vector, high: Vector }
+import ./vector { Area, Vector, at }
 
 // `scale` is the pixels in a desk unit, and `origin` is the pixel at the board's top left corner.
 // `in_view` is the part of the desk that the bars leave clear.

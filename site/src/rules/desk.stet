@@ -1,13 +1,15 @@
 // Everything on the desk, and the hand that works at it. The page passes on what the pointer does,
 // and the time.
 import ./board { Board }
+import ./camera
 import ./flap { Flap }
 import ./grid
 import ./nail { Nail }
 import ./paste { Haste, Paste }
 import ./pose { Pose }
+import ./scrap { Scrap }
 import ./strip
-import ./vector { Vector, at, easing, ramp }
+import ./vector { Area, Vector, at, easing, ramp }
 
 // The hand's speeds, in units a second, for no haste and for the most.
 const creeping_speed = 80.0
@@ -16,24 +18,43 @@ const yanking_speed = 1400.0
 // A finger needn't land exactly on a thin piece.
 const near_misses = [at(0.0, 0.0), at(9.0, 0.0), at(-9.0, 0.0), at(0.0, 9.0), at(0.0, -9.0)]
 
-// What the hand is doing. The flap that it holds is the last in its list, on top of the others.
-pub type Grasp = open | scraping(Nail) | pulling
+// Past this many, the scrap at the bottom of the heap is swept off the desk.
+const most_scraps = 60
+
+// What the hand is doing. The flap or scrap that it holds is the last in its list, on top of the
+// others. It's carrying a scrap that has just come free, and studying one that it has picked up.
+pub type Grasp = open | scraping(Nail) | pulling | carrying | studying
 
 pub type Desk {
   pub readonly board: Board = Board(),
   pub readonly paste: Paste,
   pub readonly flaps: List<Flap> = [],
+  pub readonly scraps: List<Scrap> = [],
   pub readonly grasp: Grasp = :open,
   // The hand trails the pointer slightly, which evens out the speed of a pull.
   pub readonly hand: Vector = Vector {},
   pointer: Vector = Vector {},
   speed: F64 = 0.0,
+  in_view: Area = camera.fitted_to(1280.0, 780.0).in_view,
 }
 
 pub fn Desk.new(seed: u32) -> Desk { Desk { paste: Paste { seed } } }
 
 pub fn Desk.haste(self) -> Haste {
   (100.0 * ramp(@speed, creeping_speed, yanking_speed)).to_int_clamped(0, 100)
+}
+
+// The scrap that's in the hand.
+pub fn Desk.held_scrap(self) -> Scrap? {
+  if @grasp is :carrying | :studying { @scraps.last() } else { none }
+}
+
+// Keeps the scraps in sight when the window changes.
+pub fn Desk.fit_to(edit self, in_view: Area) {
+  if in_view == @in_view { return }
+  @let_go()
+  @in_view = in_view
+  for edit scrap in @scraps { scrap.put_down(in_view) }
 }
 
 pub fn Desk.point_at(edit self, point: Vector) {
@@ -43,7 +64,12 @@ pub fn Desk.point_at(edit self, point: Vector) {
 
 pub fn Desk.press(edit self) {
   if @grasp is not :open { return }
-  if @flap_under_hand() is some(index) {
+  if @scrap_under_hand() is some(index) {
+    var scrap = @scraps.remove(index)
+    scrap.flatten()
+    @scraps.push(scrap)
+    @grasp = :studying
+  } else if @flap_under_hand() is some(index) {
     var flap = @flaps.remove(index)
     flap.take_hold(@hand)
     @flaps.push(flap)
@@ -60,6 +86,7 @@ pub fn Desk.release(edit self) {
 }
 
 pub fn Desk.let_go(edit self) {
+  if @grasp is :carrying | :studying { @scraps[@scraps.size - 1].put_down(@in_view) }
   @grasp = :open
   @hand = @pointer
   @speed = 0.0
@@ -68,14 +95,19 @@ pub fn Desk.let_go(edit self) {
 pub fn Desk.advance(edit self, seconds: F64) {
   if seconds <= 0.0 { return }
   @move_hand(seconds)
-  held = if @grasp is :pulling { @flaps.size - 1 } else { -1 }
+  held_flap = if @grasp is :pulling { @flaps.size - 1 } else { -1 }
   for index, edit flap in @flaps {
-    if index != held { flap.relax(seconds) }
+    if index != held_flap { flap.relax(seconds) }
   }
+
+  held_piece = @held_scrap()?.piece
+  for edit scrap in @scraps { scrap.advance(seconds, scrap.piece == held_piece) }
 }
 
 // Whether time can pass without anything changing.
-pub fn Desk.is_still(self) -> Bool { @grasp is :open and @flaps.all(flap => flap.is_at_rest()) }
+pub fn Desk.is_still(self) -> Bool {
+  @grasp is :open and @flaps.all(it => it.is_at_rest()) and @scraps.all(it => it.is_at_rest())
+}
 
 fn Desk.move_hand(edit self, seconds: F64) {
   stroke = (@pointer - @hand) * easing(30.0, seconds)
@@ -83,6 +115,7 @@ fn Desk.move_hand(edit self, seconds: F64) {
   @speed += (stroke.length() / seconds - @speed) * easing(10.0, seconds)
   if @grasp is :scraping(nail) { @scrape(nail) }
   if @grasp is :pulling { @pull() }
+  if @grasp is :carrying | :studying { @scraps[@scraps.size - 1].carry(@hand) }
 }
 
 fn Desk.scrape(edit self, take nail: Nail) {
@@ -102,15 +135,28 @@ fn Desk.pull(edit self) {
   @flaps[@flaps.size - 1].pull(edit @board, @paste, @hand, haste)
 
   // The strip may also have cut loose a flap that was left hanging.
-  for index in reverse 0..@flaps.size {
-    if @flaps[index].strip.is_free(@board) { @tear_away(index) }
+  for index in reverse 0..@flaps.size - 1 {
+    if @flaps[index].strip.is_free(@board) {
+      @tear_away(index)
+      @scraps[@scraps.size - 1].put_down(@in_view)
+    }
+  }
+
+  if @flaps[@flaps.size - 1].strip.is_free(@board) {
+    @tear_away(@flaps.size - 1)
+    @grasp = :carrying
   }
 }
 
 fn Desk.tear_away(edit self, index: Size) {
-  if @grasp is :pulling and index == @flaps.size - 1 { @grasp = :open }
   flap = @flaps.remove(index)
   @board.tear_away(flap.strip.piece)
+  @scraps.push(Scrap(@board, flap))
+  if @scraps.size > most_scraps { _ = @scraps.remove(0) }
+}
+
+fn Desk.scrap_under_hand(self) -> Size? {
+  @scraps.find_last_where(scrap => @is_under_hand(scrap.piece, scrap.pose()))
 }
 
 fn Desk.flap_under_hand(self) -> Size? {

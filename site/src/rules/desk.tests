@@ -81,3 +81,76 @@ test "a strip that runs across a hanging flap's crease cuts it loose" {
   drag(edit desk, at(30.0, 560.0), at(30.0, -100.0), speed: 100.0)
   expect state_at(desk, 0, 30.0, 271.0) != :stuck and state_at(desk, 0, 3.0, 271.0) == :torn_away
 }
+
+fn settle(edit desk: Desk) {
+  for _ in 0..60 { desk.advance(0.05) }
+}
+
+fn desk_with_scrap() -> Desk {
+  var desk = Desk(seed)
+  drag(edit desk, at(0.0, 271.0), at(700.0, 271.0), speed: 1200.0)
+  settle(edit desk)
+  desk
+}
+
+test "a strip that's dropped over the board curls up beside it" {
+  desk = desk_with_scrap()
+  [scrap] = desk.scraps else panic("there's one scrap")
+  expect desk.is_still() and scrap.lie.curl == 1.0 and scrap.lie.flip == 0.0
+  expect 800.0 < scrap.lie.position.x < 1020.0
+}
+
+test "a scrap that's picked up lies flat, and can be fitted back over its hole" {
+  var desk = desk_with_scrap()
+  press_at(edit desk, desk.scraps[0].lie.position)
+  glide(edit desk, desk.scraps[0].pose().anchor.middle, 900.0)
+  settle(edit desk)
+  pose = desk.scraps[0].pose()
+  for center in desk.board.pieces[0].spots.map(grid.center_of) {
+    expect pose.origins_of(center).any(origin => origin.distance_to(center) < 0.5)
+  }
+
+  desk.release()
+  settle(edit desk)
+  expect desk.is_still() and grid.depth_inside(desk.scraps[0].lie.position) < -24.0
+}
+
+test "scraps stay in view and off the board in any window" (width: u8, height: u8) {
+  var desk = desk_with_scrap()
+  in_view = camera.fitted_to(300.0 + 8.0 * F64(width), 300.0 + 8.0 * F64(height)).in_view
+  desk.fit_to(in_view)
+  settle(edit desk)
+  place = desk.scraps[0].lie.position
+  expect in_view.low.x < place.x < in_view.high.x and in_view.low.y < place.y < in_view.high.y
+  expect grid.depth_inside(place) < -24.0
+}
+
+type Step = press(x: u8, y: u8) | glide(x: u8, y: u8, is_quick: Bool) | release | let_go | settle
+
+// The points reach a little past the board on each side.
+fn point_for(x: u8, y: u8) -> Vector { at(F64(x) * 4.0 - 20.0, F64(y) * 2.5 - 20.0) }
+
+test "whatever the hand does, each piece is a flap or a scrap" (any_seed: u32, steps: List<Step>) {
+  var desk = Desk(any_seed)
+  for step in steps {
+    match step {
+      :press(x, y) => press_at(edit desk, point_for(x, y))
+      :glide(x, y, is_quick) =>
+        glide(edit desk, point_for(x, y), if is_quick { 3000.0 } else { 500.0 })
+      :release => desk.release()
+      :let_go => desk.let_go()
+      :settle => settle(edit desk)
+    }
+
+    for number, piece in desk.board.pieces {
+      flaps = desk.flaps.count(flap => flap.strip.piece == number)
+      scraps = desk.scraps.count(scrap => scrap.piece == number)
+      expect (flaps, scraps) == if piece.is_torn_away { (0, 1) } else { (1, 0) }
+      expect not piece.spots.is_empty()
+    }
+  }
+
+  desk.release()
+  settle(edit desk)
+  expect desk.is_still() and desk.flaps.all(flap => not flap.strip.is_free(desk.board))
+}

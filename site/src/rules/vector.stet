@@ -26,6 +26,22 @@ pub fn Vector.direction(self) -> Vector? {
   if length > 1e-9 { self / length } else { none }
 }
 
+// A rectangle on the desk.
+pub data Area { low: Vector, high: Vector }
+
+// The rectangle round some points, with `room` to spare on each side.
+pub fn bounds(points: [Vector], room: F64) -> Area {
+  require not points.is_empty()
+
+  var low = points[0], high = points[0]
+  for point in points {
+    low = at(min(low.x, point.x), min(low.y, point.y))
+    high = at(max(high.x, point.x), max(high.y, point.y))
+  }
+
+  Area { low: low - room, high: high + room }
+}
+
 // How much of the remaining way to go in `seconds`, when easing toward something at `rate`.
 pub fn easing(rate: F64, seconds: F64) -> F64 { 1.0 - (-rate * seconds).exp() }
 

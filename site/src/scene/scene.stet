@@ -37,7 +37,25 @@ pub fn Scene.draw(edit self, pen: Pen, desk: Desk) {
   draw_sheet(pen, @stack.picture)
   if desk.grasp is :scraping(nail) { draw_scratch(pen, nail.scratch) }
   for flap in desk.flaps { @draw_piece(pen, desk.board, flap.strip.piece, flap.pose()) }
-  @sprites.retain((piece, _) => desk.flaps.any(flap => flap.strip.piece == piece))
+  if desk.grasp is :studying and desk.held_scrap() is some(scrap) { @mark_hole(pen, scrap.piece) }
+  for scrap in desk.scraps { @draw_piece(pen, desk.board, scrap.piece, scrap.pose()) }
+  loose = desk.flaps.map(flap => flap.strip.piece) + desk.scraps.map(scrap => scrap.piece)
+  @sprites.retain((piece, _) => loose.has(piece))
+}
+
+// Shows where a scrap came from.
+fn Scene.mark_hole(self, pen: Pen, piece: Size) {
+  sprite = @sprites.get(piece) else return
+  pen.save()
+  pen.line_join = :round
+  pen.fill_style = "rgb(255 226 140 / 0.25)"
+  pen.fill(sprite.hole())
+  for (color, width) in [("rgb(60 25 0 / 0.6)", 5.0), ("#ffd966", 2.5)] {
+    set_ink(pen, color, width)
+    pen.stroke(sprite.hole())
+  }
+
+  pen.restore()
 }
 
 fn Scene.draw_piece(edit self, pen: Pen, board: Board, piece: Size, pose: Pose) {

@@ -3,10 +3,9 @@
 import browser
 import ../art/pen { Pen, blank, cast_shadow, path_of, pixels_in, resolution }
 import ../rules/board { Board }
-import ../rules/camera { Area }
 import ../rules/outline
 import ../rules/pose { Pose }
-import ../rules/vector { Vector, at }
+import ../rules/vector { Area, Vector, at, bounds }
 import ./bands { Band }
 import ./stack { paint_torn_sheet }
 
@@ -69,20 +68,13 @@ pub fn Sprite.update(
   @corner = area.low
 }
 
+// The outline of the piece, where it lay on the board.
+pub fn Sprite.hole(self) -> Path2D { @cutting.shape }
+
 pub fn Sprite.draw(self, pen: Pen) {
   canvas = @picture.canvas
   (width, height) = (F64(canvas.width) / resolution, F64(canvas.height) / resolution)
   pen.draw_image(canvas, @corner.x, @corner.y, width, height)
-}
-
-fn bounds(points: [Vector], room: F64) -> Area {
-  var low = points[0], high = points[0]
-  for point in points {
-    low = at(min(low.x, point.x), min(low.y, point.y))
-    high = at(max(high.x, point.x), max(high.y, point.y))
-  }
-
-  Area { low: low - room, high: high + room }
 }
 
 // Clears a canvas, and has it cover an area. Resizing is slow, so any size that's near will do.

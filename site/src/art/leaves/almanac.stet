@@ -1,8 +1,7 @@
 // A wheel of the heavens, with the phases of the moon.
 import browser
 import math { pi, tau }
-import ../../rules/camera { Area }
-import ../../rules/vector { Vector, at, toward }
+import ../../rules/vector { Area, Vector, at, toward }
 import ../figures { dial, lettered_dial, spoke, star }
 import ../pen { Pen, fill_circle, set_ink, stroke_circle }
 import ../scribe { Clearing, Scribe }

@@ -1,8 +1,7 @@
 // Six propositions, with their figures in colored washes.
 import browser
 import math { tau }
-import ../../rules/camera { Area }
-import ../../rules/vector { Vector, at, toward }
+import ../../rules/vector { Area, Vector, at, toward }
 import ../figures { spoke }
 import ../pen { Pen, fill_circle, paint_shape, set_ink, stroke_circle, stroke_line }
 import ../scribe { Clearing, Scribe }

@@ -1,8 +1,7 @@
 // Plants that never grew, with their virtues.
 import browser
 import math { pi }
-import ../../rules/camera { Area }
-import ../../rules/vector { Vector, at, toward }
+import ../../rules/vector { Area, Vector, at, toward }
 import ../alphabet { curve_through }
 import ../figures { spoke }
 import ../pen { Pen, fill_circle, paint_shape, set_ink, stroke_line }

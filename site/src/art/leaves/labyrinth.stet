@@ -1,8 +1,7 @@
 // The oldest page: a round maze, among columns of wedges.
 import browser
 import math { tau }
-import ../../rules/camera { Area }
-import ../../rules/vector { at }
+import ../../rules/vector { Area, at }
 import ../figures { frame, lettered_dial, spoke, star }
 import ../pen { fill_circle, set_ink, stroke_line }
 import ../scribe { Clearing, Scribe }

@@ -1,8 +1,7 @@
 // Islands, rhumb lines and sailing directions.
 import browser
 import extra/perlin { Noise }
-import ../../rules/camera { Area }
-import ../../rules/vector { Vector, at }
+import ../../rules/vector { Area, Vector, at }
 import ../alphabet { curve_through }
 import ../figures { dial, frame, spoke, star }
 import ../pen { Pen, paint_shape, path_of, set_ink, stroke_line }

@@ -1,8 +1,7 @@
 // Two hemispheres of unknown constellations, in silver and gold on indigo.
 import browser
 import math { tau }
-import ../../rules/camera { Area }
-import ../../rules/vector { Vector, at, toward }
+import ../../rules/vector { Area, Vector, at, toward }
 import ../figures { dial, frame, star }
 import ../pen { fill_circle, set_ink, stroke_circle, stroke_line }
 import ../scribe { Clearing, Scribe }
