@@ -156,7 +156,7 @@ fn Desk.tear_away(edit self, index: Size) {
 }
 
 fn Desk.scrap_under_hand(self) -> Size? {
-  @scraps.find_last_where(scrap => @is_under_hand(scrap.piece, scrap.pose()))
+  @scraps.find_last_where(scrap => @is_under_hand(scrap.piece, scrap.pose))
 }
 
 fn Desk.flap_under_hand(self) -> Size? {

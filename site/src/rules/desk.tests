@@ -103,9 +103,9 @@ test "a strip that's dropped over the board curls up beside it" {
 test "a scrap that's picked up lies flat, and can be fitted back over its hole" {
   var desk = desk_with_scrap()
   press_at(edit desk, desk.scraps[0].lie.position)
-  glide(edit desk, desk.scraps[0].pose().anchor.middle, 900.0)
+  glide(edit desk, desk.scraps[0].pose.anchor.middle, 900.0)
   settle(edit desk)
-  pose = desk.scraps[0].pose()
+  pose = desk.scraps[0].pose
   for center in desk.board.pieces[0].spots.map(grid.center_of) {
     expect pose.origins_of(center).any(origin => origin.distance_to(center) < 0.5)
   }

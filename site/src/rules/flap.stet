@@ -3,7 +3,7 @@ import math { pi }
 import ./board { Board }
 import ./fold { Fold }
 import ./paste { Haste, Paste }
-import ./pose { Pose }
+import ./pose { Joint, Pose }
 import ./strip { Strip }
 import ./vector { Vector, easing, ramp }
 
@@ -14,21 +14,27 @@ const overshoot = 0.3
 const longest_flap = 1000.0
 
 // `grip` is where the part that's held used to lie. `fold` is at the strip's crease while the flap
-// is taut, and falls behind that as it's laid back down.
-pub type Flap { pub readonly strip: Strip, grip: Vector, pub readonly fold: Fold }
+// is taut, and falls behind that as it's laid back down. `joints` is the shape of its roll.
+pub type Flap {
+  pub readonly strip: Strip,
+  grip: Vector,
+  pub readonly fold: Fold,
+  joints: List<Joint>,
+}
 
 // A flap that has just been scraped up by a nail at `hand`.
 pub fn Flap.new(take strip: Strip, hand: Vector) -> Flap {
   crease = strip.crease
   grip = hand - crease.heading * max(crease.ahead(hand) + 2.0, 6.0)
-  Flap { strip, grip, fold: crease }
+  joints = rolled_back(roll_radius(strip))
+  Flap { strip, grip, fold: crease, joints }
 }
 
 // The fold isn't sharp, and a longer flap rolls more loosely.
-fn Flap.roll_radius(self) -> F64 { (@strip.length * 0.09).clamp(1.5, 8.0) }
+fn roll_radius(strip: Strip) -> F64 { (strip.length * 0.09).clamp(1.5, 8.0) }
 
 // The length of flap that goes round the roll, and so doesn't lie beyond it.
-fn Flap.roll_length(self) -> F64 { pi * @roll_radius() }
+fn Flap.roll_length(self) -> F64 { pi * roll_radius(@strip) }
 
 // Where a point of the part that's turned over has landed.
 pub fn Flap.landing_of(self, point: Vector) -> Vector {
@@ -42,7 +48,9 @@ pub fn Flap.take_hold(edit self, hand: Vector) {
 pub fn Flap.pull(edit self, edit board: Board, paste: Paste, hand: Vector, haste: Haste) {
   direction = (hand - @grip).direction() else return
   past_hand = hand + direction * @roll_length()
+  radius = roll_radius(@strip)
   @strip.pull(edit board, paste, @grip, past_hand, haste)
+  if roll_radius(@strip) != radius { @joints = rolled_back(roll_radius(@strip)) }
   @fold = @fold_toward(past_hand - @grip)
 }
 
@@ -69,13 +77,12 @@ pub fn Flap.relax(edit self, seconds: F64) {
 
 pub fn Flap.is_at_rest(self) -> Bool { @fold == @strip.crease }
 
-pub fn Flap.pose(self) -> Pose {
-  radius = @roll_radius()
+pub fn Flap.pose(self) -> Pose { Pose { anchor: @fold, place: @fold, joints: @joints } }
+
+fn rolled_back(radius: F64) -> List<Joint> {
   roll = (pi + overshoot) * radius
-  joints = pose.bend(longest_flap, longest_flap, along => {
+  pose.bend(longest_flap, longest_flap, along => {
     if along > -roll { return min(along, 0.0) / radius }
     -pi - overshoot * ((along + roll) / (5.0 * radius)).exp()
   })
-
-  Pose { anchor: @fold, place: @fold, joints }
 }

@@ -13,13 +13,14 @@ import ./vector { Area, Vector, at, easing, toward }
 pub data Lie { position: Vector, angle: F64, flip: F64 = 0.0, curl: F64 = 1.0 }
 
 // `anchor` crosses the middle of the hole that it left, and `half_size` is along and across that.
-// It moves from `lie` toward `goal`.
+// It moves from `lie` toward `goal`, and `pose` is how `lie` bends it.
 pub type Scrap {
   pub readonly piece: Size,
   anchor: Fold,
   half_size: Vector,
   pub readonly lie: Lie,
   goal: Lie,
+  pub readonly pose: Pose,
 }
 
 // The scrap begins just as the flap was lying.
@@ -35,7 +36,14 @@ pub fn Scrap.new(board: Board, flap: Flap) -> Scrap {
   position = flap.landing_of(anchor.middle)
   angle = (position - flap.landing_of(anchor.middle + heading)).angle()
   lie = Lie { position, angle, flip: pi, curl: 0.0 }
-  Scrap { piece, anchor, half_size, lie, goal: Lie { position, angle } }
+  Scrap {
+    piece,
+    anchor,
+    half_size,
+    lie,
+    goal: Lie { position, angle },
+    pose: posed(anchor, half_size, lie),
+  }
 }
 
 fn measure(spots: [grid.Spot], heading: Vector) -> (Fold, Vector) {
@@ -108,30 +116,27 @@ pub fn Scrap.advance(edit self, seconds: F64, is_held: Bool) {
   @lie.curl += (@goal.curl - @lie.curl) * easing(if @goal.curl > 0.0 { 4.0 } else { 9.0 }, seconds)
   unsettled = (@goal.angle - @lie.angle).abs() + @lie.flip + (@goal.curl - @lie.curl).abs()
   if unsettled < 0.006 and @lie.position.distance_to(@goal.position) < 0.3 { @lie = @goal }
+  @pose = posed(@anchor, @half_size, @lie)
 }
 
 pub fn Scrap.is_at_rest(self) -> Bool { @lie == @goal }
 
 // The middle stays flat for this far each way, and the ends roll up at about this radius.
-fn Scrap.flat_reach(self) -> F64 { min(@half_size.x * 0.3, 45.0) }
-fn Scrap.roll_radius(self) -> F64 { 12.0 + @half_size.x * 0.075 }
+fn flat_reach(half_length: F64) -> F64 { min(half_length * 0.3, 45.0) }
+fn roll_radius(half_length: F64) -> F64 { 12.0 + half_length * 0.075 }
 
 fn Scrap.curled_half_size(self) -> Vector {
-  at(min(@half_size.x, @flat_reach() + 1.5 * @roll_radius()), @half_size.y)
+  at(min(@half_size.x, flat_reach(@half_size.x) + 1.5 * roll_radius(@half_size.x)), @half_size.y)
 }
 
-pub fn Scrap.pose(self) -> Pose {
-  (flat, radius, extent) = (@flat_reach(), @roll_radius(), @half_size.x + 20.0)
+fn posed(anchor: Fold, half_size: Vector, lie: Lie) -> Pose {
+  (flat, radius, extent) = (flat_reach(half_size.x), roll_radius(half_size.x), half_size.x + 20.0)
   joints = pose.bend(extent, extent, along => {
     // The end that was peeled first has been bent longest, and rolls the tighter.
     rolled = max(along.abs() - flat, 0.0)
     turns = rolled / radius * (1.0 + rolled / 300.0) * if along < 0.0 { -1.0 } else { 0.6 }
-    @lie.flip + @lie.curl * (turns + along / 400.0)
+    lie.flip + lie.curl * (turns + along / 400.0)
   })
 
-  Pose {
-    anchor: @anchor,
-    place: Fold { middle: @lie.position, heading: toward(@lie.angle) },
-    joints,
-  }
+  Pose { anchor, place: Fold { middle: lie.position, heading: toward(lie.angle) }, joints }
 }

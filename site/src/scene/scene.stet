@@ -38,7 +38,7 @@ pub fn Scene.draw(edit self, pen: Pen, desk: Desk) {
   if desk.grasp is :scraping(nail) { draw_scratch(pen, nail.scratch) }
   for flap in desk.flaps { @draw_piece(pen, desk.board, flap.strip.piece, flap.pose()) }
   if desk.grasp is :studying and desk.held_scrap() is some(scrap) { @mark_hole(pen, scrap.piece) }
-  for scrap in desk.scraps { @draw_piece(pen, desk.board, scrap.piece, scrap.pose()) }
+  for scrap in desk.scraps { @draw_piece(pen, desk.board, scrap.piece, scrap.pose) }
   loose = desk.flaps.map(flap => flap.strip.piece) + desk.scraps.map(scrap => scrap.piece)
   @sprites.retain((piece, _) => loose.has(piece))
 }
