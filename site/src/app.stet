@@ -1,5 +1,6 @@
 import browser
 import ./art/wood
+import ./controls
 import ./session
 
 view Page() {
@@ -15,6 +16,7 @@ view Page() {
       id="desk"
       role="img"
       aria-label="The board of pasted pages"
+      class.has-sponge={session.desk.tool == :sponge}
       class.is-holding={session.desk.grasp is not :open}
       on.mount={await session.animate(element)}
       on.pointerdown={session.press(event)}
@@ -25,5 +27,8 @@ view Page() {
     <header>
       <h1>"Peel the Old Pages"</h1>
     </header>
+    <footer>
+      <controls.Tools/>
+    </footer>
   </main>
 }

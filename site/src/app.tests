@@ -46,3 +46,20 @@ test "a freed strip lands on the desk, and picking it up marks its hole" {
   expect not is_marked(tab, 80.0, 204.0)
   expect color_at(tab, 900.0, 400.0).a == 255 and color_at(tab, 900.0, 240.0).a == 0
 }
+
+test "the sponge darkens the page where it's pressed, until that dries" {
+  set_time_limit(2m)
+  tab = open_desk()
+  (dry, elsewhere) = (color_at(tab, 420.0, 30.0), color_at(tab, 600.0, 30.0))
+  tab.click("Sponge")
+  expect tab.attribute("Sponge", "aria-pressed") == "true"
+  pull(tab, (420.0, 30.0), (420.0, 30.0), 1)
+  tab.pointer_up()
+  tab.click("Fingers")
+  wait(100ms)
+  expect color_at(tab, 420.0, 30.0).g < dry.g - 25 and color_at(tab, 600.0, 30.0) == elsewhere
+
+  tab.set_frame_rate(10)
+  wait(20s)
+  expect color_at(tab, 420.0, 30.0) == dry
+}

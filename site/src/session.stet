@@ -1,7 +1,7 @@
 // The page's state, and the loop that moves it and draws it.
 import browser
 import ./rules/camera
-import ./rules/desk { Desk }
+import ./rules/desk { Desk, Tool }
 import ./rules/vector { at }
 import ./scene/scene { Scene }
 
@@ -35,6 +35,11 @@ pub fn release(event: PointerEvent) {
 
 pub fn cancel(event: PointerEvent) {
   if @working_pointer == event.id { let_go() }
+}
+
+pub fn take_up(tool: Tool) {
+  @desk.take_up(tool)
+  @is_stale = true
 }
 
 fn let_go() {

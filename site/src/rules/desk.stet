@@ -18,18 +18,24 @@ const yanking_speed = 1400.0
 // A finger needn't land exactly on a thin piece.
 const near_misses = [at(0.0, 0.0), at(9.0, 0.0), at(-9.0, 0.0), at(0.0, 9.0), at(0.0, -9.0)]
 
+// The briefest touch of the sponge counts as this long.
+const dab_seconds = 0.15
+
 // Past this many, the scrap at the bottom of the heap is swept off the desk.
 const most_scraps = 60
 
 // What the hand is doing. The flap or scrap that it holds is the last in its list, on top of the
 // others. It's carrying a scrap that has just come free, and studying one that it has picked up.
-pub type Grasp = open | scraping(Nail) | pulling | carrying | studying
+pub type Grasp = open | scraping(Nail) | pulling | carrying | studying | sponging
+
+pub type Tool = fingers | sponge
 
 pub type Desk {
   pub readonly board: Board = Board(),
   pub readonly paste: Paste,
   pub readonly flaps: List<Flap> = [],
   pub readonly scraps: List<Scrap> = [],
+  pub readonly tool: Tool = :fingers,
   pub readonly grasp: Grasp = :open,
   // The hand trails the pointer slightly, which evens out the speed of a pull.
   pub readonly hand: Vector = Vector {},
@@ -57,6 +63,11 @@ pub fn Desk.fit_to(edit self, in_view: Area) {
   for edit scrap in @scraps { scrap.put_down(in_view) }
 }
 
+pub fn Desk.take_up(edit self, tool: Tool) {
+  if tool != @tool { @let_go() }
+  @tool = tool
+}
+
 pub fn Desk.point_at(edit self, point: Vector) {
   @pointer = point
   if @grasp is :open { @hand = point }
@@ -64,7 +75,10 @@ pub fn Desk.point_at(edit self, point: Vector) {
 
 pub fn Desk.press(edit self) {
   if @grasp is not :open { return }
-  if @scrap_under_hand() is some(index) {
+  if @tool == :sponge {
+    @paste.damp.soak(@hand, dab_seconds)
+    @grasp = :sponging
+  } else if @scrap_under_hand() is some(index) {
     var scrap = @scraps.remove(index)
     scrap.flatten()
     @scraps.push(scrap)
@@ -94,6 +108,7 @@ pub fn Desk.let_go(edit self) {
 
 pub fn Desk.advance(edit self, seconds: F64) {
   if seconds <= 0.0 { return }
+  @paste.damp.dry(seconds)
   @move_hand(seconds)
   held_flap = if @grasp is :pulling { @flaps.size - 1 } else { -1 }
   for index, edit flap in @flaps {
@@ -106,7 +121,10 @@ pub fn Desk.advance(edit self, seconds: F64) {
 
 // Whether time can pass without anything changing.
 pub fn Desk.is_still(self) -> Bool {
-  @grasp is :open and @flaps.all(it => it.is_at_rest()) and @scraps.all(it => it.is_at_rest())
+  @grasp is :open
+    and @paste.damp.is_dry
+    and @flaps.all(it => it.is_at_rest())
+    and @scraps.all(it => it.is_at_rest())
 }
 
 fn Desk.move_hand(edit self, seconds: F64) {
@@ -115,6 +133,7 @@ fn Desk.move_hand(edit self, seconds: F64) {
   @speed += (stroke.length() / seconds - @speed) * easing(10.0, seconds)
   if @grasp is :scraping(nail) { @scrape(nail) }
   if @grasp is :pulling { @pull() }
+  if @grasp is :sponging { @paste.damp.soak(@hand, seconds) }
   if @grasp is :carrying | :studying { @scraps[@scraps.size - 1].carry(@hand) }
 }
 

@@ -125,7 +125,44 @@ test "scraps stay in view and off the board in any window" (width: u8, height: u
   expect grid.depth_inside(place) < -24.0
 }
 
-type Step = press(x: u8, y: u8) | glide(x: u8, y: u8, is_quick: Bool) | release | let_go | settle
+// Stubborn paste lies right across the way of a strip that begins here.
+const before_stubborn_patch = at(440.0, 330.0)
+const stubborn_patch = at(570.0, 310.0)
+
+test "a stubborn patch stays behind unless it's been sponged, and not yet dried" {
+  (is_sponged, seconds_waited) = each((false, 0), (true, 0), (true, 30))
+  var desk = Desk(seed)
+  if is_sponged {
+    desk.take_up(:sponge)
+    drag(edit desk, at(480.0, 320.0), at(640.0, 310.0), speed: 150.0)
+    expect desk.board.pieces.is_empty()
+    desk.take_up(:fingers)
+  }
+
+  for _ in 0..seconds_waited { desk.advance(1.0) }
+  drag(edit desk, before_stubborn_patch - at(70.0, 0.0), at(900.0, 300.0))
+  is_stuck = state_at(desk, 0, stubborn_patch.x, stubborn_patch.y) == :stuck
+  expect is_stuck == (not is_sponged or seconds_waited > 0)
+}
+
+test "taking up the sponge lets go of the flap" {
+  var desk = Desk(seed)
+  press_at(edit desk, at(0.0, 271.0))
+  glide(edit desk, at(200.0, 271.0), 300.0)
+  desk.take_up(:sponge)
+  glide(edit desk, at(600.0, 271.0), 300.0)
+  expect desk.flaps.size == 1
+    and state_at(desk, 0, 125.0, 271.0) == :stuck
+    and desk.paste.damp.is_dry
+}
+
+type Step =
+  | take_up(Tool)
+  | press(x: u8, y: u8)
+  | glide(x: u8, y: u8, is_quick: Bool)
+  | release
+  | let_go
+  | settle
 
 // The points reach a little past the board on each side.
 fn point_for(x: u8, y: u8) -> Vector { at(F64(x) * 4.0 - 20.0, F64(y) * 2.5 - 20.0) }
@@ -137,6 +174,7 @@ test "whatever the hand does, each piece is a flap or a scrap" (any_seed: u32, s
       :press(x, y) => press_at(edit desk, point_for(x, y))
       :glide(x, y, is_quick) =>
         glide(edit desk, point_for(x, y), if is_quick { 3000.0 } else { 500.0 })
+      :take_up(tool) => desk.take_up(tool)
       :release => desk.release()
       :let_go => desk.let_go()
       :settle => settle(edit desk)
@@ -151,6 +189,6 @@ test "whatever the hand does, each piece is a flap or a scrap" (any_seed: u32, s
   }
 
   desk.release()
-  settle(edit desk)
+  desk.advance(30.0)
   expect desk.is_still() and desk.flaps.all(flap => not flap.strip.is_free(desk.board))
 }

@@ -8,6 +8,7 @@ import ../rules/desk { Desk }
 import ../rules/grid { board_height, board_width }
 import ../rules/pose { Pose }
 import ../rules/vector { Vector }
+import ./sponge { Sponge }
 import ./sprite { Sprite, Workbench }
 import ./stack { Stack }
 
@@ -16,6 +17,7 @@ pub type Scene {
   pages: List<Pen>,
   stack: Stack,
   shadow: Pen,
+  sponge: Sponge,
   bench: Workbench,
   sprites: Map<Size, Sprite> = Map(),
 }
@@ -26,6 +28,7 @@ pub fn Scene.new(desk: Desk) -> Scene {
     stack: Stack(desk.board, leaves),
     pages: leaves,
     shadow: board_shadow(),
+    sponge: Sponge(),
     bench: Workbench(),
   }
 }
@@ -35,10 +38,12 @@ pub fn Scene.draw(edit self, pen: Pen, desk: Desk) {
   @stack.catch_up(desk.board, @pages)
   pen.draw_image(@shadow.canvas, -100, -100, board_width + 200.0, board_height + 200.0)
   draw_sheet(pen, @stack.picture)
+  @sponge.draw_damp(pen, desk.paste.damp)
   if desk.grasp is :scraping(nail) { draw_scratch(pen, nail.scratch) }
   for flap in desk.flaps { @draw_piece(pen, desk.board, flap.strip.piece, flap.pose()) }
   if desk.grasp is :studying and desk.held_scrap() is some(scrap) { @mark_hole(pen, scrap.piece) }
   for scrap in desk.scraps { @draw_piece(pen, desk.board, scrap.piece, scrap.pose) }
+  if desk.tool == :sponge { @sponge.draw(pen, desk.hand, desk.grasp is :sponging) }
   loose = desk.flaps.map(flap => flap.strip.piece) + desk.scraps.map(scrap => scrap.piece)
   @sprites.retain((piece, _) => loose.has(piece))
 }
