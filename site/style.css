@@ -56,7 +56,7 @@ main > footer {
   position: absolute;
   inset: auto 0 0;
   display: grid;
-  grid-template: "hint hint hint" 1fr "tally tools extras" auto / 1fr auto 1fr;
+  grid-template: "hint hint hint" 1fr "sound tools extras" auto / 1fr auto 1fr;
   align-items: center;
   gap: 4px 12px;
   height: 104px;
@@ -80,3 +80,32 @@ footer button[aria-pressed="true"] { background: var(--cream); color: #3a2210 }
 
 .tools { grid-area: tools; display: flex; gap: 8px }
 .tools button { padding: 0 20px }
+.extras { grid-area: extras; display: flex; gap: 8px; justify-content: end }
+
+.remark {
+  grid-area: hint;
+  margin: 0;
+  font-size: 17px;
+  font-style: italic;
+  line-height: 1.2;
+  text-align: center;
+  text-shadow: 0 1px 3px #000, 0 0 10px #000, 0 0 18px #000;
+}
+
+@media (max-width: 759px), (max-height: 499px) {
+  h1 { font-size: 22px }
+  .remark { font-size: 15px }
+  .tools button { padding: 0 14px }
+  .extras button, .sound { width: 42px; padding: 0 }
+  .word { position: absolute; width: 1px; height: 1px; overflow: hidden; clip-path: inset(50%) }
+}
+
+@media (max-width: 759px) and (min-height: 500px) {
+  main > header { flex-direction: column; justify-content: center; gap: 12px; height: 108px; padding: 0 }
+  main > footer { gap: 8px; height: 124px; padding: 0 12px 18px }
+}
+
+@media (max-height: 499px) {
+  main > header { gap: 8px; height: 44px; padding: 0 12px }
+  main > footer { grid-template: "sound tools hint extras" 1fr / auto auto 1fr auto; height: 52px; padding: 0 12px }
+}

@@ -1,6 +1,8 @@
 import browser
+import widgets/dialog
 import ./art/wood
 import ./controls
+import ./ledger { Ledger }
 import ./session
 
 view Page() {
@@ -14,6 +16,7 @@ view Page() {
     ></canvas>
     <canvas
       id="desk"
+      key={session.boards_begun}
       role="img"
       aria-label="The board of pasted pages"
       class.has-sponge={session.desk.tool == :sponge}
@@ -26,9 +29,13 @@ view Page() {
     ></canvas>
     <header>
       <h1>"Peel the Old Pages"</h1>
+      <Ledger/>
     </header>
     <footer>
+      <p class="remark" role="status">{session.desk.remark.text}</p>
       <controls.Tools/>
+      <controls.Extras/>
     </footer>
+    <dialog.ConfirmDialog/>
   </main>
 }

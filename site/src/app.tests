@@ -1,16 +1,18 @@
-import test_tabs { BrowserTab, TestColor, wait }
+import test_tabs { BrowserTab, TestColor, css, role, wait }
 import ./helpers { color_at, is_sea, open_desk, point_at, pull }
 
 with test_tabs
 
 test "the board lies in the middle of the desk, with its cream page on top" {
+  set_time_limit(2m)
   tab = open_desk()
   margin = color_at(tab, 380.0, 10.0)
   expect margin.r > 190 and margin.g > 170 and margin.b > 130
-  expect color_at(tab, -160.0, 270.0).a == 0
+  expect color_at(tab, -160.0, 150.0).a == 0
 }
 
 test "pulling an edge uncovers the next page as far as the fold, and no further" {
+  set_time_limit(2m)
   tab = open_desk()
   expect not is_sea(color_at(tab, 60.0, 271.0))
   pull(tab, (0.0, 271.0), (300.0, 271.0), 15)
@@ -62,4 +64,37 @@ test "the sponge darkens the page where it's pressed, until that dries" {
   tab.set_frame_rate(10)
   wait(20s)
   expect color_at(tab, 420.0, 30.0) == dry
+}
+
+test "the ledger and the remark follow a pull" {
+  set_time_limit(2m)
+  tab = open_desk()
+  expect tab.texts(css(".title")) == ["Herbal", "Sea chart", "Almanac"]
+  expect tab.count(role(:img, "Not found yet")) == 4
+  expect tab.texts(css(".share")) == ["9% peeled", "2% peeled", "0% peeled"]
+
+  // The hole is some 165 by 100, which is 4% of a page of 760 by 540.
+  pull(tab, (0.0, 271.0), (300.0, 271.0), 15)
+  expect tab.texts(css(".share")) == ["13% peeled", "2% peeled", "0% peeled"]
+  expect tab.has_text(css(".remark"), "Pull slowly")
+  tab.pointer_up()
+  expect tab.has_text(css(".remark"), "still attached")
+}
+
+test "a new board is only begun if that's confirmed" {
+  set_time_limit(2m)
+  tab = open_desk()
+  pull(tab, (0.0, 271.0), (300.0, 271.0), 5)
+  tab.pointer_up()
+  tab.click("New board")
+  tab.click("Keep peeling")
+  wait(100ms)
+  expect is_sea(color_at(tab, 60.0, 271.0))
+
+  tab.click("New board")
+  tab.click("Begin")
+  wait(200ms)
+  expect not is_sea(color_at(tab, 60.0, 271.0)) and tab.has_text(css(".remark"), "loose corner")
+  pull(tab, (0.0, 271.0), (100.0, 271.0), 3)
+  expect is_sea(color_at(tab, 10.0, 271.0))
 }

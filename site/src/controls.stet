@@ -1,5 +1,6 @@
 // The buttons along the bottom of the desk.
 import icons { Icon }
+import widgets/dialog
 import ./rules/desk { Tool }
 import ./session
 
@@ -14,4 +15,24 @@ view ToolButton(tool: Tool, children: view()) {
   <button aria-pressed={session.desk.tool == tool} on.click={session.take_up(tool)}>
     children()
   </button>
+}
+
+pub view Extras() {
+  <div class="extras">
+    <button on.click={await offer_new_board()}>
+      <Icon name={icons.book_plus}/><span class="word">"New board"</span>
+    </button>
+  </div>
+}
+
+fn offer_new_board() {
+  detail = "This one will be cleared away, with all of its scraps."
+  if await dialog.confirm(
+    "Begin a new board?",
+    detail: detail,
+    accept: "Begin",
+    decline: "Keep peeling",
+  ) {
+    session.begin_new_board()
+  }
 }

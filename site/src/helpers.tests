@@ -7,7 +7,7 @@ pub fn open_desk() -> BrowserTab {
   tab = open_blank_tab()
   tab.resize(1280, 780)
   tab.set_frame_rate(20)
-  tab.visit("/")
+  tab.visit("/?board=2")
   wait(100ms)
   tab
 }

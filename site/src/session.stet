@@ -1,17 +1,33 @@
 // The page's state, and the loop that moves it and draws it.
 import browser
+import router
 import ./rules/camera
-import ./rules/desk { Desk, Tool }
+import ./rules/desk { Tool }
+import ./rules/opening
 import ./rules/vector { at }
 import ./scene/scene { Scene }
 
-pub var desk = Desk(2)
+pub var desk = opening.picked_at(seed_in_address() else random_seed())
+
+// Each board gets a canvas and pictures of its own.
+pub var boards_begun = 1
 
 // The pointer that's down. Any others are ignored until it lifts.
 var working_pointer: Int? = none
 
 // Whether something has happened that the canvas doesn't show yet.
 var is_stale = true
+
+// An address that ends in ?board=7 always gives the same board.
+fn seed_in_address() -> u32? { u32.of(try (try router.query("board")).to_int()) }
+
+fn random_seed() -> u32 { u32(Random.below(1_000_000_000)) }
+
+pub fn begin_new_board() {
+  @desk = opening.picked_at(random_seed())
+  @boards_begun += 1
+  let_go()
+}
 
 pub fn press(event: PointerEvent) {
   if event.button != 0 or @working_pointer is not none { return }

@@ -7,6 +7,7 @@ import ./grid
 import ./nail { Nail }
 import ./paste { Haste, Paste }
 import ./pose { Pose }
+import ./remark { Remark }
 import ./scrap { Scrap }
 import ./strip
 import ./vector { Area, Vector, at, easing, ramp }
@@ -35,6 +36,7 @@ pub type Desk {
   pub readonly paste: Paste,
   pub readonly flaps: List<Flap> = [],
   pub readonly scraps: List<Scrap> = [],
+  pub readonly remark: Remark = :welcome,
   pub readonly tool: Tool = :fingers,
   pub readonly grasp: Grasp = :open,
   // The hand trails the pointer slightly, which evens out the speed of a pull.
@@ -45,6 +47,8 @@ pub type Desk {
 }
 
 pub fn Desk.new(seed: u32) -> Desk { Desk { paste: Paste { seed } } }
+
+pub fn Desk.welcome(edit self) { @remark = :welcome }
 
 pub fn Desk.haste(self) -> Haste {
   (100.0 * ramp(@speed, creeping_speed, yanking_speed)).to_int_clamped(0, 100)
@@ -64,8 +68,10 @@ pub fn Desk.fit_to(edit self, in_view: Area) {
 }
 
 pub fn Desk.take_up(edit self, tool: Tool) {
-  if tool != @tool { @let_go() }
+  if tool == @tool { return }
+  @let_go()
   @tool = tool
+  @remark = if tool == :sponge { :sponging } else { :ready }
 }
 
 pub fn Desk.point_at(edit self, point: Vector) {
@@ -83,13 +89,16 @@ pub fn Desk.press(edit self) {
     scrap.flatten()
     @scraps.push(scrap)
     @grasp = :studying
+    @remark = :studying
   } else if @flap_under_hand() is some(index) {
     var flap = @flaps.remove(index)
     flap.take_hold(@hand)
     @flaps.push(flap)
     @grasp = :pulling
+    @remark = :pulling
   } else {
     @grasp = :scraping(Nail(@hand))
+    @remark = :scraping
   }
 }
 
@@ -101,6 +110,8 @@ pub fn Desk.release(edit self) {
 
 pub fn Desk.let_go(edit self) {
   if @grasp is :carrying | :studying { @scraps[@scraps.size - 1].put_down(@in_view) }
+  if @remark == :pulling { @remark = :hanging }
+  if @remark == :studying { @remark = :ready }
   @grasp = :open
   @hand = @pointer
   @speed = 0.0
@@ -142,8 +153,11 @@ fn Desk.scrape(edit self, take nail: Nail) {
     if strip.begin(edit @board, @paste, caught.spot, caught.heading) is some(lifted) {
       @flaps.push(Flap(lifted, nail.position))
       @grasp = :pulling
+      @remark = :pulling
       return
     }
+
+    @remark = :stubborn
   }
 
   @grasp = :scraping(nail)
@@ -152,6 +166,11 @@ fn Desk.scrape(edit self, take nail: Nail) {
 fn Desk.pull(edit self) {
   haste = @haste()
   @flaps[@flaps.size - 1].pull(edit @board, @paste, @hand, haste)
+  match @flaps[@flaps.size - 1].strip.snag {
+    some(:stubborn) => @remark = :stubborn
+    some(:too_quick) if @remark != :stubborn => @remark = :too_quick
+    else => {}
+  }
 
   // The strip may also have cut loose a flap that was left hanging.
   for index in reverse 0..@flaps.size - 1 {
@@ -164,6 +183,7 @@ fn Desk.pull(edit self) {
   if @flaps[@flaps.size - 1].strip.is_free(@board) {
     @tear_away(@flaps.size - 1)
     @grasp = :carrying
+    if @remark == :pulling { @remark = :freed }
   }
 }
 

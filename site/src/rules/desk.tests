@@ -143,6 +143,7 @@ test "a stubborn patch stays behind unless it's been sponged, and not yet dried"
   drag(edit desk, before_stubborn_patch - at(70.0, 0.0), at(900.0, 300.0))
   is_stuck = state_at(desk, 0, stubborn_patch.x, stubborn_patch.y) == :stuck
   expect is_stuck == (not is_sponged or seconds_waited > 0)
+  if is_stuck { expect desk.remark == :stubborn }
 }
 
 test "taking up the sponge lets go of the flap" {
@@ -154,6 +155,23 @@ test "taking up the sponge lets go of the flap" {
   expect desk.flaps.size == 1
     and state_at(desk, 0, 125.0, 271.0) == :stuck
     and desk.paste.damp.is_dry
+}
+
+test "scraping at a stubborn patch lifts nothing, and says why" {
+  var desk = Desk(seed)
+  drag(edit desk, stubborn_patch - at(70.0, 0.0), stubborn_patch + at(4.0, 0.0))
+  expect desk.board.pieces.is_empty() and desk.remark == :stubborn
+}
+
+test "the remark tells how a pull ended" {
+  (to, speed, remark) = each(
+    (200.0, 300.0, Remark.hanging),
+    (900.0, 900.0, Remark.freed),
+    (900.0, 4000.0, Remark.too_quick),
+  )
+  var desk = Desk(seed)
+  drag(edit desk, at(0.0, 271.0), at(to, 271.0), speed: speed)
+  expect desk.remark == remark
 }
 
 type Step =

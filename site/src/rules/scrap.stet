@@ -81,16 +81,16 @@ pub fn Scrap.put_down(edit self, in_view: Area) {
 
   girth = min(size.x, size.y) + 0.5 * skew.abs() * max(size.x, size.y)
   (offset, limit) = (@goal.position - board_middle, in_view.high - board_middle)
-  scatter = dice.fraction()
+  (scatter, end_room) = (dice.fraction(), min(max(size.x, size.y), 150.0))
   @goal.position = board_middle
     + if is_beside {
       at(
         cleared(offset.x, board_middle.x, limit.x, girth, scatter),
-        within(offset.y, limit.y - 60.0),
+        within(offset.y, limit.y - end_room),
       )
     } else {
       at(
-        within(offset.x, limit.x - 60.0),
+        within(offset.x, limit.x - end_room),
         cleared(offset.y, board_middle.y, limit.y, girth, scatter),
       )
     }

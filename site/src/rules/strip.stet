@@ -22,6 +22,9 @@ const overhang = 4.0
 
 const fibers = Noise { grid_spacing: 26.0, octaves: 3, gain: 0.8 }
 
+// The paste would have given to a slower pull, or else it needs water.
+pub type Snag = too_quick | stubborn
+
 pub type Strip {
   pub readonly piece: Size,
   pub readonly layer: Layer,
@@ -30,8 +33,8 @@ pub type Strip {
   pub readonly length: F64 = 0.0,
   // The stuck cells just past the crease that the strip is still joined to.
   front: Set<Spot>,
-  // Whether the latest step tore against paste that was too strong.
-  pub readonly is_snagged: Bool = false,
+  // Why the latest pull tore round some cells, if it did.
+  pub readonly snag: Snag? = none,
 }
 
 // Lifts the cell at `spot`, and its neighbors across the width of a fingernail.
@@ -64,6 +67,7 @@ pub fn Strip.pull(
   hand: Vector,
   haste: Haste,
 ) {
+  @snag = none
   wanted = fold.between(grip, hand) else return
   while not @is_free(board) and @is_taut(grip, hand, wanted) {
     distance = @advance_crease(wanted)
@@ -127,7 +131,6 @@ fn Strip.peel_to_crease(edit self, edit board: Board, paste: Paste, haste: Haste
   var joined = List<Spot>()
   for spot in @front { joined.push(spot) }
   @front.clear()
-  @is_snagged = false
   while joined.pop() is some(spot) {
     center = grid.center_of(spot)
     ahead = @crease.ahead(center)
@@ -136,7 +139,8 @@ fn Strip.peel_to_crease(edit self, edit board: Board, paste: Paste, haste: Haste
     } else if ahead > -crease_depth and @crease.aside(center).abs() <= @half_width {
       match board.pull(@piece, spot, paste, haste) {
         :peeled => joined.extend(grid.neighbors_of(spot).filter(it => board.is_stuck(@layer, it)))
-        :torn => @is_snagged = true
+        :torn if not paste.gives(@layer, spot, 0) => @snag = :stubborn
+        :torn => @snag = @snag else :too_quick
         :covered | :already_up => {}
       }
     }

@@ -1,0 +1,55 @@
+ol {
+  display: flex;
+  align-items: center;
+  gap: 9px;
+  margin: 0;
+  padding: 0;
+  list-style: none;
+}
+
+li {
+  display: grid;
+  grid-template: auto auto / auto auto;
+  align-items: center;
+  margin: 0;
+  font-size: 14px;
+  line-height: 1.2;
+  white-space: nowrap;
+  text-shadow: 0 1px 3px #000;
+}
+
+li.is-found { column-gap: 8px; margin-right: 7px; animation: found 1.6s ease-out }
+
+.swatch {
+  grid-row: span 2;
+  display: grid;
+  width: 26px;
+  height: 34px;
+  place-items: center;
+  border: 1px dashed #f0e4c470;
+  border-radius: 2px;
+  color: #f0e4c4b0;
+}
+
+.is-found .swatch { place-items: end stretch; border-style: solid; box-shadow: 0 0 0 1px #f0e4c450 }
+.title { align-self: end }
+.share { align-self: start; color: #d8c49a; font-size: 13px; font-variant-numeric: tabular-nums }
+
+@keyframes found {
+  from { filter: drop-shadow(0 0 12px #ffd966) brightness(1.8) }
+}
+
+/* With less room, each leaf is just its swatch and its share. */
+@media (max-width: 1179px), (max-height: 499px) {
+  .title, .verb { position: absolute; width: 1px; height: 1px; overflow: hidden; clip-path: inset(50%) }
+  .share { grid-row: span 2; align-self: center }
+  li.is-found { column-gap: 4px; margin-right: 0 }
+  .swatch { width: 18px; height: 24px }
+}
+
+@media (max-width: 439px) {
+  ol { gap: 4px }
+  li.is-found { column-gap: 3px }
+  .swatch { width: 14px; height: 20px }
+  .share { font-size: 11px }
+}
