@@ -62,7 +62,7 @@ test "the sponge darkens the page where it's pressed, until that dries" {
   expect color_at(tab, 420.0, 30.0).g < dry.g - 25 and color_at(tab, 600.0, 30.0) == elsewhere
 
   tab.set_frame_rate(10)
-  wait(20s)
+  wait(25s)
   expect color_at(tab, 420.0, 30.0) == dry
 }
 

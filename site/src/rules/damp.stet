@@ -14,7 +14,7 @@ pub const sponge_radius = 52.0
 // `soaked_water`.
 const most_water = 24.0
 const soaked_water = 12.0
-const water_a_second = 45.0
+const water_a_second = 80.0
 
 // From dry to soaked.
 pub type Dampness = Int where 0 <= it <= 100

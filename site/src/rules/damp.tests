@@ -5,7 +5,7 @@ fn dampness_at(damp: Damp, x: F64, y: F64) -> Dampness {
 test "the sponge soaks what's under it, and nothing else" {
   var damp = Damp()
   damp.soak(at(500.0, 100.0), 0.1)
-  expect dampness_at(damp, 500.0, 100.0) == 37
+  expect dampness_at(damp, 500.0, 100.0) == 66
   damp.soak(at(500.0, 100.0), 0.2)
   expect dampness_at(damp, 500.0, 100.0) == 100
   expect 0 < dampness_at(damp, 540.0, 100.0) < 100
