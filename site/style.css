@@ -92,6 +92,15 @@ footer button[aria-pressed="true"] { background: var(--cream); color: #3a2210 }
   text-shadow: 0 1px 3px #000, 0 0 10px #000, 0 0 18px #000;
 }
 
+.toasts { --toasts-inset: auto 16px 76px auto; width: 216px }
+
+.toast, dialog {
+  border: 1px solid #d9ab4580;
+  background: #24140a;
+  color: var(--cream);
+  font-size: 16px;
+}
+
 @media (max-width: 759px), (max-height: 499px) {
   h1 { font-size: 22px }
   .remark { font-size: 15px }
@@ -103,6 +112,7 @@ footer button[aria-pressed="true"] { background: var(--cream); color: #3a2210 }
 @media (max-width: 759px) and (min-height: 500px) {
   main > header { flex-direction: column; justify-content: center; gap: 12px; height: 108px; padding: 0 }
   main > footer { gap: 8px; height: 124px; padding: 0 12px 18px }
+  .toasts { --toasts-inset: auto 16px 132px auto }
 }
 
 @media (max-height: 499px) {

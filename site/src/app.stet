@@ -1,5 +1,6 @@
 import browser
 import widgets/dialog
+import widgets/toasts
 import ./art/wood
 import ./controls
 import ./ledger { Ledger }
@@ -37,5 +38,6 @@ view Page() {
       <controls.Extras/>
     </footer>
     <dialog.ConfirmDialog/>
+    <toasts.ToastList/>
   </main>
 }

@@ -1,7 +1,28 @@
 // The row of leaves at the top of the page, which names each one as it's found.
+import widgets/toasts
 import ./rules/leaves { Leaf }
 import ./rules/progress
 import ./session
+
+live oldest_found = Leaf.all.last_where(leaf => progress.is_found(session.desk.board, leaf))
+live is_sun_uncovered = progress.is_sun_uncovered(session.desk.board)
+
+// The leaves that a board opens with aren't news.
+task announce_leaves {
+  restart on session.boards_begun
+
+  loop {
+    known = @oldest_found
+    await until @oldest_found != known
+    if @oldest_found is some(leaf) { toasts.show("You’ve found the {leaf.title.lower_ascii()}.") }
+  }
+}
+
+task announce_sun {
+  run while @is_sun_uncovered
+
+  toasts.show("After all those centuries, the sun is awake.", duration: 12s)
+}
 
 pub view Ledger() {
   <ol aria-label="Pages, from the newest to the oldest">

@@ -21,3 +21,22 @@ fn percent(cells: Int) -> Int {
 pub fn is_found(board: Board, leaf: Leaf) -> Bool {
   Int(leaf) == 0 or board.peeled_count(Int(leaf) - 1) > 0
 }
+
+// The sun's eyes, nose and mouth are within this distance of the board's middle.
+const face_radius = 56.0
+
+// A speck or two may be left on its face.
+pub fn is_sun_uncovered(board: Board) -> Bool {
+  if not is_found(board, :gilded_board) { return false }
+  reach = grid.line_at(face_radius)
+  var specks = 0
+  for down in -reach..=reach {
+    for across in -reach..=reach {
+      spot = (grid.rows / 2 + down) * grid.columns + grid.columns / 2 + across
+      is_on_face = across * across + down * down <= reach * reach
+      if is_on_face and board.is_stuck(layer_count - 1, spot) { specks += 1 }
+    }
+  }
+
+  specks < 30
+}

@@ -27,3 +27,12 @@ test "the gilded board is as bare as the last page is peeled" {
   expect Leaf.all.map(leaf => percent_of(board, leaf)) == [10, 9, 8, 7, 6, 5, 5]
   expect is_found(board, :gilded_board)
 }
+
+test "the sun is uncovered once the last page is off its face, down to the mouth" {
+  (rows_peeled, is_uncovered) = each((135, false), (155, false), (164, true))
+  var board = Board()
+  for layer in 0..layer_count - 1 { peel(edit board, layer, 175 * 380) }
+  expect not is_sun_uncovered(board)
+  peel(edit board, layer_count - 1, rows_peeled * 380)
+  expect is_sun_uncovered(board) == is_uncovered
+}

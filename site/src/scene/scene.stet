@@ -1,5 +1,6 @@
 // Draws the desk on the page's canvas.
 import browser
+import ../art/leaves/gilded_board
 import ../art/pages
 import ../art/pen { Pen, blank, cast_shadow, draw_sheet, set_ink, stroke_line }
 import ../rules/board { Board }
@@ -7,6 +8,7 @@ import ../rules/camera
 import ../rules/desk { Desk }
 import ../rules/grid { board_height, board_width }
 import ../rules/pose { Pose }
+import ../rules/progress
 import ../rules/vector { Vector }
 import ./sponge { Sponge }
 import ./sprite { Sprite, Workbench }
@@ -39,6 +41,7 @@ pub fn Scene.draw(edit self, pen: Pen, desk: Desk) {
   pen.draw_image(@shadow.canvas, -100, -100, board_width + 200.0, board_height + 200.0)
   draw_sheet(pen, @stack.picture)
   @sponge.draw_damp(pen, desk.paste.damp)
+  if progress.is_sun_uncovered(desk.board) { gilded_board.wake(pen, desk.hand) }
   if desk.grasp is :scraping(nail) { draw_scratch(pen, nail.scratch) }
   for flap in desk.flaps { @draw_piece(pen, desk.board, flap.strip.piece, flap.pose()) }
   if desk.grasp is :studying and desk.held_scrap() is some(scrap) { @mark_hole(pen, scrap.piece) }

@@ -20,7 +20,7 @@ pub fn Sponge.new() -> Sponge {
 
 pub fn Sponge.draw_damp(self, pen: Pen, water: Damp) {
   if water.is_dry { return }
-  fill_stencil(@patches, [150, 118, 78], (column, row) => F64(water.of_patch(column, row)) * 0.0055)
+  fill_stencil(@patches, [150, 118, 78], (column, row) => F64(water.of_patch(column, row)) * 0.0045)
   pen.save()
   pen.global_composite_operation = :multiply
   pen.draw_image(

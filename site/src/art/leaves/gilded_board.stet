@@ -5,7 +5,7 @@ import ../../rules/grid { board_middle }
 import ../../rules/vector { Vector, at }
 import ../alphabet { arc, curve_through }
 import ../figures { dial, frame, spoke, star }
-import ../pen { Pen, circle, paint_shape, set_ink, stroke_circle, stroke_line }
+import ../pen { Pen, circle, fill_circle, paint_shape, set_ink, stroke_circle, stroke_line }
 import ../scribe { Scribe }
 
 const sun = board_middle
@@ -73,4 +73,37 @@ fn face(pen: Pen, gold: Str, bright: Str) {
 
   stroke_line(pen, arc(sun + at(0.0, 6.0), 38.0, pi * 0.28, pi * 0.44))
   stroke_line(pen, arc(sun + at(0.0, 32.0), 20.0, pi * 0.36, pi * 0.28))
+}
+
+// Once it's uncovered the sun shines, and opens its eyes to watch the hand.
+pub fn wake(pen: Pen, hand: Vector) {
+  pen.save()
+  for side in [-1.0, 1.0] { open_eye(pen, sun + at(30.0 * side, -10.0), hand) }
+  glow = pen.create_radial_gradient(sun.x, sun.y, 40, sun.x, sun.y, 260)
+  glow.add_color_stop(0, "rgb(255 190 70 / 0.08)")
+  glow.add_color_stop(0.2, "rgb(255 190 70 / 0.3)")
+  glow.add_color_stop(1, "rgb(255 190 70 / 0)")
+  pen.global_composite_operation = :screen
+  pen.fill_style = glow
+  circle(pen, sun, 260.0)
+  pen.fill()
+  pen.restore()
+}
+
+fn open_eye(pen: Pen, eye: Vector, hand: Vector) {
+  lids = Path2D()
+  lids.move_to(eye.x - 18.0, eye.y)
+  lids.quadratic_curve_to(eye.x, eye.y - 21.0, eye.x + 18.0, eye.y)
+  lids.quadratic_curve_to(eye.x, eye.y + 17.0, eye.x - 18.0, eye.y)
+  pen.save()
+  pen.fill_style = "#fffaea"
+  pen.fill(lids)
+  pen.clip(lids)
+  iris = eye + (hand - eye) * (6.0 / max(hand.distance_to(eye), 60.0))
+  fill_circle(pen, iris, 8.0, "#27447e")
+  fill_circle(pen, iris, 4.0, "#140c08")
+  fill_circle(pen, iris - 2.5, 1.6, "#fff")
+  pen.restore()
+  set_ink(pen, engraving, 2.0)
+  pen.stroke(lids)
 }
