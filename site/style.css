@@ -27,6 +27,7 @@ main > canvas {
 .wood { object-fit: cover }
 
 #desk { cursor: grab; touch-action: none }
+#desk:focus-visible { outline: 2px solid #d9ab4590; outline-offset: -4px }
 #desk.is-holding { cursor: grabbing }
 #desk.has-sponge { cursor: none }
 
@@ -80,6 +81,10 @@ footer button[aria-pressed="true"] { background: var(--cream); color: #3a2210 }
 
 .tools { grid-area: tools; display: flex; gap: 8px }
 .tools button { padding: 0 20px }
+.key { opacity: 0.7 }
+.key kbd kbd { border-color: currentcolor; background: none; color: inherit }
+.key kbd { color: inherit }
+
 .extras { grid-area: extras; display: flex; gap: 8px; justify-content: end }
 
 .remark {
@@ -91,6 +96,22 @@ footer button[aria-pressed="true"] { background: var(--cream); color: #3a2210 }
   text-align: center;
   text-shadow: 0 1px 3px #000, 0 0 10px #000, 0 0 18px #000;
 }
+
+/* The keys are listed while the keyboard is on the board. */
+#keys {
+  position: absolute;
+  inset: auto auto 72px 16px;
+  display: none;
+  margin: 0;
+  padding: 10px 14px;
+  border-radius: 8px;
+  background: #1c0f07e0;
+  font-size: 15px;
+  list-style: none;
+  pointer-events: none;
+}
+
+#desk:focus-visible ~ #keys { display: block }
 
 .toasts { --toasts-inset: auto 16px 76px auto; width: 216px }
 
@@ -105,6 +126,7 @@ footer button[aria-pressed="true"] { background: var(--cream); color: #3a2210 }
   h1 { font-size: 22px }
   .remark { font-size: 15px }
   .tools button { padding: 0 14px }
+  .key { display: none }
   .extras button, .sound { width: 42px; padding: 0 }
   .word { position: absolute; width: 1px; height: 1px; overflow: hidden; clip-path: inset(50%) }
 }
@@ -112,6 +134,7 @@ footer button[aria-pressed="true"] { background: var(--cream); color: #3a2210 }
 @media (max-width: 759px) and (min-height: 500px) {
   main > header { flex-direction: column; justify-content: center; gap: 12px; height: 108px; padding: 0 }
   main > footer { gap: 8px; height: 124px; padding: 0 12px 18px }
+  #keys { bottom: 132px }
   .toasts { --toasts-inset: auto 16px 132px auto }
 }
 

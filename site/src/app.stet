@@ -3,11 +3,12 @@ import widgets/dialog
 import widgets/toasts
 import ./art/wood
 import ./controls
+import ./keys
 import ./ledger { Ledger }
 import ./session
 
 view Page() {
-  <main class="dark">
+  <main class="dark" on.keydown={keys.choose_tool(event)}>
     <canvas
       class="wood"
       width="1600"
@@ -18,8 +19,10 @@ view Page() {
     <canvas
       id="desk"
       key={session.boards_begun}
-      role="img"
+      role="application"
+      tabindex="0"
       aria-label="The board of pasted pages"
+      aria-describedby="keys"
       class.has-sponge={session.desk.tool == :sponge}
       class.is-holding={session.desk.grasp is not :open}
       on.mount={await session.animate(element)}
@@ -27,6 +30,11 @@ view Page() {
       on.pointermove={session.follow(event)}
       on.pointerup={session.release(event)}
       on.pointercancel={session.cancel(event)}
+      // The focus, and so the list of keys, is kept for those who come by the keyboard.
+      on.mousedown={event.prevent_default()}
+      on.keydown={keys.press(event)}
+      on.keyup={keys.release(event)}
+      on.blur={keys.leave()}
     ></canvas>
     <header>
       <h1>"Peel the Old Pages"</h1>
@@ -37,6 +45,7 @@ view Page() {
       <controls.Tools/>
       <controls.Extras/>
     </footer>
+    <keys.Help/>
     <dialog.ConfirmDialog/>
     <toasts.ToastList/>
   </main>

@@ -1,6 +1,8 @@
 // The buttons along the bottom of the desk.
 import icons { Icon }
 import widgets/dialog
+import widgets/shortcuts
+import ./keys
 import ./rules/desk { Tool }
 import ./session
 
@@ -12,8 +14,13 @@ pub view Tools() {
 }
 
 view ToolButton(tool: Tool, children: view()) {
-  <button aria-pressed={session.desk.tool == tool} on.click={session.take_up(tool)}>
+  <button
+    aria-pressed={session.desk.tool == tool}
+    aria-keyshortcuts={keys.key_for(tool)}
+    on.click={session.take_up(tool)}
+  >
     children()
+    <span class="key" aria-hidden="true"><shortcuts.KeyCaps keys={keys.key_for(tool)}/></span>
   </button>
 }
 

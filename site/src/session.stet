@@ -4,16 +4,21 @@ import router
 import ./rules/camera
 import ./rules/desk { Tool }
 import ./rules/opening
-import ./rules/vector { at }
-import ./scene/scene { Scene }
+import ./rules/vector { Vector, at }
+import ./scene/scene { Scene, draw_fingertip }
 
 pub var desk = opening.picked_at(seed_in_address() else random_seed())
 
 // Each board gets a canvas and pictures of its own.
 pub var boards_begun = 1
 
-// The pointer that's down. Any others are ignored until it lifts.
-var working_pointer: Int? = none
+type Holder = pointer(id: Int) | keys
+
+// What has closed the hand. Other pointers are ignored until it opens.
+var holder: Holder? = none
+
+// While the keys move the hand, there's no cursor to show where it is, so it's drawn.
+var is_led_by_keys = false
 
 // Whether something has happened that the canvas doesn't show yet.
 var is_stale = true
@@ -30,37 +35,65 @@ pub fn begin_new_board() {
 }
 
 pub fn press(event: PointerEvent) {
-  if event.button != 0 or @working_pointer is not none { return }
+  if event.button != 0 or @holder is some(:pointer(_)) { return }
+  let_go()
   follow(event)
-  @working_pointer = event.id
+  @holder = :pointer(event.id)
   @desk.press()
 }
 
 pub fn follow(event: PointerEvent) {
-  if @working_pointer is some(id) and id != event.id { return }
+  if @holder is some(holder) and holder != :pointer(event.id) { return }
   @desk.point_at(camera.fitted_to(event.width, event.height).to_desk(at(event.x, event.y)))
+  @is_led_by_keys = false
   @is_stale = true
 }
 
 pub fn release(event: PointerEvent) {
-  if @working_pointer != event.id { return }
+  if @holder != some(:pointer(event.id)) { return }
   follow(event)
   @desk.release()
-  @working_pointer = none
+  @holder = none
 }
 
 pub fn cancel(event: PointerEvent) {
-  if @working_pointer == event.id { let_go() }
+  if @holder == some(:pointer(event.id)) { let_go() }
+}
+
+pub fn nudge(by: Vector) {
+  if @holder is some(:pointer(_)) { return }
+  @desk.nudge(by)
+  @is_led_by_keys = true
+  @is_stale = true
+}
+
+// A key closes the hand, and the same key opens it.
+pub fn toggle_grasp() {
+  if @holder is some(:pointer(_)) { return }
+  nudge(Vector {})
+  if @desk.grasp is :open {
+    @desk.press()
+    @holder = :keys
+  } else {
+    let_go()
+  }
+}
+
+pub fn leave_keys() {
+  if @holder == some(:keys) { let_go() }
+  @is_led_by_keys = false
+  @is_stale = true
 }
 
 pub fn take_up(tool: Tool) {
   @desk.take_up(tool)
+  if @desk.grasp is :open { @holder = none }
   @is_stale = true
 }
 
 fn let_go() {
   @desk.let_go()
-  @working_pointer = none
+  @holder = none
   @is_stale = true
 }
 
@@ -89,6 +122,7 @@ pub fn animate(canvas: HTMLCanvasElement) {
       fit = camera.fitted_to(F64(canvas.client_width), F64(canvas.client_height))
       @desk.fit_to(fit.in_view)
       scene.draw(pen, @desk)
+      if @is_led_by_keys { draw_fingertip(pen, @desk) }
       @is_stale = false
       now = await Window.next_frame()
       if @desk.is_still() and not @is_stale { break }

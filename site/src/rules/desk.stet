@@ -16,8 +16,8 @@ import ./vector { Area, Vector, at, easing, ramp }
 const creeping_speed = 80.0
 const yanking_speed = 1400.0
 
-// A finger needn't land exactly on a thin piece.
-const near_misses = [at(0.0, 0.0), at(9.0, 0.0), at(-9.0, 0.0), at(0.0, 9.0), at(0.0, -9.0)]
+// A finger may miss a thin piece, or the tip of a corner, by this many cells.
+const finger_reach = 7
 
 // The briefest touch of the sponge counts as this long.
 const dab_seconds = 0.15
@@ -77,6 +77,12 @@ pub fn Desk.take_up(edit self, tool: Tool) {
 pub fn Desk.point_at(edit self, point: Vector) {
   @pointer = point
   if @grasp is :open { @hand = point }
+}
+
+// Moves the pointer from where it is, but not out of view.
+pub fn Desk.nudge(edit self, by: Vector) {
+  (to, low, high) = (@pointer + by, @in_view.low, @in_view.high)
+  @point_at(at(to.x.clamp(low.x, high.x), to.y.clamp(low.y, high.y)))
 }
 
 pub fn Desk.press(edit self) {
@@ -204,6 +210,7 @@ fn Desk.flap_under_hand(self) -> Size? {
 
 fn Desk.is_under_hand(self, piece: Size, pose: Pose) -> Bool {
   layer = @board.pieces[piece].layer
-  origins = near_misses.flat_map(miss => pose.origins_of(@hand + miss))
-  origins.filter_map(grid.spot_at).any(spot => @board.taker(layer, spot) == piece)
+  pose.origins_of(@hand).any(origin => {
+    grid.spots_around(origin, finger_reach).any(spot => @board.taker(layer, spot) == piece)
+  })
 }

@@ -41,6 +41,19 @@ pub fn neighbors_of(spot: Spot) -> List<Spot> {
   })
 }
 
+// The spots in a square that reaches this many cells to each side of a point.
+pub fn spots_around(point: Vector, reach: Int) -> List<Spot> {
+  (column, row) = (line_at(point.x), line_at(point.y))
+  var spots = List<Spot>()
+  for down in -reach..=reach {
+    for across in -reach..=reach {
+      spots.push(spot_in(column + across, row + down) else continue)
+    }
+  }
+
+  spots
+}
+
 // How far a point is inside the board's nearest side. It's negative outside.
 pub fn depth_inside(point: Vector) -> F64 {
   min(min(point.x, board_width - point.x), min(point.y, board_height - point.y))
@@ -49,4 +62,5 @@ pub fn depth_inside(point: Vector) -> F64 {
 expect spot_at(at(-0.1, 5.0)) is none and spot_at(at(760.0, 5.0)) is none
 expect spot_at(at(5.0, 3.0)) == 382 and center_of(382) == at(5.0, 3.0)
 expect neighbors_of(379) == [378, 759]
+expect spots_around(at(-1.0, 0.0), 1) == [0, 380]
 expect depth_inside(at(750.0, 100.0)) == 10.0

@@ -45,15 +45,9 @@ fn Nail.dig(edit self, board: Board) -> Spot? {
 
 // The nearest exposed cell at an edge that faces the nail as it moves along `heading`.
 fn edge_near(board: Board, position: Vector, heading: Vector) -> Spot? {
-  (column, row) = (grid.line_at(position.x), grid.line_at(position.y))
-  var edges = List<Spot>()
-  for down in -reach..=reach {
-    for across in -reach..=reach {
-      spot = grid.spot_in(column + across, row + down) else continue
-      is_reached = (grid.center_of(spot) - position).dot(heading) < stride
-      if is_reached and faces(board, spot, heading) { edges.push(spot) }
-    }
-  }
+  edges = grid.spots_around(position, reach).filter(spot => {
+    (grid.center_of(spot) - position).dot(heading) < stride and faces(board, spot, heading)
+  })
 
   edges.min_by(spot => grid.center_of(spot).distance_to(position))
 }

@@ -1,6 +1,6 @@
 // How far the peeling has got.
 import ./board { Board }
-import ./grid { layer_count, spot_count }
+import ./grid { board_middle, layer_count, spot_count }
 import ./leaves { Leaf }
 
 // The share of a leaf that has been peeled away. For the gilded board it's the share that's bare.
@@ -28,15 +28,10 @@ const face_radius = 56.0
 // A speck or two may be left on its face.
 pub fn is_sun_uncovered(board: Board) -> Bool {
   if not is_found(board, :gilded_board) { return false }
-  reach = grid.line_at(face_radius)
-  var specks = 0
-  for down in -reach..=reach {
-    for across in -reach..=reach {
-      spot = (grid.rows / 2 + down) * grid.columns + grid.columns / 2 + across
-      is_on_face = across * across + down * down <= reach * reach
-      if is_on_face and board.is_stuck(layer_count - 1, spot) { specks += 1 }
-    }
-  }
+  specks = grid.spots_around(board_middle, grid.line_at(face_radius)).count(spot => {
+    is_on_face = grid.center_of(spot).distance_to(board_middle) <= face_radius
+    is_on_face and board.is_stuck(layer_count - 1, spot)
+  })
 
   specks < 30
 }

@@ -2,7 +2,7 @@
 import browser
 import ../art/leaves/gilded_board
 import ../art/pages
-import ../art/pen { Pen, blank, cast_shadow, draw_sheet, set_ink, stroke_line }
+import ../art/pen { Pen, blank, cast_shadow, draw_sheet, set_ink, stroke_circle, stroke_line }
 import ../rules/board { Board }
 import ../rules/camera
 import ../rules/desk { Desk }
@@ -71,6 +71,15 @@ fn Scene.draw_piece(edit self, pen: Pen, board: Board, piece: Size, pose: Pose) 
   if edit @sprites.get(piece) is some(sprite) {
     sprite.update(board, piece, @pages[board.pieces[piece].layer], pose, @bench)
     sprite.draw(pen)
+  }
+}
+
+// A ring that tightens as the hand closes. The sponge needs none.
+pub fn draw_fingertip(pen: Pen, desk: Desk) {
+  if desk.tool == :sponge { return }
+  for (color, width) in [("#24140a", 6.0), ("#ffd966", 3.0)] {
+    set_ink(pen, color, width)
+    stroke_circle(pen, desk.hand, if desk.grasp is :open { 14.0 } else { 7.0 })
   }
 }
 

@@ -59,7 +59,7 @@ fn island(edit scribe: Scribe, center: Vector, radius: F64) {
   }
 
   set_ink(pen, scribe.leaf.ink, 1.1)
-  paint_shape(pen, coast, "#ded6a4")
+  paint_shape(pen, coast, "#c8c582")
   pen.line_width = 0.7
   for i in 0..(radius / 8.0).to_int_clamped(0, 12) - 3 {
     peak = center + at(scribe.dice.between(-0.45, 0.45) * radius, F64(i) * 4.5 - radius * 0.5)
