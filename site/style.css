@@ -57,7 +57,7 @@ main > footer {
   position: absolute;
   inset: auto 0 0;
   display: grid;
-  grid-template: "hint hint hint" 1fr "sound tools extras" auto / 1fr auto 1fr;
+  grid-template: "hint hint hint" 1fr "sound tools new" auto / 1fr auto 1fr;
   align-items: center;
   gap: 4px 12px;
   height: 104px;
@@ -85,7 +85,8 @@ footer button[aria-pressed="true"] { background: var(--cream); color: #3a2210 }
 .key kbd kbd { border-color: currentcolor; background: none; color: inherit }
 .key kbd { color: inherit }
 
-.extras { grid-area: extras; display: flex; gap: 8px; justify-content: end }
+.sound { grid-area: sound; justify-self: start; padding: 0 18px }
+.new-board { grid-area: new; justify-self: end; padding: 0 18px }
 
 .remark {
   grid-area: hint;
@@ -127,7 +128,7 @@ footer button[aria-pressed="true"] { background: var(--cream); color: #3a2210 }
   .remark { font-size: 15px }
   .tools button { padding: 0 14px }
   .key { display: none }
-  .extras button, .sound { width: 42px; padding: 0 }
+  .new-board, .sound { width: 42px; padding: 0 }
   .word { position: absolute; width: 1px; height: 1px; overflow: hidden; clip-path: inset(50%) }
 }
 
@@ -140,5 +141,5 @@ footer button[aria-pressed="true"] { background: var(--cream); color: #3a2210 }
 
 @media (max-height: 499px) {
   main > header { gap: 8px; height: 44px; padding: 0 12px }
-  main > footer { grid-template: "sound tools hint extras" 1fr / auto auto 1fr auto; height: 52px; padding: 0 12px }
+  main > footer { grid-template: "sound tools hint new" 1fr / auto auto 1fr auto; height: 52px; padding: 0 12px }
 }

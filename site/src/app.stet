@@ -42,8 +42,9 @@ view Page() {
     </header>
     <footer>
       <p class="remark" role="status">{session.desk.remark.text}</p>
+      <controls.Sound/>
       <controls.Tools/>
-      <controls.Extras/>
+      <controls.NewBoard/>
     </footer>
     <keys.Help/>
     <dialog.ConfirmDialog/>

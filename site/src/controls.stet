@@ -5,6 +5,7 @@ import widgets/shortcuts
 import ./keys
 import ./rules/desk { Tool }
 import ./session
+import ./speaker
 
 pub view Tools() {
   <div class="tools" role="group" aria-label="Tool">
@@ -24,15 +25,24 @@ view ToolButton(tool: Tool, children: view()) {
   </button>
 }
 
-pub view Extras() {
-  <div class="extras">
-    <button on.click={await offer_new_board()}>
-      <Icon name={icons.book_plus}/><span class="word">"New board"</span>
-    </button>
-  </div>
+pub view Sound() {
+  <button class="sound" on.click={speaker.toggle_muting()}>
+    <Icon name={if speaker.is_muted { icons.volume_x } else { icons.volume_2 }}/>
+    <span class="word">
+      if speaker.is_muted { "Sound is off" } else { "Sound is on" }
+    </span>
+  </button>
 }
 
-fn offer_new_board() {
+pub view NewBoard() {
+  <button class="new-board" on.click={offer_new_board()}>
+    <Icon name={icons.book_plus}/><span class="word">"New board"</span>
+  </button>
+}
+
+action offer_new_board() {
+  skip if running
+
   detail = "This one will be cleared away, with all of its scraps."
   if await dialog.confirm(
     "Begin a new board?",

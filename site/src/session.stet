@@ -4,8 +4,10 @@ import router
 import ./rules/camera
 import ./rules/desk { Tool }
 import ./rules/opening
+import ./rules/rustle
 import ./rules/vector { Vector, at }
 import ./scene/scene { Scene, draw_fingertip }
+import ./speaker
 
 pub var desk = opening.picked_at(seed_in_address() else random_seed())
 
@@ -40,6 +42,7 @@ pub fn press(event: PointerEvent) {
   follow(event)
   @holder = :pointer(event.id)
   @desk.press()
+  speaker.wake()
 }
 
 pub fn follow(event: PointerEvent) {
@@ -54,6 +57,7 @@ pub fn release(event: PointerEvent) {
   follow(event)
   @desk.release()
   @holder = none
+  speaker.wake()
 }
 
 pub fn cancel(event: PointerEvent) {
@@ -74,6 +78,7 @@ pub fn toggle_grasp() {
   if @desk.grasp is :open {
     @desk.press()
     @holder = :keys
+    speaker.wake()
   } else {
     let_go()
   }
@@ -112,24 +117,36 @@ task redraw_on_resizing {
   }
 }
 
+// Draws frames for as long as anything is moving, and then sleeps until something happens.
 pub fn animate(canvas: HTMLCanvasElement) {
   pen = canvas.get_context("2d") else return
   var scene = Scene(@desk)
   loop {
     await until @is_stale
     var last_frame = await Window.next_frame()
-    loop {
-      fit = camera.fitted_to(F64(canvas.client_width), F64(canvas.client_height))
-      @desk.fit_to(fit.in_view)
-      scene.draw(pen, @desk)
-      if @is_led_by_keys { draw_fingertip(pen, @desk) }
-      @is_stale = false
+    while @is_stale {
+      draw(edit scene, pen)
+      @is_stale = not @desk.is_still()
       now = await Window.next_frame()
-      if @desk.is_still() and not @is_stale { break }
 
       // A hidden tab gets no frames, so a long gap counts as a short one.
-      @desk.advance(min(now - last_frame, 100.0) / 1000.0)
+      advance(min(now - last_frame, 100.0) / 1000.0)
       last_frame = now
     }
   }
+}
+
+fn draw(edit scene: Scene, pen: CanvasRenderingContext2D) {
+  fit = camera.fitted_to(F64(pen.canvas.client_width), F64(pen.canvas.client_height))
+  @desk.fit_to(fit.in_view)
+  scene.draw(pen, @desk)
+  if @is_led_by_keys { draw_fingertip(pen, @desk) }
+}
+
+fn advance(seconds: F64) {
+  if seconds <= 0.0 { return }
+  before = @desk.board.loose_count()
+  @desk.advance(seconds)
+  peel_rate = F64(@desk.board.loose_count() - before) / seconds
+  speaker.play(rustle.of(@desk.grasp, @desk.haste(), peel_rate))
 }

@@ -142,3 +142,6 @@ pub fn Board.tear_away(edit self, number: Size) {
 pub fn Board.peeled_count(self, layer: Layer) -> Int {
   @pieces.sum(piece => if piece.layer == layer { piece.spots.size } else { 0 })
 }
+
+// The same for all of the layers together.
+pub fn Board.loose_count(self) -> Int { @pieces.sum(piece => piece.spots.size) }
