@@ -98,3 +98,19 @@ test "a new board is only begun if that's confirmed" {
   pull(tab, (0.0, 271.0), (100.0, 271.0), 3)
   expect is_sea(color_at(tab, 10.0, 271.0))
 }
+
+// The big flower has a blue eye among red and yellow petals, 200 from the page's right side.
+test "the underside of a flap shows its ink mirrored, and paler" {
+  set_time_limit(2m)
+  tab = open_desk()
+  on_face = color_at(tab, 560.0, 100.0)
+  pull(tab, (760.0, 100.0), (240.0, 100.0), 26)
+
+  // The page's right side is now on the left, under the pointer.
+  mirrored = color_at(tab, 444.0, 100.0)
+  expect on_face.b > on_face.r and mirrored.b > mirrored.r - 10 and mirrored.r > on_face.r + 50
+  petal = color_at(tab, 400.0, 100.0)
+  expect petal.r > petal.g + 40
+  margin = color_at(tab, 262.0, 100.0)
+  expect margin.g > 180 and margin.b < margin.r
+}

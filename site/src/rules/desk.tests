@@ -210,3 +210,36 @@ test "whatever the hand does, each piece is a flap or a scrap" (any_seed: u32, s
   desk.advance(30.0)
   expect desk.is_still() and desk.flaps.all(flap => not flap.strip.is_free(desk.board))
 }
+
+// The exposed cell that's highest in the stack.
+fn highest_cell(desk: Desk) -> Vector? {
+  for layer in 0..grid.layer_count {
+    if desk.board.peeled_count(layer) == grid.spot_count { continue }
+    for spot in 0..grid.spot_count {
+      if desk.board.is_stuck(layer, spot) { return grid.center_of(spot) }
+    }
+  }
+
+  none
+}
+
+test "with enough water, the whole board can be peeled bare by hand" {
+  set_time_limit(5m)
+  var desk = Desk(seed)
+  for x in 0..=760 by 38 {
+    for y in 0..=540 by 36 { desk.paste.damp.soak(at(F64(x), F64(y)), 1.0) }
+  }
+
+  // These are flicks, so no time passes for the water to dry in.
+  var flicks = 0
+  while highest_cell(desk) is some(cell) {
+    flicks += 1
+    expect flicks < 1000
+    press_at(edit desk, cell - at(5.0, 0.0))
+    desk.point_at(cell + at(2000.0, 400.0))
+    desk.release()
+    desk.scraps.clear()
+  }
+
+  expect desk.flaps.is_empty() and desk.board.loose_count() == 6 * 380 * 270
+}

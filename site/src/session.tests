@@ -1,0 +1,81 @@
+// Gestures that are interrupted, or that overlap.
+import test_tabs { BrowserTab, css, open_blank_tab, wait }
+import ./helpers { canvas, color_at, is_sea, open_desk, point_at, pull }
+
+with test_tabs
+
+fn open_touch_screen(width: Int, height: Int) -> BrowserTab {
+  tab = open_blank_tab()
+  tab.add_touch_screen()
+  tab.resize(width, height)
+  tab.set_frame_rate(20)
+  tab.visit("/?board=2")
+  wait(100ms)
+  tab
+}
+
+// The board's left side is at 260 pixels, and its middle is 377 down.
+test "a second finger can't move a flap or drop it, and a canceled touch lets go" {
+  set_time_limit(2m)
+  tab = open_touch_screen(1280, 780)
+  tab.finger_down(canvas(), 260.0, 377.0)
+  tab.finger_move(canvas(), 360.0, 377.0)
+  wait(300ms)
+  tab.finger_down(canvas(), 700.0, 377.0, finger: 2)
+  tab.finger_move(canvas(), 900.0, 377.0, finger: 2)
+  tab.finger_up(finger: 2)
+  wait(300ms)
+  expect is_sea(color_at(tab, 35.0, 271.0)) and not is_sea(color_at(tab, 120.0, 271.0))
+  expect tab.count(css(".is-holding")) == 1
+
+  tab.cancel_touch()
+  expect tab.count(css(".is-holding")) == 0
+  tab.finger_down(canvas(), 340.0, 377.0)
+  tab.finger_move(canvas(), 560.0, 377.0)
+  wait(300ms)
+  expect is_sea(color_at(tab, 120.0, 271.0))
+}
+
+test "changing tools in the middle of a pull drops the flap where it is" {
+  set_time_limit(2m)
+  tab = open_desk()
+  pull(tab, (0.0, 271.0), (150.0, 271.0), 5)
+  shares = tab.texts(css(".share"))
+  tab.press("s")
+  point_at(tab, 600.0, 271.0)
+  wait(200ms)
+  tab.pointer_up()
+  expect tab.texts(css(".share")) == shares and tab.count(css(".is-holding")) == 0
+}
+
+test "resizing the window in the middle of a pull doesn't yank the flap" {
+  set_time_limit(2m)
+  tab = open_desk()
+  pull(tab, (0.0, 271.0), (150.0, 271.0), 5)
+  shares = tab.texts(css(".share"))
+  tab.resize(800, 600)
+  wait(100ms)
+  tab.point_at(canvas(), 700.0, 300.0)
+  wait(200ms)
+  expect tab.texts(css(".share")) == shares and tab.count(css(".is-holding")) == 0
+}
+
+test "the controls fit a phone, whichever way it's held" {
+  set_time_limit(2m)
+  (width, height) = each((360, 740), (740, 360))
+  tab = open_touch_screen(width, height)
+  boxes = tab.bounding_boxes(css("h1, header ol, .remark, footer button"))
+  expect boxes.size == 7
+  for i, box in boxes {
+    expect box.x >= 0.0 and box.x + box.width <= F64(width)
+    expect box.y >= 0.0 and box.y + box.height <= F64(height)
+    expect not boxes[..i].any(other => other.overlaps(box))
+  }
+}
+
+test "an address with a nonsense board number still gives a board" {
+  set_time_limit(2m)
+  tab = open_blank_tab()
+  tab.visit("/?board=-3")
+  expect tab.texts(css(".title")).size == 3
+}
