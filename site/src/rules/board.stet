@@ -38,6 +38,12 @@ pub type Board { holes: List<List<Size?>>, pub readonly pieces: List<Piece> }
       every earlier in 0..later { piece.spots[earlier] != piece.spots[later] }
     }
   }
+  // So counting a layer's pieces is as good as counting its holes.
+  claim every layer in 0..layer_count {
+    @holes[layer].count(hole => hole is not none) == @pieces.sum(piece => piece.size_in(layer))
+  }
+
+fn Piece.size_in(self, layer: Int) -> Int { if @layer == layer { @spots.size } else { 0 } }
 
 pub fn Board.new() -> Board {
   claim result.pieces.is_empty()
@@ -140,7 +146,9 @@ pub fn Board.tear_away(edit self, number: Size) {
 
 // How many of a layer's cells are no longer stuck.
 pub fn Board.peeled_count(self, layer: Layer) -> Int {
-  @pieces.sum(piece => if piece.layer == layer { piece.spots.size } else { 0 })
+  claim result == @holes[layer].count(hole => hole is not none)
+
+  @pieces.sum(piece => piece.size_in(layer))
 }
 
 // The same for all of the layers together.
