@@ -76,6 +76,7 @@ test "the ledger and the remark follow a pull" {
   // The hole is some 165 by 100, which is 4% of a page of 760 by 540.
   pull(tab, (0.0, 271.0), (300.0, 271.0), 15)
   expect tab.texts(css(".share")) == ["13% peeled", "2% peeled", "0% peeled"]
+  expect tab.attribute(css("li:first-child .swatch span"), "style")?.contains("height: 87%") == true
   expect tab.has_text(css(".remark"), "Pull slowly")
   tab.pointer_up()
   expect tab.has_text(css(".remark"), "still attached")

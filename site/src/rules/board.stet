@@ -43,7 +43,9 @@ pub type Board { holes: List<List<Size?>>, pub readonly pieces: List<Piece> }
     @holes[layer].count(hole => hole is not none) == @pieces.sum(piece => piece.size_in(layer))
   }
 
-fn Piece.size_in(self, layer: Int) -> Int { if @layer == layer { @spots.size } else { 0 } }
+fn Piece.size_in(self, layer: Int) -> Int {
+  if @layer == layer { @spots.size } else { 0 }
+}
 
 pub fn Board.new() -> Board {
   claim result.pieces.is_empty()
