@@ -115,3 +115,10 @@ test "the underside of a flap shows its ink mirrored, and paler" {
   margin = color_at(tab, 262.0, 100.0)
   expect margin.g > 180 and margin.b < margin.r
 }
+
+test "each scrap on the desk is cut from its own page" {
+  set_time_limit(2m)
+  tab = open_desk()
+  (herbal, sea_chart) = (color_at(tab, -110.0, 470.0), color_at(tab, 918.0, 92.0))
+  expect herbal.a == 255 and not is_sea(herbal) and is_sea(sea_chart)
+}

@@ -79,3 +79,24 @@ test "an address with a nonsense board number still gives a board" {
   tab.visit("/?board=-3")
   expect tab.texts(css(".title")).size == 3
 }
+
+test "the right button does nothing" {
+  set_time_limit(2m)
+  tab = open_desk()
+  dry = color_at(tab, 380.0, 284.0)
+  tab.press("s")
+  tab.right_click(canvas())
+  tab.press("f")
+  wait(100ms)
+  expect color_at(tab, 380.0, 284.0) == dry
+}
+
+test "going to another tab lets go" {
+  set_time_limit(2m)
+  tab = open_desk()
+  pull(tab, (0.0, 271.0), (100.0, 271.0), 2)
+  expect tab.count(css(".is-holding")) == 1
+  tab.hide()
+  tab.show()
+  expect tab.count(css(".is-holding")) == 0
+}

@@ -243,3 +243,30 @@ test "with enough water, the whole board can be peeled bare by hand" {
 
   expect desk.flaps.is_empty() and desk.board.loose_count() == 6 * 380 * 270
 }
+
+test "a strip doesn't jump as it comes free" {
+  var desk = Desk(seed)
+  press_at(edit desk, at(0.0, 271.0))
+  glide(edit desk, at(300.0, 271.0), 300.0)
+  flap = desk.flaps[0]
+  as_scrap = Scrap(desk.board, flap).pose
+  for point in [at(280.0, 271.0), at(230.0, 250.0), at(240.0, 300.0)] {
+    origin = as_scrap.origins_of(point)[0]
+    expect flap.pose().origins_of(point).any(other => other.distance_to(origin) < 8.0)
+  }
+}
+
+test "the desk keeps the latest sixty scraps" {
+  var desk = Desk(seed)
+  for turn in 0..90 {
+    start = at(20.0 + 48.0 * F64(turn % 15), -5.0)
+    press_at(edit desk, start)
+    desk.point_at(start + at(0.0, 2000.0))
+    desk.release()
+    settle(edit desk)
+  }
+
+  count = desk.board.pieces.size
+  expect count > 60 and desk.flaps.is_empty()
+  expect desk.scraps.map(scrap => scrap.piece) == List.filled_by(60, i => count - 60 + i)
+}
