@@ -31,3 +31,33 @@ right = """["blur"])
     let_go()"""
 wrong = """["blur"])"""
 test = "another tab"
+
+["every board has the paste of board 2"]
+file = "rules/paste.stet"
+right = "u64(@seed) * 16"
+wrong = "u64(2) * 16"
+test = "every board has its own paste"
+
+["every board has the stubborn patches of board 2"]
+file = "rules/paste.stet"
+right = "seed: seed + 1"
+wrong = "seed: 33 + u64(layer) * 2"
+test = "every board has its own paste"
+
+["every page has the same paste"]
+file = "rules/paste.stet"
+right = "u64(layer) * 2"
+wrong = "u64(layer) * 0"
+test = "every page of a board has its own paste"
+
+["every board has the writing of board 2"]
+file = "art/pages.stet"
+right = "Dice(paste.seed, Int(leaf))"
+wrong = "Dice(2, Int(leaf))"
+test = "an address repeats its board"
+
+["a new board is the last one again"]
+file = "session.stet"
+right = "@desk = opening.picked_at(random_seed())"
+wrong = "@desk = opening.picked_at(@desk.paste.seed)"
+test = "wasn't seen before"

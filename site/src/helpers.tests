@@ -3,11 +3,11 @@ import test_tabs { BrowserTab, TestColor, css, open_blank_tab, wait }
 
 pub fn canvas() -> Text { css("#desk") }
 
-pub fn open_desk() -> BrowserTab {
+pub fn open_desk(address: Str = "/?board=2") -> BrowserTab {
   tab = open_blank_tab()
   tab.resize(1280, 780)
   tab.set_frame_rate(20)
-  tab.visit("/?board=2")
+  tab.visit(address)
   wait(100ms)
   tab
 }
@@ -33,3 +33,9 @@ pub fn pull(tab: BrowserTab, from: (F64, F64), to: (F64, F64), frames: Int) {
 
 // The herbal is cream or brown, and the sea under it is green.
 pub fn is_sea(color: TestColor) -> Bool { color.a == 255 and color.g > color.r }
+
+// The greatest difference in any one of red, green, blue and opacity.
+pub fn difference(first: TestColor, second: TestColor) -> Int {
+  gaps = [first.r - second.r, first.g - second.g, first.b - second.b, first.a - second.a]
+  gaps.map(gap => gap.abs()).max() else 0
+}

@@ -1,6 +1,6 @@
-// Gestures that are interrupted, or that overlap.
-import test_tabs { BrowserTab, css, open_blank_tab, wait }
-import ./helpers { canvas, color_at, is_sea, open_desk, point_at, pull }
+// Which board is begun, and gestures that are interrupted or that overlap.
+import test_tabs { BrowserTab, TestColor, css, open_blank_tab, wait }
+import ./helpers { canvas, color_at, difference, is_sea, open_desk, point_at, pull }
 
 with test_tabs
 
@@ -99,4 +99,42 @@ test "going to another tab lets go" {
   tab.hide()
   tab.show()
   expect tab.count(css(".is-holding")) == 0
+}
+
+// The colors along a line of the herbal's writing.
+fn writing_on(tab: BrowserTab) -> List<TestColor> {
+  List.filled_by(200, i => color_at(tab, 100.0 + F64(i), 274.0))
+}
+
+// The parchment's grain varies too, but only ink makes this much difference.
+fn is_other_writing(first: [TestColor], second: [TestColor]) -> Bool {
+  List.filled_by(first.size, i => difference(first[i], second[i])).count(gap => gap > 60) > 20
+}
+
+test "an address repeats its board, and another board has other writing and tears otherwise" {
+  set_time_limit(2m)
+  tab = open_desk()
+  (writing, shares) = (writing_on(tab), tab.texts(css(".share")))
+  tab.reload()
+  wait(100ms)
+  expect writing_on(tab) == writing and tab.texts(css(".share")) == shares
+
+  tab.visit("/?board=3")
+  wait(100ms)
+  expect is_other_writing(writing_on(tab), writing) and tab.texts(css(".share")) != shares
+}
+
+test "a reload and the button each begin a board that wasn't seen before" {
+  set_time_limit(2m)
+  tab = open_desk(address: "/")
+  first = writing_on(tab)
+  tab.reload()
+  wait(100ms)
+  second = writing_on(tab)
+  tab.click("New board")
+  tab.click("Begin")
+  wait(200ms)
+  third = writing_on(tab)
+  expect is_other_writing(first, second)
+  expect is_other_writing(first, third) and is_other_writing(second, third)
 }

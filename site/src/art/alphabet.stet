@@ -188,3 +188,10 @@ test "every letter keeps near its own place on the line" (hand: Hand, seed: u32)
     expect -0.5 < point.x < letter.width + 0.5 and -2.4 < point.y < 1.4
   }
 }
+
+test "every board has its own alphabets" (hand: Hand, seed: u32, other_seed: u32) {
+  var dice = Dice(seed, 0), other_dice = Dice(other_seed, 0)
+  letters = List.filled_by(24, _ => invent_letter(hand, edit dice))
+  others = List.filled_by(24, _ => invent_letter(hand, edit other_dice))
+  expect (letters == others) == (seed == other_seed)
+}
