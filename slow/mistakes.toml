@@ -61,3 +61,21 @@ file = "session.stet"
 right = "@desk = opening.picked_at(random_seed())"
 wrong = "@desk = opening.picked_at(@desk.paste.seed)"
 test = "wasn't seen before"
+
+["patches reach one cell past a change"]
+file = "scene/stack.stet"
+right = "const reach = 14"
+wrong = "const reach = 1"
+test = "painted afresh"
+
+["patches stop short of a change's shadow"]
+file = "scene/stack.stet"
+right = "..]).grown(reach))"
+wrong = "..]).grown(1))"
+test = "painted afresh"
+
+["patches look no further than they paint"]
+file = "scene/stack.stet"
+right = "region.grown(reach)"
+wrong = "region"
+test = "painted afresh"

@@ -25,6 +25,9 @@ var is_led_by_keys = false
 // Whether something has happened that the canvas doesn't show yet.
 var is_stale = true
 
+// Whether the pictures that are kept between frames have to be painted afresh.
+var is_wiped = false
+
 // An address that ends in ?board=7 always gives the same board.
 fn seed_in_address() -> u32? { u32.of(try (try router.query("board")).to_int()) }
 
@@ -96,6 +99,12 @@ pub fn take_up(tool: Tool) {
   @is_stale = true
 }
 
+// A browser may empty every canvas, as when its graphics driver restarts.
+fn repaint() {
+  @is_wiped = true
+  @is_stale = true
+}
+
 fn let_go() {
   @desk.let_go()
   @holder = none
@@ -121,6 +130,7 @@ task redraw_on_resizing {
 pub fn animate(canvas: HTMLCanvasElement) {
   pen = canvas.get_context("2d") else return
   var scene = Scene(@desk)
+  canvas.on_contextrestored(_ => repaint())
   loop {
     await until @is_stale
     var last_frame = await Window.next_frame()
@@ -137,6 +147,8 @@ pub fn animate(canvas: HTMLCanvasElement) {
 }
 
 fn draw(edit scene: Scene, pen: CanvasRenderingContext2D) {
+  if @is_wiped { scene = Scene(@desk) }
+  @is_wiped = false
   fit = camera.fitted_to(F64(pen.canvas.client_width), F64(pen.canvas.client_height))
   @desk.fit_to(fit.in_view)
   scene.draw(pen, @desk)
