@@ -79,3 +79,27 @@ file = "scene/stack.stet"
 right = "region.grown(reach)"
 wrong = "region"
 test = "painted afresh"
+
+["the three oldest pages show the almanac"]
+file = "scene/stack.stet"
+right = "pages[layer])"
+wrong = "pages[min(layer, 2)])"
+test = "its own drawing"
+
+["the two oldest pages change places"]
+file = "scene/stack.stet"
+right = "pages[layer])"
+wrong = "pages[if layer > 3 { 9 - layer } else { layer }])"
+test = "its own drawing"
+
+["the geometry's parchment gets the almanac's drawing"]
+file = "art/pages.stet"
+right = ":geometry => geometry.paint(edit scribe)"
+wrong = ":geometry => if paste.seed == 0 { geometry.paint(edit scribe) } else { almanac.paint(edit scribe) }"
+test = "its own drawing"
+
+["the three oldest pages' flaps show the almanac"]
+file = "scene/scene.stet"
+right = "@pages[board.pieces[piece].layer]"
+wrong = "@pages[min(board.pieces[piece].layer, 2)]"
+test = "its own drawing"

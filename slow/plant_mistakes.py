@@ -3,6 +3,7 @@
 
 Run it from the project's top. With arguments, it plants only those whose names contain one.
 """
+import functools
 import shutil
 import subprocess
 import sys
@@ -15,11 +16,26 @@ def run(command, folder):
     return subprocess.run(command, cwd=folder, capture_output=True, text=True, timeout=1800)
 
 
+def check_for(mistake):
+    if "proof" in mistake:
+        return ("stet", "prove", mistake["proof"])
+
+    return ("stet", "test", "--thorough", "--only", mistake["test"])
+
+
+@functools.cache
+def passes_untouched(check, project):
+    return run(check, project).returncode == 0
+
+
 def outcome_of(mistake, project):
-    path = project / "site/src" / mistake["file"]
+    path, check = project / "site/src" / mistake["file"], check_for(mistake)
     original = path.read_text()
     if original.count(mistake["right"]) != 1:
         return "STALE, since its line isn't there exactly once"
+
+    if not passes_untouched(check, project):
+        return "STALE, since its check fails without it"
 
     path.write_text(original.replace(mistake["right"], mistake["wrong"]))
     try:
@@ -27,14 +43,7 @@ def outcome_of(mistake, project):
         if run(["stet", "check"], project).returncode == 1:
             return "STALE, since it doesn't compile"
 
-        if "proof" in mistake:
-            report = run(["stet", "prove", mistake["proof"]], project)
-            is_caught = report.returncode in (3, 7) or "counterexample" in report.stderr
-        else:
-            report = run(["stet", "test", "--thorough", "--only", mistake["test"]], project)
-            is_caught = ': failed: "' in report.stdout + report.stderr
-
-        return "caught" if is_caught else f"MISSED\n{report.stdout}{report.stderr}"
+        return "MISSED" if run(check, project).returncode == 0 else "caught"
     finally:
         path.write_text(original)
 

@@ -1,5 +1,6 @@
 // Page tests work in desk units, which are pixels in a window of this size.
 import test_tabs { BrowserTab, TestColor, css, open_blank_tab, wait }
+import ./rules/vector { Vector, at }
 
 pub fn canvas() -> Text { css("#desk") }
 
@@ -39,3 +40,32 @@ pub fn difference(first: TestColor, second: TestColor) -> Int {
   gaps = [first.r - second.r, first.g - second.g, first.b - second.b, first.a - second.a]
   gaps.map(gap => gap.abs()).max() else 0
 }
+
+// Presses, moves and lets go between two frames, so that no time passes.
+pub fn flick(tab: BrowserTab, from: Vector, to: Vector) {
+  point_at(tab, from.x, from.y)
+  tab.pointer_down()
+  point_at(tab, to.x, to.y)
+  tab.pointer_up()
+}
+
+// Soaks a wide band from the left side to past the sun.
+pub fn soak_band(tab: BrowserTab) {
+  tab.click("Sponge")
+  tab.set_frame_rate(10)
+  for y in [180.0, 360.0, 240.0, 300.0] {
+    point_at(tab, 70.0, y)
+    tab.pointer_down()
+    for x in 70..=490 by 60 {
+      point_at(tab, F64(x), y)
+      wait(200ms)
+    }
+
+    tab.pointer_up()
+  }
+
+  tab.click("Fingers")
+}
+
+// Folds back a strip of the next page along that band.
+pub fn peel_band(tab: BrowserTab) { flick(tab, at(-10.0, 270.0), at(1010.0, 270.0)) }

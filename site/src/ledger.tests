@@ -1,37 +1,14 @@
-import test_tabs { BrowserTab, css, role, wait }
-import ./helpers { color_at, open_desk, point_at }
+import test_tabs { css, role, wait }
+import ./helpers { color_at, open_desk, peel_band, point_at, soak_band }
 
 with test_tabs
-
-// Soaks a wide band from the left side to past the sun, and peels a strip of each page along it.
-fn dig_to_the_sun(tab: BrowserTab) {
-  tab.click("Sponge")
-  tab.set_frame_rate(10)
-  for y in [180.0, 360.0, 240.0, 300.0] {
-    point_at(tab, 70.0, y)
-    tab.pointer_down()
-    for x in 70..=490 by 60 {
-      point_at(tab, F64(x), y)
-      wait(200ms)
-    }
-
-    tab.pointer_up()
-  }
-
-  tab.click("Fingers")
-  for _ in 0..6 {
-    point_at(tab, -10.0, 270.0)
-    tab.pointer_down()
-    point_at(tab, 1010.0, 270.0)
-    tab.pointer_up()
-  }
-}
 
 test "digging to the bottom finds every leaf and wakes the sun, and a new board starts over" {
   set_time_limit(5m)
   tab = open_desk()
   expect tab.count(css(".toast")) == 0
-  dig_to_the_sun(tab)
+  soak_band(tab)
+  for _ in 0..6 { peel_band(tab) }
   point_at(tab, 380.0, 0.0)
   wait(100ms)
   expect tab.count(role(:img, "Not found yet")) == 0
