@@ -103,3 +103,35 @@ file = "scene/scene.stet"
 right = "@pages[board.pieces[piece].layer]"
 wrong = "@pages[min(board.pieces[piece].layer, 2)]"
 test = "its own drawing"
+
+["a scrap's outline takes in its neighbors"]
+file = "rules/outline.stet"
+right = "board.taker(piece.layer, spot) == number"
+wrong = "not board.is_stuck(piece.layer, spot)"
+test = "edges that its page had"
+
+["a scrap's outline is roughened as the top page's"]
+file = "rules/outline.stet"
+right = "region_of(piece.spots), piece.layer"
+wrong = "region_of(piece.spots), 0"
+test = "edges that its page had"
+
+["a hole's outline is roughened as the top page's"]
+file = "rules/outline.stet"
+right = "trace(region, layer, spot =>"
+wrong = "trace(region, 0, spot =>"
+test = "edges that its page had"
+
+["a scrap is cut with parts of its neighbors"]
+file = "scene/sprite.stet"
+right = "outline.of_piece(board, number)"
+wrong = """outline.trace(outline.region_of(board.pieces[number].spots), board.pieces[number].layer,
+    spot => not board.is_stuck(board.pieces[number].layer, spot))"""
+test = "the shape of its hole"
+
+["a scrap is cut with the top page's edge"]
+file = "scene/sprite.stet"
+right = "outline.of_piece(board, number)"
+wrong = """outline.trace(outline.region_of(board.pieces[number].spots), 0,
+    spot => board.taker(board.pieces[number].layer, spot) == number)"""
+test = "the shape of its hole"

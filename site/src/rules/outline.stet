@@ -1,6 +1,7 @@
 // Turns cells into the ragged line that's drawn round them. Each point depends only on the cells
 // beside it, so a scrap and its hole get the same edge.
 import extra/perlin { Noise }
+import ./board { Board }
 import ./grid { Layer, Spot }
 import ./vector { Vector, at, ramp }
 
@@ -28,6 +29,17 @@ pub fn region_of(spots: [Spot]) -> Region {
 
 pub fn Region.grown(self, by: Int) -> Region {
   Region { left: @left - by, top: @top - by, right: @right + by, bottom: @bottom + by }
+}
+
+// The edge of a flap or a scrap, where it lay on the board.
+pub fn of_piece(board: Board, number: Size) -> List<Loop> {
+  piece = board.pieces[number]
+  trace(region_of(piece.spots), piece.layer, spot => board.taker(piece.layer, spot) == number)
+}
+
+// The edges of what's left of a page in a region, and so of its holes.
+pub fn of_page(board: Board, layer: Layer, region: Region) -> List<Loop> {
+  trace(region, layer, spot => board.is_stuck(layer, spot))
 }
 
 // The edges of the cells in `region` that `has` picks out.

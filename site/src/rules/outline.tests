@@ -1,8 +1,8 @@
-import ./board { Board }
 import ./paste { Paste }
+import ./play
 import ./strip
 
-fn encloses(loops: [Loop], point: Vector) -> Bool {
+pub fn encloses(loops: [Loop], point: Vector) -> Bool {
   var crossings = 0
   for points in loops {
     for i, a in points {
@@ -43,8 +43,40 @@ test "a scrap is drawn with the very edge of its hole" {
   var flap = strip.begin(edit board, paste, spot, at(1.0, 0.0)) else panic("the paste gives")
   flap.pull(edit board, paste, grip, at(900.0, 271.0), 60)
 
-  scrap = trace(region_of(board.pieces[0].spots), 0, it => board.taker(0, it) == 0)
-  [_, hole] = trace(whole_board, 0, it => board.is_stuck(0, it)) else panic("there's one hole")
+  scrap = of_piece(board, 0)
+  [_, hole] = of_page(board, 0, whole_board) else panic("there's one hole")
   expect scrap.size == 1 and scrap[0].size == hole.size and hole.size > 200
   expect scrap[0].all(point => hole.any(other => point.distance_to(other) < 1e-9))
+}
+
+// An outline has a point on each side of a cell that doesn't touch another of its cells.
+fn open_sides(spots: [Spot]) -> Int {
+  cells = Set.of(spots)
+  spots.sum(spot => 4 - grid.neighbors_of(spot).count(neighbor => cells.has(neighbor)))
+}
+
+fn exactly(point: Vector) -> (u64, u64) { (point.x.ordered_bits(), point.y.ordered_bits()) }
+
+test "on a worn board, each piece is drawn with the edges that its page had round it" (seed: u32) {
+  set_time_limit(2m)
+  board = play.worn_desk(seed, 14).board
+  var point_count = 0, stray_count = 0
+  for number, piece in board.pieces {
+    points = of_piece(board, number).flat_map(it => it)
+    expect points.size == open_sides(piece.spots)
+
+    // Each stretch is either the edge of its hole, or was an edge of the page already.
+    (cells, region) = (Set.of(piece.spots), region_of(piece.spots).grown(3))
+    mended = trace(region, piece.layer, it => cells.has(it) or board.is_stuck(piece.layer, it))
+    edges = (of_page(board, piece.layer, region) + mended).flat_map(it => it)
+    known = Set.of(edges.map(exactly))
+
+    // Where the two kinds meet, the corner is rounded off by less than two cells.
+    strays = points.filter(point => not known.has(exactly(point)))
+    expect strays.all(point => edges.any(other => point.distance_to(other) < 4.0))
+    point_count += points.size
+    stray_count += strays.size
+  }
+
+  expect stray_count * 10 < point_count
 }

@@ -27,10 +27,12 @@ pub fn Sprite.new(board: Board, piece: Size) -> Sprite {
 }
 
 fn cut(board: Board, number: Size) -> Cutting {
-  piece = board.pieces[number]
-  region = outline.region_of(piece.spots)
-  loops = outline.trace(region, piece.layer, spot => board.taker(piece.layer, spot) == number)
-  Cutting { cell_count: piece.spots.size, points: loops.flat_map(it => it), shape: path_of(loops) }
+  loops = outline.of_piece(board, number)
+  Cutting {
+    cell_count: board.pieces[number].spots.size,
+    points: loops.flat_map(it => it),
+    shape: path_of(loops),
+  }
 }
 
 // Paints the picture again if the piece has grown or moved.

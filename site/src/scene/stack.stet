@@ -39,7 +39,7 @@ fn paint(pen: Pen, board: Board, pages: [Pen], region: Region) {
   paint_backing(pen, pages[layer_count])
   for layer in reverse 0..layer_count {
     // This looks further than it paints, so the straight sides where it stops looking never show.
-    loops = outline.trace(region.grown(reach), layer, spot => board.is_stuck(layer, spot))
+    loops = outline.of_page(board, layer, region.grown(reach))
     if not loops.is_empty() { paint_layer(pen, path_of(loops), pages[layer]) }
   }
 
