@@ -135,3 +135,15 @@ right = "outline.of_piece(board, number)"
 wrong = """outline.trace(outline.region_of(board.pieces[number].spots), 0,
     spot => board.taker(board.pieces[number].layer, spot) == number)"""
 test = "the shape of its hole"
+
+["a flap's ink is only turned the right way in a level pull"]
+file = "scene/sprite.stet"
+right = "pen.rotate(-pose.anchor.heading.angle())"
+wrong = "pen.rotate(pose.anchor.heading.angle())"
+test = "mirrored on a flap"
+
+["a flap's ink is turned round and not mirrored"]
+file = "rules/pose.stet"
+right = "@anchor.heading.rightward() * aside"
+wrong = "@anchor.heading.rightward() * -aside"
+test = "a flap lies mirrored"

@@ -50,3 +50,24 @@ test "wherever the hand goes, nothing that's stuck is folded over" (x: i8, y: i8
   flap.pull(edit board, dry, at(F64(x), F64(y)) * 4.0, 10)
   expect flap.strip.ends().all(end => flap.fold.ahead(end) > -1e-6)
 }
+
+// The face is mirrored in the line halfway between where the hand took hold and where it is now.
+test "whichever way it's pulled, a flap lies mirrored" (seed: u32, bearing: u8) {
+  var board = Board(), paste = Paste { seed }
+  (heading, middle) = (vector.toward(F64(bearing) * pi / 128.0), grid.board_middle)
+  from = middle - heading * 100.0
+  for part in 0..=8 { paste.damp.soak(from + heading * (25.0 * F64(part)), 1.0) }
+  spot = grid.spot_at(from) else panic("the point is on the board")
+  begun = strip.begin(edit board, paste, spot, heading) else panic("soaked paste gives")
+  var flap = Flap(begun, from)
+  for done in 1..=30 {
+    flap.pull(edit board, paste, from + heading * (10.0 * F64(done)), 10)
+  }
+
+  // The flap stands off the page, so it's seen a few units from where a flat one would be.
+  for (along, aside) in [(20.0, 0.0), (50.0, 20.0), (90.0, -30.0)] {
+    origin = flap.grip + heading * along + heading.rightward() * aside
+    seen = from + heading * (300.0 - along) + heading.rightward() * aside
+    expect flap.pose().origins_of(seen).any(other => other.distance_to(origin) < 8.0)
+  }
+}

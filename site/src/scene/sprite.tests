@@ -77,3 +77,64 @@ test "a scrap that's held flat over the desk has the shape of its hole" {
 
   expect inside > 100 and in_neighbor > 20
 }
+
+fn brightness(color: TestColor) -> F64 { F64(color.r + color.g + color.b) }
+
+// This is 1 for two series that rise and fall together, and near 0 for two that are unrelated.
+fn correlation(first: [F64], second: [F64]) -> F64 {
+  covariance(first, second) / (covariance(first, first) * covariance(second, second)).sqrt()
+}
+
+fn covariance(first: [F64], second: [F64]) -> F64 {
+  var products = 0.0, first_sum = 0.0, second_sum = 0.0
+  for i, value in first {
+    products += value * second[i]
+    first_sum += value
+    second_sum += second[i]
+  }
+
+  products - first_sum * second_sum / F64(first.size)
+}
+
+// Pulls up a flap in two goes, and compares its underside with the face that it had.
+fn mirrored_likeness(tab: BrowserTab, edit twin: Desk, from: Vector, by: Vector) -> F64 {
+  var after = copy twin
+  stops = [from, from + by * 0.5, from + by]
+  for i in 0..2 { flick_twin(edit after, stops[i], stops[i + 1]) }
+  after.advance(30.0)
+  flap = after.flaps[after.flaps.size - 1]
+
+  // Each pixel of the flap's flat part, with the point of the page that belongs there.
+  var pairs = List<(Vector, Vector)>()
+  for pixel in pixels_over([stops[1] - 40.0, stops[1] + 40.0, stops[2]], 3) {
+    origin = flap.pose().origins_of(pixel).first() else continue
+    around = grid.spots_around(origin, 4)
+    is_inside = around.size == 81 and around.all(spot => {
+      after.board.taker(flap.strip.layer, spot) == flap.strip.piece
+    })
+
+    if is_inside and flap.fold.ahead(origin) < -30.0 { pairs.push((pixel, origin)) }
+  }
+
+  expect pairs.size > 100
+  sample = List.filled_by(100, i => pairs[i * pairs.size / 100])
+  face = sample.map(((_, origin)) => brightness(color_of(tab, origin)))
+  for i in 0..2 { flick_both(tab, edit twin, stops[i], stops[i + 1]) }
+  wait(1s)
+  twin.advance(30.0)
+  correlation(face, sample.map(((pixel, _)) => brightness(color_of(tab, pixel))))
+}
+
+test "the ink is mirrored on a flap that's pulled up, down or at a slant" {
+  set_time_limit(5m)
+  tab = open_desk()
+  var twin = opening.picked_at(2)
+  for (from, by) in [
+    (at(330.0, -5.0), at(0.0, 340.0)),
+    (at(-5.0, 330.0), at(280.0, -170.0)),
+    (at(765.0, 150.0), at(-330.0, 150.0)),
+    (at(250.0, 545.0), at(-30.0, -300.0)),
+  ] {
+    expect mirrored_likeness(tab, edit twin, from, by) > 0.75
+  }
+}
