@@ -147,3 +147,21 @@ file = "rules/pose.stet"
 right = "@anchor.heading.rightward() * aside"
 wrong = "@anchor.heading.rightward() * -aside"
 test = "a flap lies mirrored"
+
+["a scrap is placed by its middle alone"]
+file = "rules/scrap.stet"
+right = "(gap.low - fit.extent.low, gap.high - fit.extent.high)"
+wrong = "(gap.low - fit.extent.low * 0.0, gap.high - fit.extent.high * 0.0)"
+test = "no scrap lies under the bars"
+
+["a scrap may rest on the frame"]
+file = "rules/scrap.stet"
+right = "board_clearance = 32.0"
+wrong = "board_clearance = 24.0"
+test = "rests in view and off the board"
+
+["a scrap that has shriveled stays small in the hand"]
+file = "rules/scrap.stet"
+right = "  @goal.scale = 1.0\n"
+wrong = ""
+test = "shrivels to fit"

@@ -1,5 +1,6 @@
 // Which board is begun, and gestures that are interrupted or that overlap.
 import test_tabs { BrowserTab, TestColor, css, open_blank_tab, wait }
+import ./rules/camera
 import ./helpers { canvas, color_at, difference, is_sea, open_desk, point_at, pull }
 
 with test_tabs
@@ -70,6 +71,19 @@ test "the controls fit a phone, whichever way it's held" {
     expect box.x >= 0.0 and box.x + box.width <= F64(width)
     expect box.y >= 0.0 and box.y + box.height <= F64(height)
     expect not boxes[..i].any(other => other.overlaps(box))
+  }
+}
+
+// The bars' heights are written both in the styles and in the camera.
+test "the part of the desk that scraps are kept in is clear of the bars" {
+  set_time_limit(2m)
+  tab = open_desk()
+  for (width, height) in [(760, 500), (759, 500), (760, 499), (360, 499)] {
+    tab.resize(width, height)
+    fit = camera.fitted_to(F64(width), F64(height))
+    (header, footer) = (tab.bounding_box(css("header")), tab.bounding_box(css("footer")))
+    expect (fit.origin + fit.in_view.low * fit.scale).y.is_near(header.y + header.height, 0.01)
+    expect (fit.origin + fit.in_view.high * fit.scale).y.is_near(footer.y, 0.01)
   }
 }
 

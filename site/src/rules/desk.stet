@@ -55,7 +55,7 @@ pub fn Desk.haste(self) -> Haste {
 }
 
 // The scrap that's in the hand.
-pub fn Desk.held_scrap(self) -> Scrap? {
+pub fn Desk.held_scrap(self) -> read Scrap? {
   if @grasp is :carrying | :studying { @scraps.last() } else { none }
 }
 

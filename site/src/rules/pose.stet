@@ -14,8 +14,8 @@ const sharpest_joint = 0.17
 pub data Joint { along: F64 = 0.0, reach: F64 = 0.0, height: F64 = 0.0, tilt: F64 }
 
 // The line `anchor` on the board is carried to `place` on the desk. The joints are in order along
-// the piece.
-pub data Pose { anchor: Fold, place: Fold, joints: List<Joint> }
+// the piece, and it's seen at `scale` times its size.
+pub data Pose { anchor: Fold, place: Fold, joints: List<Joint>, scale: F64 = 1.0 }
 
 // Bends a piece that stretches `behind` and `ahead` of its anchor, and rests it on the desk.
 pub fn bend(behind: F64, ahead: F64, tilt_at: fn(F64) -> F64) -> List<Joint> {
@@ -48,8 +48,19 @@ fn walk(distance: F64, stride: F64, tilt_at: fn(F64) -> F64) -> List<Joint> {
 
 // Where a point of a joint is seen.
 pub fn Pose.seen_at(self, joint: Joint, aside: F64) -> Vector {
-  heading = @place.heading
-  @place.middle + heading * joint.reach + heading.rightward() * aside + lean * joint.height
+  @place.middle + (@place.heading * joint.reach + lean * joint.height) * @scale + @across() * aside
+}
+
+// How one unit to the right along any joint is seen.
+pub fn Pose.across(self) -> Vector { @place.heading.rightward() * @scale }
+
+// Where a point of the board has been carried to.
+pub fn Pose.landing_of(self, point: Vector) -> Vector {
+  (along, aside) = (@anchor.ahead(point), @anchor.aside(point))
+  next = @joints.partition_point(joint => joint.along <= along).clamp(1, @joints.size - 1)
+  (first, second) = (@joints[next - 1], @joints[next])
+  (from, to) = (@seen_at(first, aside), @seen_at(second, aside))
+  from + (to - from) * ((along - first.along) / (second.along - first.along))
 }
 
 // The points of the board that have been carried to a point on the desk. There's one for each band
@@ -62,7 +73,7 @@ pub fn Pose.origins_of(self, point: Vector) -> List<Vector> {
     share = (point - from).dot(@place.heading) / (to - from).dot(@place.heading)
     if 0.0 <= share <= 1.0 {
       along = first.along + (second.along - first.along) * share
-      aside = (point - from - (to - from) * share).dot(@place.heading.rightward())
+      aside = (point - from - (to - from) * share).dot(@place.heading.rightward()) / @scale
       origins.push(@anchor.middle + @anchor.heading * along + @anchor.heading.rightward() * aside)
     }
   }

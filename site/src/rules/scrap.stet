@@ -5,19 +5,26 @@ import ./dice { Dice }
 import ./flap { Flap }
 import ./fold { Fold }
 import ./grid { board_height, board_middle, board_width }
+import ./outline
 import ./pose { Pose }
 import ./vector { Area, Vector, at, easing, toward }
 
-// Where a scrap's middle is, which way it points, how far it's turned face down, from 0 to pi, and
-// how far it's curled, from 0 to 1.
-pub data Lie { position: Vector, angle: F64, flip: F64 = 0.0, curl: F64 = 1.0 }
+// A scrap at rest keeps this far from the pages, which clears the frame, and from the edge of the
+// view.
+const board_clearance = 32.0
+const view_clearance = 6.0
+
+// Where a scrap's middle is, which way it points, how far it's turned face down, from 0 to pi, how
+// far it's curled, from 0 to 1, and the share of its size that it has shriveled to.
+pub data Lie { position: Vector, angle: F64, flip: F64 = 0.0, curl: F64 = 1.0, scale: F64 = 1.0 }
 
 // `anchor` crosses the middle of the hole that it left, and `half_size` is along and across that.
-// It moves from `lie` toward `goal`, and `pose` is how `lie` bends it.
+// `edge` is its outline there. It moves from `lie` toward `goal`, and `pose` is how `lie` bends it.
 pub type Scrap {
   pub readonly piece: Size,
   anchor: Fold,
   half_size: Vector,
+  edge: List<Vector>,
   pub readonly lie: Lie,
   goal: Lie,
   pub readonly pose: Pose,
@@ -40,6 +47,7 @@ pub fn Scrap.new(board: Board, flap: Flap) -> Scrap {
     piece,
     anchor,
     half_size,
+    edge: outline.of_piece(board, piece).flat_map(points => points),
     lie,
     goal: Lie { position, angle },
     pose: posed(anchor, half_size, lie),
@@ -56,9 +64,10 @@ fn measure(spots: [grid.Spot], heading: Vector) -> (Fold, Vector) {
 
 pub fn Scrap.carry(edit self, hand: Vector) { @goal.position = hand }
 
-// Smooths it out face up, and turns it the way that it lay in its page.
+// Smooths it out face up at its full size, and turns it the way that it lay in its page.
 pub fn Scrap.flatten(edit self) {
   @goal.curl = 0.0
+  @goal.scale = 1.0
   @turn_to(@anchor.heading.angle())
 }
 
@@ -66,46 +75,67 @@ fn Scrap.turn_to(edit self, angle: F64) {
   @goal.angle = @lie.angle + toward(@lie.angle).angle_to(toward(angle))
 }
 
-// Lets it curl up at the nearest place that's in view and clear of the board.
+// Lets it curl up at the nearest place where all of it is in view and clear of the board. One
+// that's too big for that shrivels until it fits.
 pub fn Scrap.put_down(edit self, in_view: Area) {
   var dice = Dice(1, @piece)
-  room = in_view.high - at(board_width, board_height)
-  is_beside = room.x >= room.y
+  is_beside = in_view.high.x - board_width >= in_view.high.y - board_height
+  gap = gap_nearest(@goal.position, in_view, is_beside)
+  room = gap.high - gap.low
   size = @curled_half_size()
 
-  // Its longer side goes roughly along the board's edge.
+  // Its longer side goes roughly along the board's edge, unless it fits better some other way.
   is_upright = is_beside == (size.x > size.y)
   skew = dice.between(-1.0, 1.0) * min(50.0 / max(size.x, size.y), 1.0)
-  @turn_to((if is_upright { pi / 2.0 } else { 0.0 }) + skew + pi * F64(dice.below(2)))
+  square = (if is_upright { pi / 2.0 } else { 0.0 }) + pi * F64(dice.below(2))
+  var fit = @fitted(square + skew, room)
+  for turn in [0.0, 0.2, -0.2, 0.4, -0.4, pi / 2.0] {
+    if fit.scale == 1.0 { break }
+    other = @fitted(square + turn, room)
+    if other.scale > fit.scale { fit = other }
+  }
+
+  @turn_to(fit.angle)
   @goal.curl = 1.0
+  @goal.scale = fit.scale
 
-  girth = min(size.x, size.y) + 0.5 * skew.abs() * max(size.x, size.y)
-  (offset, limit) = (@goal.position - board_middle, in_view.high - board_middle)
-  (scatter, end_room) = (dice.fraction(), min(max(size.x, size.y), 150.0))
-  @goal.position = board_middle
-    + if is_beside {
-      at(
-        cleared(offset.x, board_middle.x, limit.x, girth, scatter),
-        within(offset.y, limit.y - end_room),
-      )
-    } else {
-      at(
-        within(offset.x, limit.x - end_room),
-        cleared(offset.y, board_middle.y, limit.y, girth, scatter),
-      )
-    }
+  // These are the limits for its middle. If it's dropped too near the board, it scatters.
+  (low, high) = (gap.low - fit.extent.low, gap.high - fit.extent.high)
+  scattered = low + (high - low) * dice.fraction()
+  var place = copy @goal.position
+  if is_beside and is_short_of(place.x, low.x, high.x, board_middle.x) { place.x = scattered.x }
+  if not is_beside and is_short_of(place.y, low.y, high.y, board_middle.y) { place.y = scattered.y }
+  @goal.position = at(min(max(place.x, low.x), high.x), min(max(place.y, low.y), high.y))
 }
 
-// Moves an offset from the board's middle into the gap between its side and the limit of the view.
-// A scrap whose girth is too great for that gap hangs out of view, but its middle doesn't.
-fn cleared(offset: F64, side: F64, limit: F64, girth: F64, scatter: F64) -> F64 {
-  least = min(side + 24.0 + girth, limit - 10.0)
-  most = max(limit - girth - 16.0, least)
-  distance = if offset.abs() < least { least + scatter * (most - least) } else { offset.abs() }
-  min(distance, most).copysign(offset)
+// The stretch of clear desk on a point's side of the board: beside it, or else above or below.
+fn gap_nearest(point: Vector, in_view: Area, is_beside: Bool) -> Area {
+  var gap = Area { low: in_view.low + view_clearance, high: in_view.high - view_clearance }
+  match (is_beside, point.x < board_middle.x, point.y < board_middle.y) {
+    (true, true, _) => gap.high.x = -board_clearance
+    (true, false, _) => gap.low.x = board_width + board_clearance
+    (false, _, true) => gap.high.y = -board_clearance
+    (false, _, false) => gap.low.y = board_height + board_clearance
+  }
+
+  gap
 }
 
-fn within(offset: F64, limit: F64) -> F64 { offset.clamp(-limit, limit) }
+// Whether a coordinate is nearer to the board's middle than all of a range is.
+fn is_short_of(coordinate: F64, low: F64, high: F64, middle: F64) -> Bool {
+  (coordinate - middle).abs() < min((low - middle).abs(), (high - middle).abs())
+}
+
+// `extent` is the rectangle round a curled scrap, measured from its middle.
+data Fit { angle: F64, scale: F64, extent: Area }
+
+fn Scrap.fitted(self, angle: F64, room: Vector) -> Fit {
+  curled = posed(@anchor, @half_size, Lie { position: Vector {}, angle })
+  extent = vector.bounds(@edge.map(point => curled.landing_of(point)), 0.0)
+  size = extent.high - extent.low
+  scale = min(min(room.x / size.x, room.y / size.y), 1.0)
+  Fit { angle, scale, extent: Area { low: extent.low * scale, high: extent.high * scale } }
+}
 
 pub fn Scrap.advance(edit self, seconds: F64, is_held: Bool) {
   if @is_at_rest() { return }
@@ -114,7 +144,11 @@ pub fn Scrap.advance(edit self, seconds: F64, is_held: Bool) {
   @lie.angle += (@goal.angle - @lie.angle) * easing(7.0, seconds)
   @lie.flip += (@goal.flip - @lie.flip) * easing(5.5, seconds)
   @lie.curl += (@goal.curl - @lie.curl) * easing(if @goal.curl > 0.0 { 4.0 } else { 9.0 }, seconds)
-  unsettled = (@goal.angle - @lie.angle).abs() + @lie.flip + (@goal.curl - @lie.curl).abs()
+  @lie.scale += (@goal.scale - @lie.scale) * easing(9.0, seconds)
+  unsettled = (@goal.angle - @lie.angle).abs()
+    + @lie.flip
+    + (@goal.curl - @lie.curl).abs()
+    + (@goal.scale - @lie.scale).abs()
   if unsettled < 0.006 and @lie.position.distance_to(@goal.position) < 0.3 { @lie = @goal }
   @pose = posed(@anchor, @half_size, @lie)
 }
@@ -138,5 +172,10 @@ fn posed(anchor: Fold, half_size: Vector, lie: Lie) -> Pose {
     lie.flip + lie.curl * (turns + along / 400.0)
   })
 
-  Pose { anchor, place: Fold { middle: lie.position, heading: toward(lie.angle) }, joints }
+  Pose {
+    anchor,
+    place: Fold { middle: lie.position, heading: toward(lie.angle) },
+    joints,
+    scale: lie.scale,
+  }
 }

@@ -56,7 +56,7 @@ pub fn Sprite.update(
   paint_flat(bench.flat, @cutting.shape, page, pose, span)
   shade(bench.flat, visible, pose, span)
 
-  across = pose.place.heading.rightward()
+  across = pose.across()
   corners = visible
     .flat_map(band => [band.start, band.end])
     .flat_map(point => { [point + across * span.low.y, point + across * span.high.y] })

@@ -1,5 +1,5 @@
-import test_tabs { BrowserTab, TestColor, wait }
-import ../helpers { color_at, flick, flick_twin, open_desk, pull }
+import test_tabs { BrowserTab, TestColor, css, wait }
+import ../helpers { canvas, color_at, flick, flick_twin, open_desk, pull }
 import ../rules/desk { Desk }
 import ../rules/grid
 import ../rules/opening
@@ -136,5 +136,64 @@ test "the ink is mirrored on a flap that's pulled up, down or at a slant" {
     (at(250.0, 545.0), at(-30.0, -300.0)),
   ] {
     expect mirrored_likeness(tab, edit twin, from, by) > 0.75
+  }
+}
+
+// The outermost pixels of the board's frame, apart from its rounded corners.
+fn frame_of(tab: BrowserTab) -> List<TestColor> {
+  List
+    .filled_by(90, i => F64(i) * 6.0)
+    .flat_map(y => { [color_at(tab, -17.5, y), color_at(tab, 777.5, y)] })
+}
+
+test "after many pulls, no scrap lies under the bars or on the frame" {
+  set_time_limit(5m)
+  tab = open_desk()
+  bare_frame = frame_of(tab)
+
+  // Each strip is let go in a corner of the window, or just over the frame.
+  for i in 0..22 {
+    (from, to) = match i % 4 {
+      0 => (at(-10.0, 150.0 + 14.0 * F64(i)), at(1010.0, -100.0))
+      1 => (at(770.0, 20.0 * F64(i)), at(-255.0, -100.0))
+      2 => (at(-10.0, 520.0 - 14.0 * F64(i)), at(790.0, 660.0))
+      else => (at(770.0, 400.0 - 15.0 * F64(i)), at(-20.0, 500.0))
+    }
+
+    flick(tab, from, to)
+  }
+
+  wait(3s)
+  expect frame_of(tab) == bare_frame
+
+  // A shadow may reach past these lines, but parchment would be opaque.
+  (header, footer) = (tab.bounding_box(css("header")), tab.bounding_box(css("footer")))
+  for y in [header.y + header.height - 1.0, footer.y] {
+    for x in 0..1280 by 4 { expect tab.color_at(canvas(), F64(x), y).a < 250 }
+  }
+
+  for x in [0.0, 1279.0] {
+    for y in 0..780 by 6 { expect tab.color_at(canvas(), x, F64(y)).a < 250 }
+  }
+}
+
+test "a curled scrap is drawn where its pose puts it" {
+  set_time_limit(5m)
+  tab = open_desk()
+  twin = opening.picked_at(2)
+  for scrap in twin.scraps {
+    hole = outline.of_piece(twin.board, scrap.piece)
+    edge = hole.flat_map(it => it).map(point => scrap.pose.landing_of(point))
+    for pixel in pixels_over(edge, 7) {
+      // The pixels that an edge passes near could go either way.
+      covered = [at(2.0, 0.0), at(-2.0, 0.0), at(0.0, 2.0), at(0.0, -2.0), at(0.0, 0.0)].count(
+        step => {
+          scrap.pose.origins_of(pixel + step).any(origin => encloses(hole, origin))
+        }
+      )
+
+      if 0 < covered < 5 { continue }
+      expect (color_of(tab, pixel).a > 240) == (covered == 5)
+    }
   }
 }

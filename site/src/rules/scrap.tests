@@ -1,0 +1,76 @@
+import ./camera
+import ./desk { Desk }
+import ./play
+
+// Where each point of a scrap's edge is drawn.
+fn drawn_edge(desk: Desk, scrap: Scrap) -> List<Vector> {
+  (pose, joints) = (scrap.pose, scrap.pose.joints)
+  outline.of_piece(desk.board, scrap.piece).flat_map(it => it).map(point => {
+    (along, aside) = (pose.anchor.ahead(point), pose.anchor.aside(point))
+    next = joints.find_where(joint => joint.along > along) else panic("the bands reach the edge")
+    (first, second) = (joints[next - 1], joints[next])
+    share = (along - first.along) / (second.along - first.along)
+    pose.seen_at(first, aside) * (1.0 - share) + pose.seen_at(second, aside) * share
+  })
+}
+
+// The board's frame is 19 wide, and its thickness shows as 9 more at the bottom.
+fn is_on_board(point: Vector) -> Bool { -19.0 <= point.x <= 779.0 and -19.0 <= point.y <= 568.0 }
+
+fn is_clear(desk: Desk, in_view: Area) -> Bool {
+  (low, high) = (in_view.low, in_view.high)
+  desk.scraps.flat_map(scrap => drawn_edge(desk, scrap)).all(point => {
+    low.x < point.x < high.x and low.y < point.y < high.y and not is_on_board(point)
+  })
+}
+
+fn resize(edit desk: Desk, width: F64, height: F64) -> Area {
+  in_view = camera.fitted_to(width, height).in_view
+  desk.fit_to(in_view)
+  desk.advance(30.0)
+  in_view
+}
+
+const laptop = camera.fitted_to(1280.0, 780.0).in_view
+
+test "all of every scrap rests in view and off the board" (seed: u32, width: u8, height: u8) {
+  set_time_limit(2m)
+  var desk = play.worn_desk(seed, 22)
+  expect desk.is_still() and is_clear(desk, laptop)
+  for size in [at(360.0, 740.0), at(740.0, 360.0), at(F64(width), F64(height)) * 12.0] {
+    in_view = resize(edit desk, size.x, size.y)
+    expect desk.is_still() and is_clear(desk, in_view)
+  }
+}
+
+test "on a laptop, hardly any scrap has to shrivel" {
+  scraps = [u32(1), 2, 3, 4, 5].flat_map(seed => play.worn_desk(seed, 22).scraps)
+  expect scraps.size > 80 and scraps.count(scrap => scrap.lie.scale < 1.0) <= 5
+}
+
+test "a scrap of most of a page shrivels to fit, and has its full size when it's picked up" {
+  var desk = Desk(2)
+  desk.take_up(:sponge)
+  for x in 0..=760 by 20 {
+    for y in 0..=540 by 20 { play.drag_through(edit desk, [at(F64(x), F64(y))], 1.0) }
+  }
+
+  desk.take_up(:fingers)
+  play.drag_through(edit desk, [at(-5.0, 270.0), at(1700.0, 270.0)], 10.0)
+
+  // A window of this shape leaves the least room for scraps.
+  in_view = resize(edit desk, 830.0, 1112.0)
+  [scrap] = copy desk.scraps else panic("there's one scrap")
+  expect desk.board.peeled_count(0) > 20_000 and scrap.lie.scale < 1.0 and is_clear(desk, in_view)
+
+  // A point of it is found where it's seen, so it can be picked up there.
+  middle = scrap.pose.anchor.middle + scrap.pose.anchor.heading.rightward() * 100.0
+  seen = scrap.pose.landing_of(middle)
+  expect scrap.pose.origins_of(seen).any(origin => origin.distance_to(middle) < 1e-6)
+  desk.point_at(seen)
+  desk.press()
+  desk.point_at(scrap.pose.anchor.middle)
+  desk.advance(30.0)
+  hole = outline.of_piece(desk.board, 0).flat_map(it => it)
+  for i, point in drawn_edge(desk, desk.scraps[0]) { expect point.distance_to(hole[i]) < 0.01 }
+}
