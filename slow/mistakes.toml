@@ -165,3 +165,27 @@ file = "rules/scrap.stet"
 right = "  @goal.scale = 1.0\n"
 wrong = ""
 test = "shrivels to fit"
+
+["a strip of an older page jumps a cell"]
+file = "rules/strip.stet"
+right = "joined.extend(stuck_beside(board, @layer, spot))"
+wrong = "joined.extend(stuck_beside(board, @layer, if @layer == 5 { spot / 2 * 2 } else { spot }))"
+proof = "Strip.peel_to_crease"
+
+["a neighbor can be at the end of the row before"]
+file = "rules/grid.stet"
+right = "if 0 <= column < columns and 0 <= row < rows"
+wrong = "if -min(row, 1) <= column < columns and 0 <= row < rows"
+proof = "neighbors_of"
+
+["a scrap that's picked up stays on the desk too"]
+file = "rules/desk.stet"
+right = "var scrap = @scraps.remove(index)"
+wrong = "var scrap = copy @scraps[index]"
+proof = "Desk.press"
+
+["a hanging flap is forgotten when the tool changes"]
+file = "rules/desk.stet"
+right = "  @tool = tool\n"
+wrong = "  @tool = tool\n  @flaps.truncate(20)\n"
+proof = "Desk.take_up"

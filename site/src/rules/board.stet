@@ -1,6 +1,6 @@
 // What has become of every cell of every layer. All peeling goes through the methods here, so
 // nothing else in the page can break these rules.
-import ./grid { Layer, Spot, layer_count, spot_count }
+import ./grid { Layer, Spot, layer_count, share_a_side, spot_count }
 import ./paste { Haste, Paste, sheet_strength }
 
 pub type State = stuck | lifted | torn_away
@@ -38,10 +38,22 @@ pub type Board { holes: List<List<Size?>>, pub readonly pieces: List<Piece> }
       every earlier in 0..later { piece.spots[earlier] != piece.spots[later] }
     }
   }
+  // A piece is never in two parts: each cell came up beside one that the piece already had.
+  claim every piece in @pieces { piece.is_in_one_part() }
   // So counting a layer's pieces is as good as counting its holes.
   claim every layer in 0..layer_count {
     @holes[layer].count(hole => hole is not none) == @pieces.sum(piece => piece.size_in(layer))
   }
+
+spec fn Piece.is_in_one_part(self) -> Bool {
+  every later in 1..@spots.size {
+    any earlier in 0..later { share_a_side(@spots[earlier], @spots[later]) }
+  }
+}
+
+pub spec fn Piece.borders(self, spot: Spot) -> Bool {
+  any own in @spots { share_a_side(own, spot) }
+}
 
 fn Piece.size_in(self, layer: Int) -> Int {
   if @layer == layer { @spots.size } else { 0 }
@@ -97,6 +109,7 @@ pub fn Board.add_piece(edit self, layer: Layer) -> Size {
 // Has a flap pull at a cell of its layer.
 pub fn Board.pull(edit self, number: Size, spot: Spot, paste: Paste, haste: Haste) -> Outcome {
   require number < @pieces.size and not @pieces[number].is_torn_away
+  proved require @pieces[number].spots.is_empty() or @pieces[number].borders(spot)
   spec sheet = old @pieces[number].layer
 
   // It peels when the paste is weaker than the sheet, and tears otherwise.
@@ -122,6 +135,9 @@ pub fn Board.pull(edit self, number: Size, spot: Spot, paste: Paste, haste: Hast
 
   claim @pieces.size == old @pieces.size
   claim every other, piece in old @pieces { other == number or @pieces[other] == piece }
+  claim if result == :peeled {
+    @pieces[number].spots == old @pieces[number].spots + [spot] and @pieces[number].layer == sheet
+  }
 
   layer = @pieces[number].layer
   if not @is_stuck(layer, spot) { return :already_up }

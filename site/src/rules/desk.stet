@@ -45,6 +45,23 @@ pub type Desk {
   speed: F64 = 0.0,
   in_view: Area = camera.fitted_to(1280.0, 780.0).in_view,
 }
+  // Each piece that's still attached is one flap, and has some cells.
+  claim every flap in @flaps { flap.strip.hangs_from(@board) }
+  claim every later in 0..@flaps.size {
+    every earlier in 0..later { @flaps[earlier].strip.piece != @flaps[later].strip.piece }
+  }
+  claim every number, piece in @board.pieces {
+    piece.is_torn_away or any flap in @flaps { flap.strip.piece == number }
+  }
+  // Each scrap is a piece that's been torn away, and no two are the same one.
+  claim every scrap in @scraps {
+    scrap.piece < @board.pieces.size and @board.pieces[scrap.piece].is_torn_away
+  }
+  claim every later in 0..@scraps.size {
+    every earlier in 0..later { @scraps[earlier].piece != @scraps[later].piece }
+  }
+  // None is missing unless the desk is full.
+  claim @scraps.size == min(@board.pieces.size - @flaps.size, most_scraps)
 
 pub fn Desk.new(seed: u32) -> Desk { Desk { paste: Paste { seed } } }
 

@@ -4,7 +4,7 @@ import ./board { Board }
 import ./fold { Fold }
 import ./paste { Haste, Paste }
 import ./pose { Joint, Pose }
-import ./strip { Strip }
+import ./strip { Strip, differ_only_in }
 import ./vector { Vector, easing, ramp }
 
 // A flap rolls a little past the level, and then settles onto the page.
@@ -46,6 +46,10 @@ pub fn Flap.take_hold(edit self, hand: Vector) {
 }
 
 pub fn Flap.pull(edit self, edit board: Board, paste: Paste, hand: Vector, haste: Haste) {
+  proved require @strip.hangs_from(board)
+  claim @strip.hangs_from(board) and @strip.piece == old @strip.piece
+  claim differ_only_in(@strip.piece, old board, board)
+
   direction = (hand - @grip).direction() else return
   past_hand = hand + direction * @roll_length()
   radius = roll_radius(@strip)

@@ -33,8 +33,14 @@ pub fn center_of(spot: Spot) -> Vector {
   at(F64(spot % columns) + 0.5, F64(spot / columns) + 0.5) * cell_size
 }
 
+pub spec fn share_a_side(first: Int, second: Int) -> Bool {
+  (first % columns - second % columns).abs() + (first / columns - second / columns).abs() == 1
+}
+
 // The spots that share a side with this one.
 pub fn neighbors_of(spot: Spot) -> List<Spot> {
+  claim every neighbor in result { share_a_side(spot, neighbor) }
+
   (column, row) = (spot % columns, spot / columns)
   [(-1, 0), (1, 0), (0, -1), (0, 1)].filter_map(((across, down)) => {
     spot_in(column + across, row + down)

@@ -37,14 +37,48 @@ pub type Strip {
   pub readonly snag: Snag? = none,
 }
 
+// The strip is one of the board's flaps, and all that it's joined to lies right beside it.
+pub spec fn Strip.hangs_from(self, board: Board) -> Bool {
+  @piece < board.pieces.size
+    and board.pieces[@piece].layer == @layer
+    and not board.pieces[@piece].is_torn_away
+    and not board.pieces[@piece].spots.is_empty()
+    and every spot in @front { board.pieces[@piece].borders(spot) }
+}
+
+// Whether two boards have the same pieces, apart from the cells of one.
+pub spec fn differ_only_in(number: Size, before: Board, after: Board) -> Bool {
+  after.pieces.size == before.pieces.size and every other, piece in before.pieces {
+    other == number or identical(after.pieces[other], piece)
+  }
+}
+
 // Lifts the cell at `spot`, and its neighbors across the width of a fingernail.
 pub fn begin(edit board: Board, paste: Paste, spot: Spot, heading: Vector) -> Strip? {
+  claim if result is some(strip) {
+    strip.hangs_from(board)
+      and strip.piece == old board.pieces.size
+      and board.pieces.size == strip.piece + 1
+  } else {
+    identical(board, old board)
+  }
+
+  claim every number, piece in old board.pieces { identical(board.pieces[number], piece) }
+
   layer = try board.top_layer(spot)
   if not paste.gives(layer, spot, 0) { return none }
   crease = Fold { middle: grid.center_of(spot) + heading * step, heading }
-  var strip = Strip { piece: board.add_piece(layer), layer, crease, front: Set.of([spot]) }
+  piece = board.add_piece(layer)
+  _ = board.pull(piece, spot, paste, 0)
+  var strip = Strip { piece, layer, crease, front: Set.of(stuck_beside(board, layer, spot)) }
   strip.peel_to_crease(edit board, paste, 0)
   strip
+}
+
+fn stuck_beside(board: Board, layer: Layer, spot: Spot) -> List<Spot> {
+  claim every neighbor in result { grid.share_a_side(spot, neighbor) }
+
+  grid.neighbors_of(spot).filter(it => board.is_stuck(layer, it))
 }
 
 // Whether nothing joins the strip to its sheet any more. Another strip may have taken what did.
@@ -67,6 +101,9 @@ pub fn Strip.pull(
   hand: Vector,
   haste: Haste,
 ) {
+  proved require @hangs_from(board)
+  claim @hangs_from(board) and @piece == old @piece and differ_only_in(@piece, old board, board)
+
   @snag = none
   wanted = fold.between(grip, hand) else return
   while not @is_free(board) and @is_taut(grip, hand, wanted) {
@@ -128,6 +165,9 @@ fn Strip.set_ends(edit self, left: F64, right: F64) {
 // Pulls at each joined cell that the crease has passed. One that peels joins its own neighbors to
 // the strip, so a strip is always in one piece, and goes round whatever won't come up.
 fn Strip.peel_to_crease(edit self, edit board: Board, paste: Paste, haste: Haste) {
+  proved require @hangs_from(board)
+  claim @hangs_from(board) and @piece == old @piece and differ_only_in(@piece, old board, board)
+
   var joined = List<Spot>()
   for spot in @front { joined.push(spot) }
   @front.clear()
@@ -138,7 +178,7 @@ fn Strip.peel_to_crease(edit self, edit board: Board, paste: Paste, haste: Haste
       @front.add(spot)
     } else if ahead > -crease_depth and @crease.aside(center).abs() <= @half_width {
       match board.pull(@piece, spot, paste, haste) {
-        :peeled => joined.extend(grid.neighbors_of(spot).filter(it => board.is_stuck(@layer, it)))
+        :peeled => joined.extend(stuck_beside(board, @layer, spot))
         :torn if not paste.gives(@layer, spot, 0) => @snag = :stubborn
         :torn => @snag = @snag else :too_quick
         :covered | :already_up => {}

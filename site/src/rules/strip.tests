@@ -1,3 +1,4 @@
+import ./play
 import ./vector { at }
 
 const rightward = at(1.0, 0.0)
@@ -122,4 +123,9 @@ test "any pull leaves a strip in one piece" (any_seed: u32, haste: Haste, moves:
   stops = moves.map(((x, y)) => start + at(F64(x) + 40.0, F64(y)) * 6.0)
   _ = peel(edit board, Paste { seed: any_seed }, start, stops, haste)
   expect is_connected(board.pieces[0].spots)
+}
+
+test "every strip of every page of a worn board is in one piece" (any_seed: u32) {
+  set_time_limit(2m)
+  expect play.worn_desk(any_seed, 10).board.pieces.all(piece => is_connected(piece.spots))
 }
