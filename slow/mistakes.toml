@@ -189,3 +189,27 @@ file = "rules/desk.stet"
 right = "  @tool = tool\n"
 wrong = "  @tool = tool\n  @flaps.truncate(20)\n"
 proof = "Desk.take_up"
+
+["a flap is pulled as if the hand were creeping"]
+file = "rules/desk.stet"
+right = "@hand, haste)"
+wrong = "@hand, haste / 2)"
+proof = "Desk.pull"
+
+["water doesn't reach the oldest page"]
+file = "rules/paste.stet"
+right = "@damp.of_spot(spot), haste)"
+wrong = "if layer == 5 { 0 } else { @damp.of_spot(spot) }, haste)"
+proof = "cells_keep_those_rules"
+
+["the board is called dry while some of it is wet"]
+file = "rules/damp.stet"
+right = "@water.all(water => water == 0.0)"
+wrong = "@water.all(water => water < 0.5)"
+proof = "Damp.dry"
+
+["the labyrinth shows the geometry's share"]
+file = "rules/progress.stet"
+right = "min(Int(leaf), layer_count - 1)"
+wrong = "min(Int(leaf), layer_count - 2)"
+proof = "percent_of"

@@ -148,6 +148,16 @@ pub fn Board.pull(edit self, number: Size, spot: Spot, paste: Paste, haste: Hast
   :peeled
 }
 
+// No cell has been stuck down again, and each that has come up had paste weaker than its sheet.
+pub spec fn peeled_fairly(before: Board, after: Board, paste: Paste, haste: Haste) -> Bool {
+  every layer: Layer {
+    every spot: Spot {
+      after.is_stuck(layer, spot) == before.is_stuck(layer, spot)
+        or (before.is_stuck(layer, spot) and paste.gives(layer, spot, haste))
+    }
+  }
+}
+
 // Turns a flap into a scrap of just the same cells.
 pub fn Board.tear_away(edit self, number: Size) {
   require number < @pieces.size
@@ -165,6 +175,8 @@ pub fn Board.tear_away(edit self, number: Size) {
 // How many of a layer's cells are no longer stuck.
 pub fn Board.peeled_count(self, layer: Layer) -> Int {
   claim result == @holes[layer].count(hole => hole is not none)
+  claim (result == 0) == every spot: Spot { @is_stuck(layer, spot) }
+  claim (result == spot_count) == every spot: Spot { not @is_stuck(layer, spot) }
 
   @pieces.sum(piece => piece.size_in(layer))
 }

@@ -20,6 +20,12 @@ const water_a_second = 80.0
 pub type Dampness = Int where 0 <= it <= 100
 
 pub type Damp { water: List<F64>, pub readonly is_dry: Bool = true }
+  claim @water.size == patch_columns * patch_rows
+  claim every water in @water { 0.0 <= water <= most_water }
+  // The page stops drying a board that's called dry, and stops showing its water.
+  claim if @is_dry {
+    every water in @water { water == 0.0 }
+  }
 
 pub fn Damp.new() -> Damp { Damp { water: List.filled(patch_columns * patch_rows, 0.0) } }
 
@@ -37,13 +43,24 @@ pub fn Damp.soak(edit self, middle: Vector, seconds: F64) {
     center = at(F64(patch % patch_columns) + 0.5, F64(patch / patch_columns) + 0.5) * patch_size
     share = ramp(center.distance_to(middle), sponge_radius, sponge_radius * 0.5)
     if share > 0.0 {
-      water = min(water + share * water_a_second * seconds, most_water)
+      water = topped_up(water, share * water_a_second * seconds)
       @is_dry = false
     }
   }
 }
 
+fn topped_up(water: F64, added: F64) -> F64 {
+  claim 0.0 <= result <= most_water
+
+  total = water + added
+  if total > most_water { most_water } else if total > 0.0 { total } else { 0.0 }
+}
+
 pub fn Damp.dry(edit self, seconds: F64) {
+  require seconds >= 0.0
+  claim every patch, water in old @water { @water[patch] == max(water - seconds, 0.0) }
+  claim if seconds >= 24.0 { @is_dry }
+
   if @is_dry { return }
   for edit water in @water { water = max(water - seconds, 0.0) }
   @is_dry = @water.all(water => water == 0.0)

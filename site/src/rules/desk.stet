@@ -1,6 +1,6 @@
 // Everything on the desk, and the hand that works at it. The page passes on what the pointer does,
 // and the time.
-import ./board { Board }
+import ./board { Board, peeled_fairly }
 import ./camera
 import ./flap { Flap }
 import ./grid
@@ -172,6 +172,9 @@ fn Desk.move_hand(edit self, seconds: F64) {
 }
 
 fn Desk.scrape(edit self, take nail: Nail) {
+  // A nail lifts its first cells as gently as can be, however fast it's moving.
+  claim peeled_fairly(old @board, @board, old @paste, 0)
+
   while nail.scrape(@board, @hand) is some(caught) {
     if strip.begin(edit @board, @paste, caught.spot, caught.heading) is some(lifted) {
       @flaps.push(Flap(lifted, nail.position))
@@ -187,6 +190,8 @@ fn Desk.scrape(edit self, take nail: Nail) {
 }
 
 fn Desk.pull(edit self) {
+  claim peeled_fairly(old @board, @board, old @paste, old @haste())
+
   haste = @haste()
   @flaps[@flaps.size - 1].pull(edit @board, @paste, @hand, haste)
   match @flaps[@flaps.size - 1].strip.snag {

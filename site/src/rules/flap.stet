@@ -1,6 +1,6 @@
 // A strip that's still joined to its page, folded back over itself.
 import math { pi }
-import ./board { Board }
+import ./board { Board, peeled_fairly }
 import ./fold { Fold }
 import ./paste { Haste, Paste }
 import ./pose { Joint, Pose }
@@ -49,6 +49,7 @@ pub fn Flap.pull(edit self, edit board: Board, paste: Paste, hand: Vector, haste
   proved require @strip.hangs_from(board)
   claim @strip.hangs_from(board) and @strip.piece == old @strip.piece
   claim differ_only_in(@strip.piece, old board, board)
+  claim peeled_fairly(old board, board, paste, haste)
 
   direction = (hand - @grip).direction() else return
   past_hand = hand + direction * @roll_length()

@@ -59,3 +59,18 @@ pub fn Paste.hold_at(self, layer: Layer, spot: Spot, haste: Haste) -> Int {
 pub fn Paste.gives(self, layer: Layer, spot: Spot, haste: Haste) -> Bool {
   @hold_at(layer, spot, haste) < sheet_strength(layer)
 }
+
+// The same three rules hold of each cell of a board, on every layer, with the water that's over it.
+pub proof fn cells_keep_those_rules(
+  drier: Paste,
+  wetter: Paste,
+  layer: Layer,
+  spot: Spot,
+  slow: Haste,
+  fast: Haste,
+) {
+  require drier.seed == wetter.seed and drier.damp.of_spot(spot) <= wetter.damp.of_spot(spot)
+  require slow <= fast
+  claim wetter.hold_at(layer, spot, slow) <= drier.hold_at(layer, spot, fast)
+  claim if wetter.damp.of_spot(spot) == 100 { wetter.gives(layer, spot, fast) }
+}

@@ -1,10 +1,15 @@
 // How far the peeling has got.
 import ./board { Board }
-import ./grid { board_middle, layer_count, spot_count }
+import ./grid { Spot, board_middle, layer_count, spot_count }
 import ./leaves { Leaf }
 
 // The share of a leaf that has been peeled away. For the gilded board it's the share that's bare.
 pub fn percent_of(board: Board, leaf: Leaf) -> Int {
+  spec layer = if leaf == :gilded_board { 5 } else { Int(leaf) }
+  claim (result * spot_count - board.peeled_count(layer) * 100).abs() < spot_count
+  claim (result == 0) == every spot: Spot { board.is_stuck(layer, spot) }
+  claim (result == 100) == every spot: Spot { not board.is_stuck(layer, spot) }
+
   percent(board.peeled_count(min(Int(leaf), layer_count - 1)))
 }
 
@@ -19,6 +24,8 @@ fn percent(cells: Int) -> Int {
 
 // A leaf is found once any of the one above it has come up.
 pub fn is_found(board: Board, leaf: Leaf) -> Bool {
+  claim result == (leaf == :herbal or any spot: Spot { not board.is_stuck(Int(leaf) - 1, spot) })
+
   Int(leaf) == 0 or board.peeled_count(Int(leaf) - 1) > 0
 }
 

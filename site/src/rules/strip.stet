@@ -2,7 +2,7 @@
 // a step at a time. A tear runs on from each end of the crease, and where the two meet, the strip
 // comes free.
 import extra/perlin { Noise }
-import ./board { Board }
+import ./board { Board, peeled_fairly }
 import ./fold { Fold }
 import ./grid { Layer, Spot }
 import ./paste { Haste, Paste, sheet_strength }
@@ -64,6 +64,7 @@ pub fn begin(edit board: Board, paste: Paste, spot: Spot, heading: Vector) -> St
   }
 
   claim every number, piece in old board.pieces { identical(board.pieces[number], piece) }
+  claim peeled_fairly(old board, board, paste, 0)
 
   layer = try board.top_layer(spot)
   if not paste.gives(layer, spot, 0) { return none }
@@ -103,6 +104,7 @@ pub fn Strip.pull(
 ) {
   proved require @hangs_from(board)
   claim @hangs_from(board) and @piece == old @piece and differ_only_in(@piece, old board, board)
+  claim peeled_fairly(old board, board, paste, haste)
 
   @snag = none
   wanted = fold.between(grip, hand) else return
@@ -167,6 +169,7 @@ fn Strip.set_ends(edit self, left: F64, right: F64) {
 fn Strip.peel_to_crease(edit self, edit board: Board, paste: Paste, haste: Haste) {
   proved require @hangs_from(board)
   claim @hangs_from(board) and @piece == old @piece and differ_only_in(@piece, old board, board)
+  claim peeled_fairly(old board, board, paste, haste)
 
   var joined = List<Spot>()
   for spot in @front { joined.push(spot) }
