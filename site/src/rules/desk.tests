@@ -1,4 +1,5 @@
 import ./board { State }
+import ./outline
 
 // This board has no stubborn paste for 440 units to the right of (0, 271).
 const seed = 2
@@ -113,6 +114,27 @@ test "a scrap that's picked up lies flat, and can be fitted back over its hole" 
   desk.release()
   settle(edit desk)
   expect desk.is_still() and grid.depth_inside(desk.scraps[0].lie.position) < -24.0
+}
+
+test "a press on a scrap picks that one up, though a later one lies right beside it" {
+  var desk = Desk(seed)
+  for (from, to) in [(at(0.0, 271.0), at(900.0, 200.0)), (at(0.0, 450.0), at(900.0, 300.0))] {
+    drag(edit desk, from, to, speed: 1200.0)
+    settle(edit desk)
+  }
+
+  // This goes down from the first scrap's middle, and stops 8 short of the second scrap.
+  [first, second] = copy desk.scraps else panic("there are two scraps")
+  var point = first.lie.position
+  while not is_drawn_at(desk, second.piece, second.pose, point + at(0.0, 8.0)) { point.y += 1.0 }
+  expect is_drawn_at(desk, first.piece, first.pose, point)
+  press_at(edit desk, point)
+  expect desk.held_scrap()?.piece == first.piece
+}
+
+fn is_drawn_at(desk: Desk, piece: Size, pose: Pose, point: Vector) -> Bool {
+  loops = outline.of_piece(desk.board, piece)
+  pose.origins_of(point).any(origin => outline.encloses(loops, origin))
 }
 
 test "scraps stay in view and off the board in any window" (width: u8, height: u8) {
