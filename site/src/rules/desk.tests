@@ -1,5 +1,8 @@
+import math
 import ./board { State }
+import ./dice { Dice }
 import ./outline
+import ./play
 
 // This board has no stubborn paste for 440 units to the right of (0, 271).
 const seed = 2
@@ -135,6 +138,51 @@ test "a press on a scrap picks that one up, though a later one lies right beside
 fn is_drawn_at(desk: Desk, piece: Size, pose: Pose, point: Vector) -> Bool {
   loops = outline.of_piece(desk.board, piece)
   pose.origins_of(point).any(origin => outline.encloses(loops, origin))
+}
+
+// The pieces are drawn in this order, so the last is on top.
+fn loose_pieces(desk: Desk) -> List<(Size, Pose)> {
+  desk.flaps.map(flap => (flap.strip.piece, flap.pose()))
+    + desk.scraps.map(scrap => (scrap.piece, scrap.pose))
+}
+
+fn piece_seen_at(desk: Desk, point: Vector) -> Size? {
+  loose_pieces(desk).last_where(((piece, pose)) => is_drawn_at(desk, piece, pose, point))?.0
+}
+
+fn piece_taken_at(take desk: Desk, point: Vector) -> Size? {
+  press_at(edit desk, point)
+  if desk.grasp is :pulling { desk.flaps.last()?.strip.piece } else { desk.held_scrap()?.piece }
+}
+
+test "a press takes the flap or the scrap that's seen there" (any_seed: u32) {
+  set_time_limit(2m)
+  desk = play.worn_desk(any_seed, 14)
+  var dice = Dice(any_seed, 0), presses = 0
+  for (piece, pose) in loose_pieces(desk) {
+    edge = outline.of_piece(desk.board, piece).flat_map(it => it)
+    for _ in 0..4 {
+      point = pose.landing_of(edge[dice.below(edge.size)]) + dice.jitter(12.0)
+      seen = piece_seen_at(desk, point) else continue
+
+      // Within a cell of an edge, the press could go either way.
+      around = List.filled_by(8, i => point + vector.toward(F64(i) * math.tau / 8.0) * 2.0)
+      if around.any(near => piece_seen_at(desk, near) != seen) { continue }
+      expect piece_taken_at(desk, point) == seen
+      presses += 1
+    }
+  }
+
+  expect presses > 0
+}
+
+test "a press that just misses a scrap still takes it" {
+  desk = desk_with_scrap()
+  [scrap] = desk.scraps else panic("there's one scrap")
+  var point = copy scrap.lie.position
+  while piece_seen_at(desk, point) is not none { point.x += 1.0 }
+  expect piece_taken_at(desk, point + at(6.0, 0.0)) == scrap.piece
+  expect piece_taken_at(desk, point + at(60.0, 0.0)) is none
 }
 
 test "scraps stay in view and off the board in any window" (width: u8, height: u8) {
