@@ -5,6 +5,7 @@ import ./camera
 import ./flap { Flap }
 import ./grid
 import ./nail { Nail }
+import ./outline
 import ./paste { Haste, Paste }
 import ./pose { Pose }
 import ./remark { Remark }
@@ -104,16 +105,17 @@ pub fn Desk.nudge(edit self, by: Vector) {
 
 pub fn Desk.press(edit self) {
   if @grasp is not :open { return }
+  touched = @piece_under_hand()
   if @tool == :sponge {
     @paste.damp.soak(@hand, dab_seconds)
     @grasp = :sponging
-  } else if @scrap_under_hand() is some(index) {
+  } else if @scraps.find_where(it => it.piece == touched) is some(index) {
     var scrap = @scraps.remove(index)
     scrap.flatten()
     @scraps.push(scrap)
     @grasp = :studying
     @remark = :studying
-  } else if @flap_under_hand() is some(index) {
+  } else if @flaps.find_where(it => it.strip.piece == touched) is some(index) {
     var flap = @flaps.remove(index)
     flap.take_hold(@hand)
     @flaps.push(flap)
@@ -222,15 +224,25 @@ fn Desk.tear_away(edit self, index: Size) {
   if @scraps.size > most_scraps { _ = @scraps.remove(0) }
 }
 
-fn Desk.scrap_under_hand(self) -> Size? {
-  @scraps.find_last_where(scrap => @is_under_hand(scrap.piece, scrap.pose))
-}
+// The piece that's seen under the hand, or else the topmost one that it has only just missed.
+fn Desk.piece_under_hand(self) -> Size? {
+  loose = @flaps.map(flap => (flap.strip.piece, flap.pose()))
+    + @scraps.map(scrap => (scrap.piece, scrap.pose))
+  if loose.last_where(((piece, pose)) => @is_under_hand(piece, pose)) is some(seen) {
+    return seen.0
+  }
 
-fn Desk.flap_under_hand(self) -> Size? {
-  @flaps.find_last_where(flap => @is_under_hand(flap.strip.piece, flap.pose()))
+  loose.last_where(((piece, pose)) => @is_near_hand(piece, pose))?.0
 }
 
 fn Desk.is_under_hand(self, piece: Size, pose: Pose) -> Bool {
+  layer = @board.pieces[piece].layer
+  pose.origins_of(@hand).any(origin => {
+    outline.spot_drawn_at(origin, layer) is some(spot) and @board.taker(layer, spot) == piece
+  })
+}
+
+fn Desk.is_near_hand(self, piece: Size, pose: Pose) -> Bool {
   layer = @board.pieces[piece].layer
   pose.origins_of(@hand).any(origin => {
     grid.spots_around(origin, finger_reach).any(spot => @board.taker(layer, spot) == piece)

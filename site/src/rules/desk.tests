@@ -1,7 +1,6 @@
 import math
 import ./board { State }
 import ./dice { Dice }
-import ./outline
 import ./play
 
 // This board has no stubborn paste for 440 units to the right of (0, 271).

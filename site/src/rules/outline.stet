@@ -109,14 +109,22 @@ const fraying = Noise { grid_spacing: 5.0 }
 const trimming = Noise { grid_spacing: 130.0, octaves: 2 }
 
 fn roughened(point: Vector, layer: Layer) -> Vector {
-  shift = 1000.0 * F64(layer)
-  fray = 0.6 * fraying.sample(point.x + shift, point.y)
+  fray = 0.6 * fraying.sample(point.x + 1000.0 * F64(layer), point.y)
   if grid.depth_inside(point) > rim { return point + fray }
-
-  // Each page was trimmed a little larger than the one above, so the stack shows at the rim.
-  jut = 1.5 + 1.7 * F64(layer) + 1.5 * trimming.sample(point.x + shift, point.y)
   outward = at(outwardness(point.x, grid.board_width), outwardness(point.y, grid.board_height))
-  point + outward * jut + fray * 0.5
+  point + outward * jut_at(point, layer) + fray * 0.5
+}
+
+// Each page was trimmed a little larger than the one above, so the stack shows at the rim.
+fn jut_at(point: Vector, layer: Layer) -> F64 {
+  1.5 + 1.7 * F64(layer) + 1.5 * trimming.sample(point.x + 1000.0 * F64(layer), point.y)
+}
+
+// The spot of a page that's drawn at a point. Those at the rim are stretched out past the grid.
+pub fn spot_drawn_at(point: Vector, layer: Layer) -> Spot? {
+  nearest =
+    at(point.x.clamp(0.0, grid.board_width - 1.0), point.y.clamp(0.0, grid.board_height - 1.0))
+  if grid.depth_inside(point) < -jut_at(nearest, layer) { none } else { grid.spot_at(nearest) }
 }
 
 const rim = 5.0
