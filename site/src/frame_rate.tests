@@ -25,3 +25,48 @@ test "a slow pull doesn't tear off its strip when the frames are slow too" {
   tab = pull_slowly(2)
   expect tab.has_text(css(".remark"), "Pull slowly") and is_sea(color_at(tab, 320.0, 271.0))
 }
+
+fn herbal_share(tab: BrowserTab) -> Int {
+  tab.texts(css(".share"))[0].cut('%').0.to_int() else panic("a share begins with its number")
+}
+
+test "a pull peels as much at any frame rate" {
+  set_time_limit(2m)
+  expect herbal_share(pull_slowly(each(1, 3, 10))) == 19
+}
+
+test "the keys move the hand as far at any frame rate" {
+  set_time_limit(2m)
+  tab = open_desk()
+  frame_rate = each(2, 10)
+  tab.set_frame_rate(frame_rate)
+  tab.press("tab")
+  tab.press("s")
+  tab.key_down("left")
+
+  // The hand sets off from x = 205 at the first frame, and takes the sponge 360 further left.
+  wait(1s / frame_rate + 1500ms)
+  tab.key_up("left")
+  wait(1s)
+  expect color_at(tab, -185.0, 140.0).a == 255 and color_at(tab, -125.0, 140.0).a == 255
+}
+
+test "water dries as soon at any frame rate, but not while the tab is hidden" {
+  set_time_limit(2m)
+  tab = open_desk()
+  dry = color_at(tab, 420.0, 30.0)
+  tab.press("s")
+  point_at(tab, 420.0, 30.0)
+  tab.pointer_down()
+  wait(500ms)
+  tab.pointer_up()
+  tab.press("f")
+  tab.set_frame_rate(each(1, 3))
+  tab.hide()
+  wait(1m)
+  tab.show()
+  wait(18s)
+  expect color_at(tab, 420.0, 30.0).g < dry.g - 10
+  wait(8s)
+  expect color_at(tab, 420.0, 30.0) == dry
+}

@@ -215,6 +215,20 @@ test "a stubborn patch stays behind unless it's been sponged, and not yet dried"
   if is_stuck { expect desk.remark == :stubborn }
 }
 
+test "a wipe of the sponge leaves no gaps, at any frame rate" (seconds: u8) {
+  frame = 0.01 + F64(seconds) / 255.0
+  var desk = Desk(seed)
+  desk.take_up(:sponge)
+  press_at(edit desk, at(0.0, 271.0))
+  while desk.hand.x < 760.0 {
+    desk.point_at(desk.pointer + at(400.0 * frame, 0.0))
+    desk.advance(frame)
+  }
+
+  // Each point was under the sponge for a fifth of a second, and has dried for three at most.
+  for column in 30..350 { expect desk.paste.damp.of_spot(135 * grid.columns + column) > 90 }
+}
+
 test "taking up the sponge lets go of the flap" {
   var desk = Desk(seed)
   press_at(edit desk, at(0.0, 271.0))
