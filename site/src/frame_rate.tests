@@ -38,14 +38,13 @@ test "a pull peels as much at any frame rate" {
 test "the keys move the hand as far at any frame rate" {
   set_time_limit(2m)
   tab = open_desk()
-  frame_rate = each(2, 10)
-  tab.set_frame_rate(frame_rate)
+  tab.set_frame_rate(each(2, 10))
   tab.press("tab")
   tab.press("s")
   tab.key_down("left")
 
-  // The hand sets off from x = 205 at the first frame, and takes the sponge 360 further left.
-  wait(1s / frame_rate + 1500ms)
+  // The hand sets off from x = 205, and takes the sponge 360 further left.
+  wait(1500ms)
   tab.key_up("left")
   wait(1s)
   expect color_at(tab, -185.0, 140.0).a == 255 and color_at(tab, -125.0, 140.0).a == 255

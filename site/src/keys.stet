@@ -60,7 +60,7 @@ task lead_hand {
   loop {
     now = await Window.next_frame()
     speed = if @is_quick { quick_speed } else { steady_speed }
-    session.nudge(heading() * (speed * min(now - last_frame, 100.0) / 1000.0))
+    session.nudge(heading() * (speed * (now - last_frame) / 1000.0))
     last_frame = now
   }
 }

@@ -28,6 +28,9 @@ var is_stale = true
 // Whether the pictures that are kept between frames have to be painted afresh.
 var is_wiped = false
 
+// When the latest frame was, in milliseconds. It's none if the time since then doesn't count.
+var last_frame: F64? = none
+
 // An address that ends in ?board=7 always gives the same board.
 fn seed_in_address() -> u32? { u32.of(try (try router.query("board")).to_int()) }
 
@@ -119,6 +122,14 @@ task let_go_on_leaving {
   }
 }
 
+// Water doesn't dry while the tab is hidden.
+task pause_while_hidden {
+  loop {
+    await Window.wait_for(["visibilitychange"])
+    @last_frame = none
+  }
+}
+
 task redraw_on_resizing {
   loop {
     await Window.wait_for(["resize"])
@@ -133,15 +144,13 @@ pub fn animate(canvas: HTMLCanvasElement) {
   canvas.on_contextrestored(_ => repaint())
   loop {
     await until @is_stale
-    var last_frame = await Window.next_frame()
+    @last_frame = await Window.next_frame()
     while @is_stale {
       draw(edit scene, pen)
       @is_stale = not @desk.is_still()
       now = await Window.next_frame()
-
-      // A hidden tab gets no frames, so a long gap counts as a short one.
-      advance(min(now - last_frame, 100.0) / 1000.0)
-      last_frame = now
+      if @last_frame is some(then) { advance((now - then) / 1000.0) }
+      @last_frame = now
     }
   }
 }

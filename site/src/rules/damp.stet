@@ -49,6 +49,14 @@ pub fn Damp.soak(edit self, middle: Vector, seconds: F64) {
   }
 }
 
+// Moves the sponge along a line, and shares out the time between dabs that overlap.
+pub fn Damp.wipe(edit self, from: Vector, to: Vector, seconds: F64) {
+  dabs = (from.distance_to(to) / (sponge_radius * 0.5)).ceil().to_int_clamped(1, 100)
+  for done in 1..=dabs {
+    @soak(from + (to - from) * (F64(done) / F64(dabs)), seconds / F64(dabs))
+  }
+}
+
 fn topped_up(water: F64, added: F64) -> F64 {
   claim 0.0 <= result <= most_water
 

@@ -169,7 +169,7 @@ fn Desk.move_hand(edit self, seconds: F64) {
   @speed += (stroke.length() / seconds - @speed) * easing(10.0, seconds)
   if @grasp is :scraping(nail) { @scrape(nail) }
   if @grasp is :pulling { @pull() }
-  if @grasp is :sponging { @paste.damp.soak(@hand, seconds) }
+  if @grasp is :sponging { @paste.damp.wipe(@hand - stroke, @hand, seconds) }
   if @grasp is :carrying | :studying { @scraps[@scraps.size - 1].carry(@hand) }
 }
 

@@ -226,7 +226,9 @@ test "a wipe of the sponge leaves no gaps, at any frame rate" (seconds: u8) {
   }
 
   // Each point was under the sponge for a fifth of a second, and has dried for three at most.
-  for column in 30..350 { expect desk.paste.damp.of_spot(135 * grid.columns + column) > 90 }
+  for column in 30..350 {
+    expect desk.paste.damp.of_spot(135 * grid.columns + column) > 90
+  }
 }
 
 test "taking up the sponge lets go of the flap" {
