@@ -74,6 +74,12 @@ test "the controls fit a phone, whichever way it's held" {
   }
 }
 
+test "the buttons can be reached on half of a phone's screen" {
+  set_time_limit(2m)
+  tab = open_touch_screen(412, 400)
+  expect tab.bounding_boxes(css("footer button")).all(box => box.y + box.height <= 400.0)
+}
+
 // The bars' heights are written both in the styles and in the camera.
 test "the part of the desk that scraps are kept in is clear of the bars" {
   set_time_limit(2m)
