@@ -1,7 +1,10 @@
 // Which board is begun, and gestures that are interrupted or that overlap.
-import test_tabs { BrowserTab, TestColor, css, open_blank_tab, wait }
+import test_tabs { BoundingBox, BrowserTab, TestColor, css, open_blank_tab, wait }
 import ./rules/camera
-import ./helpers { canvas, color_at, difference, is_sea, open_desk, point_at, pull }
+import ./rules/remark { Remark }
+import ./helpers {
+  canvas, color_at, difference, is_sea, open_desk, peel_band, point_at, pull, soak_band,
+}
 
 with test_tabs
 
@@ -78,6 +81,35 @@ test "the buttons can be reached on half of a phone's screen" {
   set_time_limit(2m)
   tab = open_touch_screen(412, 400)
   expect tab.bounding_boxes(css("footer button")).all(box => box.y + box.height <= 400.0)
+}
+
+fn is_inside(box: BoundingBox, outer: BoundingBox) -> Bool {
+  outer.x <= box.x <= outer.x + outer.width - box.width
+    and outer.y <= box.y <= outer.y + outer.height - box.height
+}
+
+// The sizes are on both sides of each change of layout.
+test "everything fits in its bar in any window, with a full ledger and the longest remark" {
+  set_time_limit(5m)
+  tab = open_desk()
+  soak_band(tab)
+  for _ in 0..6 { peel_band(tab) }
+  point_at(tab, -100.0, 0.0)
+  tab.pointer_down()
+  tab.pointer_up()
+  longest = Remark.all.max_by(remark => remark.text.char_count()) else panic("there are remarks")
+  expect tab.texts(css(".share")).size == 7 and tab.has_text(css(".remark"), longest.text)
+  for width in [320, 359, 360, 439, 440, 639, 640, 759, 760, 1179, 1180] {
+    for height in [320, 499, 500] {
+      tab.resize(width, height)
+      for (bar, parts) in [("header", "h1, header li"), ("footer", ".remark, footer button")] {
+        (outer, boxes) = (tab.bounding_box(css(bar)), tab.bounding_boxes(css(parts)))
+        for i, box in boxes {
+          expect is_inside(box, outer) and not boxes[..i].any(other => other.overlaps(box))
+        }
+      }
+    }
+  }
 }
 
 // The bars' heights are written both in the styles and in the camera.
