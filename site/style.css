@@ -139,7 +139,19 @@ footer button[aria-pressed="true"] { background: var(--cream); color: #3a2210 }
   .toasts { --toasts-inset: auto 16px 132px auto }
 }
 
-@media (max-height: 499px) {
+@media (max-height: 499px) and (min-width: 640px) {
   main > header { gap: 8px; height: 44px; padding: 0 12px }
   main > footer { grid-template: "sound tools hint new" 1fr / auto auto 1fr auto; height: 52px; padding: 0 12px }
+}
+
+@media (max-height: 499px) and (max-width: 639px) {
+  h1 { font-size: 18px }
+  main > header { flex-direction: column; justify-content: center; gap: 4px; height: 60px; padding: 0 }
+  main > footer { gap: 4px 8px; height: 92px; padding: 0 12px 6px }
+  #keys { bottom: 96px }
+  .toasts { --toasts-inset: auto 16px 96px auto }
+}
+
+@media (max-width: 359px) {
+  .tools svg { display: none }
 }

@@ -53,3 +53,8 @@ li.is-found { column-gap: 8px; margin-right: 7px; animation: found 1.6s ease-out
   .swatch { width: 14px; height: 20px }
   .share { font-size: 11px }
 }
+
+@media (max-width: 359px) {
+  ol { gap: 2px }
+  li.is-found { column-gap: 2px }
+}

@@ -116,7 +116,7 @@ test "everything fits in its bar in any window, with a full ledger and the longe
 test "the part of the desk that scraps are kept in is clear of the bars" {
   set_time_limit(2m)
   tab = open_desk()
-  for (width, height) in [(760, 500), (759, 500), (760, 499), (360, 499)] {
+  for (width, height) in [(760, 500), (759, 500), (760, 499), (640, 499), (639, 499), (360, 499)] {
     tab.resize(width, height)
     fit = camera.fitted_to(F64(width), F64(height))
     (header, footer) = (tab.bounding_box(css("header")), tab.bounding_box(css("footer")))

@@ -10,7 +10,7 @@ pub data Camera { scale: F64, origin: Vector, in_view: Area }
 pub fn fitted_to(width: F64, height: F64) -> Camera {
   // These heights go with the layouts in style.css.
   (top_bar, bottom_bar) = if height < 500.0 {
-    (44.0, 52.0)
+    if width < 640.0 { (60.0, 92.0) } else { (44.0, 52.0) }
   } else if width < 760.0 {
     (108.0, 124.0)
   } else {
