@@ -64,6 +64,18 @@ test "resizing the window in the middle of a pull doesn't yank the flap" {
   expect tab.texts(css(".share")) == shares and tab.count(css(".is-holding")) == 0
 }
 
+// This leaves the same part of the desk in view, at three quarters of the size.
+test "a resize that keeps the desk's shape doesn't yank the flap" {
+  set_time_limit(2m)
+  tab = open_desk()
+  pull(tab, (0.0, 271.0), (150.0, 271.0), 5)
+  shares = tab.texts(css(".share"))
+  tab.resize(960, 630)
+  point_at(tab, 151.0, 271.0)
+  wait(200ms)
+  expect tab.texts(css(".share")) == shares
+}
+
 test "the controls fit a phone, whichever way it's held" {
   set_time_limit(2m)
   (width, height) = each((360, 740), (740, 360))
