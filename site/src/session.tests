@@ -76,6 +76,31 @@ test "a resize that keeps the desk's shape doesn't yank the flap" {
   expect tab.texts(css(".share")) == shares
 }
 
+// The second of these keeps the desk's scale, and the last two keep its shape.
+test "after any resize the pointer peels nothing until it's pressed again" {
+  set_time_limit(2m)
+  (width, height) = each((700, 900), (1200, 780), (960, 630), (1600, 930))
+  tab = open_desk()
+  pull(tab, (0.0, 271.0), (150.0, 271.0), 3)
+  shares = tab.texts(css(".share"))
+  tab.resize(width, height)
+  tab.point_at(canvas(), F64(width) - 10.0, 377.0)
+  tab.pointer_up()
+  wait(200ms)
+  expect tab.texts(css(".share")) == shares and tab.count(css(".is-holding")) == 0
+}
+
+test "a resize that opens the keys' hand gives it back to the mouse" {
+  set_time_limit(2m)
+  tab = open_desk()
+  for key in ["tab", "s", "space"] { tab.press(key) }
+  tab.resize(1200, 780)
+  wait(100ms)
+  tab.point_at(canvas(), 100.0, 300.0)
+  wait(100ms)
+  expect tab.count(css(".is-holding")) == 0 and tab.color_at(canvas(), 100.0, 300.0).a == 255
+}
+
 test "the controls fit a phone, whichever way it's held" {
   set_time_limit(2m)
   (width, height) = each((360, 740), (740, 360))
