@@ -19,6 +19,9 @@ type Holder = pointer(id: Int) | keys
 // What has closed the hand. Other pointers are ignored until it opens.
 var holder: Holder? = none
 
+// The canvas's size at the pointer's latest move. At any other size, the desk has moved under it.
+var pointed_size = Vector {}
+
 // While the keys move the hand, there's no cursor to show where it is, so it's drawn.
 var is_led_by_keys = false
 
@@ -53,7 +56,10 @@ pub fn press(event: PointerEvent) {
 
 pub fn follow(event: PointerEvent) {
   if @holder is some(holder) and holder != :pointer(event.id) { return }
-  @desk.point_at(camera.fitted_to(event.width, event.height).to_desk(at(event.x, event.y)))
+  size = at(event.width, event.height)
+  if size != @pointed_size { let_go() }
+  @pointed_size = size
+  @desk.point_at(camera.fitted_to(size.x, size.y).to_desk(at(event.x, event.y)))
   @is_led_by_keys = false
   @is_stale = true
 }
@@ -160,6 +166,7 @@ fn draw(edit scene: Scene, pen: CanvasRenderingContext2D) {
   @is_wiped = false
   fit = camera.fitted_to(F64(pen.canvas.client_width), F64(pen.canvas.client_height))
   @desk.fit_to(fit.in_view)
+  if @desk.grasp is :open { @holder = none }
   scene.draw(pen, @desk)
   if @is_led_by_keys { draw_fingertip(pen, @desk) }
 }
