@@ -75,8 +75,8 @@ async function openDesk() {
   await until(`!window.isOld && document.querySelector("#desk")?.width === 1280`)
 }
 
-// The mouse keeps to a line across the board, and `x` is in desk units. Of `buttons`, 1 is the left
-// and 2 is the right.
+// The mouse keeps to a line across the board, and `x` is in desk units. Of `buttons`, 1 is the left,
+// 2 is the right and 4 is the middle.
 function mouse(type, x, button, buttons) {
   return tab("Input.dispatchMouseEvent", { type, x: x + 260, y: 377, button, buttons })
 }
@@ -105,6 +105,23 @@ const tests = {
     await mouse("mousePressed", 150, "right", 3)
     await mouse("mouseReleased", 150, "left", 2)
     await expectNoPull("right", 2)
+  },
+
+  // A context menu, as from Control and a click on a Mac, keeps the release from the page.
+  async "a mouse pulls just when its left button is down, whatever releases were reported"() {
+    for (const [button, buttons] of [["none", 0], ["right", 2], ["middle", 4]]) {
+      await pullUpFlap()
+      await expectNoPull(button, buttons)
+      await mouse("mouseReleased", 500, "left", 0)
+    }
+
+    await pullUpFlap()
+    const before = await peeled()
+    await mouse("mousePressed", 150, "right", 3)
+    await mouse("mouseMoved", 300, "left", 3)
+    await passFrames(10)
+    assert.notEqual(await peeled(), before)
+    await mouse("mouseReleased", 300, "left", 0)
   },
 }
 
