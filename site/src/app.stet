@@ -27,7 +27,7 @@ view Page() {
       class.is-holding={session.desk.grasp is not :open}
       on.mount={await session.animate(element)}
       on.pointerdown={session.press(event)}
-      on.pointermove={session.follow(event)}
+      on.pointermove={session.hear_move(event)}
       on.pointerup={session.release(event)}
       on.pointercancel={session.cancel(event)}
       // The focus, and so the list of keys, is kept for those who come by the keyboard.

@@ -54,7 +54,15 @@ pub fn press(event: PointerEvent) {
   speaker.wake()
 }
 
-pub fn follow(event: PointerEvent) {
+// A mouse's release isn't reported while another of its buttons is down, or a context menu is open.
+pub fn hear_move(event: PointerEvent) {
+  is_mouse = not event.touch and not event.pen
+  buttons = browser.event_of(event.handle)?.as<MouseEvent>()?.buttons
+  if is_mouse and buttons is some(down) and down & 1 == 0 { cancel(event) }
+  follow(event)
+}
+
+fn follow(event: PointerEvent) {
   if @holder is some(holder) and holder != :pointer(event.id) { return }
   size = at(event.width, event.height)
   if size != @pointed_size { let_go() }
