@@ -16,12 +16,24 @@ async function loseCanvases() {
   await passFrames(5)
 }
 
+// The channels of each canvas's picture, shrunk to 16 by 10.
+function thumbnails() {
+  return read(`[...document.querySelectorAll("canvas")].flatMap(canvas => {
+    const pen = new OffscreenCanvas(16, 10).getContext("2d", { willReadFrequently: true })
+    pen.drawImage(canvas, 0, 0, 16, 10)
+    return [...pen.getImageData(0, 0, 16, 10).data]
+  })`)
+}
+
 await runTests({
-  async "the wood is still there after the graphics driver restarts"() {
+  async "every canvas shows what it did before the graphics driver restarted"() {
     await openDesk()
     await passFrames(5)
+    const before = await thumbnails()
     await loseCanvases()
     const pixel = `document.querySelector(".wood").getContext("2d").getImageData(50, 50, 1, 1)`
     assert.equal(await read(`${pixel}.data[3]`), 255)
+    const after = await thumbnails()
+    assert.equal(before.filter((channel, i) => channel !== after[i]).length, 0)
   },
 }, gpu)
