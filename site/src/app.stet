@@ -14,7 +14,7 @@ view Page() {
       width="1600"
       height="1000"
       aria-hidden="true"
-      on.mount={wood.paint(element)}
+      on.mount={wood.keep_painted(element)}
     ></canvas>
     <canvas
       id="desk"

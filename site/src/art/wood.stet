@@ -8,7 +8,13 @@ import ./pen { Pen, speckles, stroke_line }
 const plank_count = 4
 const grain = Noise { grid_spacing: 620.0, octaves: 3, gain: 0.35 }
 
-pub fn paint(canvas: HTMLCanvasElement) {
+// A browser may empty the canvas, as when its graphics driver restarts.
+pub fn keep_painted(canvas: HTMLCanvasElement) {
+  paint(canvas)
+  canvas.on_contextrestored(_ => paint(canvas))
+}
+
+fn paint(canvas: HTMLCanvasElement) {
   pen = canvas.get_context("2d") else return
   (width, height) = (F64(canvas.width), F64(canvas.height))
   var dice = Dice(1, 0)
