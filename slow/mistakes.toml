@@ -213,3 +213,45 @@ file = "rules/progress.stet"
 right = "min(Int(leaf), layer_count - 1)"
 wrong = "min(Int(leaf), layer_count - 2)"
 proof = "percent_of"
+
+["a near miss wins over the piece that's pressed"]
+file = "rules/desk.stet"
+right = "=> @is_under_hand(piece, pose))"
+wrong = "=> @is_under_hand(piece, pose) or @is_near_hand(piece, pose))"
+test = "seen there"
+
+["a press goes through the rim of a scrap"]
+file = "rules/outline.stet"
+right = "< -jut_at(nearest, layer)"
+wrong = "< -jut_at(nearest, layer) * 0.0"
+test = "seen there"
+
+["a slow frame counts as a short one"]
+file = "session.stet"
+right = "advance((now - then) / 1000.0)"
+wrong = "advance(min(now - then, 100.0) / 1000.0)"
+test = "peels as much at any frame rate"
+
+["the keys lose time in a slow frame"]
+file = "keys.stet"
+right = "(now - last_frame)"
+wrong = "min(now - last_frame, 100.0)"
+test = "as far at any frame rate"
+
+["water dries in a hidden tab"]
+file = "session.stet"
+right = "    @last_frame = none\n"
+wrong = ""
+test = "not while the tab is hidden"
+
+["the sponge only wets the end of a stroke"]
+file = "rules/desk.stet"
+right = "wipe(@hand - stroke, @hand"
+wrong = "wipe(@hand, @hand"
+test = "leaves no gaps"
+
+["the pointer goes on pulling after a resize"]
+file = "session.stet"
+right = "if size != @pointed_size { let_go() }"
+wrong = "if size != @pointed_size { @is_stale = true }"
+test = "after any resize"
