@@ -13,11 +13,17 @@ right = "(position - flap.landing_of(anchor.middle + heading)).angle()"
 wrong = "(flap.landing_of(anchor.middle + heading) - position).angle()"
 test = "jump as it comes free"
 
-["the newest scrap is swept off a full desk"]
+["the oldest scrap is swept off a full desk"]
 file = "rules/desk.stet"
-right = "@scraps.remove(0)"
-wrong = "@scraps.remove(most_scraps)"
-test = "latest sixty scraps"
+right = "remove(first_smallest(@scraps[..older], @board))"
+wrong = "remove(first_smallest(@scraps[..min(older, 1)], @board))"
+test = "the largest of the rest"
+
+["a scrap that was cut loose is swept away by the strip that cut it"]
+file = "rules/desk.stet"
+right = "@tear_away(@flaps.size - 1, flap_count - @flaps.size)"
+wrong = "@tear_away(@flaps.size - 1, 0)"
+test = "don't sweep each other away"
 
 ["the right button presses too"]
 file = "session.stet"

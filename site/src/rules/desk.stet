@@ -23,7 +23,7 @@ const finger_reach = 7
 // The briefest touch of the sponge counts as this long.
 const dab_seconds = 0.15
 
-// Past this many, the scrap at the bottom of the heap is swept off the desk.
+// Past this many, the smallest scrap is swept off the desk.
 const most_scraps = 60
 
 // What the hand is doing. The flap or scrap that it holds is the last in its list, on top of the
@@ -36,6 +36,7 @@ pub type Desk {
   pub readonly board: Board = Board(),
   pub readonly paste: Paste,
   pub readonly flaps: List<Flap> = [],
+  // These are in the order that they were last torn off or handled.
   pub readonly scraps: List<Scrap> = [],
   pub readonly remark: Remark = :welcome,
   pub readonly tool: Tool = :fingers,
@@ -203,25 +204,35 @@ fn Desk.pull(edit self) {
   }
 
   // The strip may also have cut loose a flap that was left hanging.
+  flap_count = @flaps.size
   for index in reverse 0..@flaps.size - 1 {
     if @flaps[index].strip.is_free(@board) {
-      @tear_away(index)
+      @tear_away(index, flap_count - @flaps.size)
       @scraps[@scraps.size - 1].put_down(@in_view)
     }
   }
 
   if @flaps[@flaps.size - 1].strip.is_free(@board) {
-    @tear_away(@flaps.size - 1)
+    @tear_away(@flaps.size - 1, flap_count - @flaps.size)
     @grasp = :carrying
     if @remark == :pulling { @remark = :freed }
   }
 }
 
-fn Desk.tear_away(edit self, index: Size) {
+// The last `just_freed` scraps came free with this one, so they're spared while there's any other.
+fn Desk.tear_away(edit self, index: Size, just_freed: Size) {
+  if @scraps.size == most_scraps {
+    older = if just_freed < most_scraps { most_scraps - just_freed } else { most_scraps }
+    _ = @scraps.remove(first_smallest(@scraps[..older], @board))
+  }
+
   flap = @flaps.remove(index)
   @board.tear_away(flap.strip.piece)
   @scraps.push(Scrap(@board, flap))
-  if @scraps.size > most_scraps { _ = @scraps.remove(0) }
+}
+
+fn first_smallest(scraps: [Scrap], board: Board) -> Size {
+  scraps.find_min_by(scrap => board.pieces[scrap.piece].spots.size) else panic("there are scraps")
 }
 
 // The piece that's seen under the hand, or else the topmost one that it has only just missed.
