@@ -156,8 +156,8 @@ test = "a flap lies mirrored"
 
 ["a scrap is placed by its middle alone"]
 file = "rules/scrap.stet"
-right = "(gap.low - fit.extent.low, gap.high - fit.extent.high)"
-wrong = "(gap.low - fit.extent.low * 0.0, gap.high - fit.extent.high * 0.0)"
+right = "gap.low - fit.extent.low, high: gap.high - fit.extent.high"
+wrong = "gap.low - fit.extent.low * 0.0, high: gap.high - fit.extent.high * 0.0"
 test = "no scrap lies under the bars"
 
 ["a scrap may rest on the frame"]
@@ -261,3 +261,9 @@ file = "session.stet"
 right = "if size != @pointed_size { let_go() }"
 wrong = "if size != @pointed_size { @is_stale = true }"
 test = "after any resize"
+
+["a resize puts every scrap down afresh"]
+file = "rules/desk.stet"
+right = "scrap.fit_to(in_view)"
+wrong = "scrap.put_down(in_view)"
+test = "when a phone is turned"

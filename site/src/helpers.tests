@@ -1,6 +1,5 @@
 // Page tests work in desk units, which are pixels in a window of this size.
 import test_tabs { BrowserTab, TestColor, css, open_blank_tab, wait }
-import ./rules/desk { Desk }
 import ./rules/vector { Vector, at }
 
 pub fn canvas() -> Text { css("#desk") }
@@ -48,14 +47,6 @@ pub fn flick(tab: BrowserTab, from: Vector, to: Vector) {
   tab.pointer_down()
   point_at(tab, to.x, to.y)
   tab.pointer_up()
-}
-
-// The same on a desk of the test's own, which then knows the very cells that the page has peeled.
-pub fn flick_twin(edit twin: Desk, from: Vector, to: Vector) {
-  twin.point_at(from)
-  twin.press()
-  twin.point_at(to)
-  twin.release()
 }
 
 // Soaks a wide band from the left side to past the sun.

@@ -83,7 +83,7 @@ pub fn Desk.fit_to(edit self, in_view: Area) {
   if in_view == @in_view { return }
   @let_go()
   @in_view = in_view
-  for edit scrap in @scraps { scrap.put_down(in_view) }
+  for edit scrap in @scraps { scrap.fit_to(in_view) }
 }
 
 pub fn Desk.take_up(edit self, tool: Tool) {

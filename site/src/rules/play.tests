@@ -21,6 +21,14 @@ pub fn drag_through(edit desk: Desk, points: [Vector], stride: F64) {
   desk.release()
 }
 
+// Presses, moves and lets go between two frames, so that no time passes.
+pub fn flick(edit desk: Desk, from: Vector, to: Vector) {
+  desk.point_at(from)
+  desk.press()
+  desk.point_at(to)
+  desk.release()
+}
+
 // Half of the pulls start near one place on the rim, and so dig down through the pages. Some are
 // sponged first, and some stop short and leave a flap hanging.
 pub fn worn_desk(seed: u32, pulls: Int) -> Desk {

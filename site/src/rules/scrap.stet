@@ -7,7 +7,7 @@ import ./fold { Fold }
 import ./grid { board_height, board_middle, board_width }
 import ./outline
 import ./pose { Pose }
-import ./vector { Area, Vector, at, easing, toward }
+import ./vector { Area, Vector, at, easing, ramp, toward }
 
 // A scrap at rest keeps this far from the pages, which clears the frame, and from the edge of the
 // view.
@@ -18,6 +18,13 @@ const view_clearance = 6.0
 // far it's curled, from 0 to 1, and the share of its size that it has shriveled to.
 pub data Lie { position: Vector, angle: F64, flip: F64 = 0.0, curl: F64 = 1.0, scale: F64 = 1.0 }
 
+type Share = F64 where 0.0 <= it <= 1.0
+
+// Where a scrap was put down, in terms that suit any window. It's before the board, which is left
+// of it or above it, or else past it. `along` and `across` are shares of the room that it has
+// there.
+pub data Place { is_before_board: Bool, along: Share, across: Share }
+
 // `anchor` crosses the middle of the hole that it left, and `half_size` is along and across that.
 // `edge` is its outline there. It moves from `lie` toward `goal`, and `pose` is how `lie` bends it.
 pub type Scrap {
@@ -25,6 +32,7 @@ pub type Scrap {
   anchor: Fold,
   half_size: Vector,
   edge: List<Vector>,
+  place: Place = Place { is_before_board: false, along: 0.5, across: 0.5 },
   pub readonly lie: Lie,
   goal: Lie,
   pub readonly pose: Pose,
@@ -75,17 +83,61 @@ fn Scrap.turn_to(edit self, angle: F64) {
   @goal.angle = @lie.angle + toward(@lie.angle).angle_to(toward(angle))
 }
 
-// Lets it curl up at the nearest place where all of it is in view and clear of the board. One
-// that's too big for that shrivels until it fits.
+// Lets it curl up at the nearest place where all of it is in view and clear of the board.
 pub fn Scrap.put_down(edit self, in_view: Area) {
+  (dropped, middle) = (oriented(@goal.position, in_view), oriented(board_middle, in_view))
+  is_before_board = dropped.x < middle.x
+  berth = @berth(is_before_board, in_view)
+  (low, high) = (oriented(berth.limits.low, in_view), oriented(berth.limits.high, in_view))
+
+  // If it's dropped too near the board, it scatters.
+  is_too_near = is_short_of(dropped.x, low.x, high.x, middle.x)
+  across = if is_too_near { berth.scatter } else { share_of(dropped.x, low.x, high.x) }
+  @place = Place { is_before_board, along: share_of(dropped.y, low.y, high.y), across }
+  @settle_in(berth, in_view)
+}
+
+// Sends it to its place in another window. The place itself doesn't change, so nothing is lost on
+// the way through a window that has less room.
+pub fn Scrap.fit_to(edit self, in_view: Area) {
+  @settle_in(@berth(@place.is_before_board, in_view), in_view)
+}
+
+fn Scrap.settle_in(edit self, berth: Berth, in_view: Area) {
+  room = berth.limits.high - berth.limits.low
+  shares = oriented(at(@place.across, @place.along), in_view)
+  @goal.position = berth.limits.low + at(room.x * shares.x, room.y * shares.y)
+  @turn_to(berth.fit.angle)
+  @goal.curl = 1.0
+  @goal.scale = berth.fit.scale
+}
+
+// Whether scraps lie to the left and right of the board, and not above and below it.
+fn has_room_beside(in_view: Area) -> Bool {
+  in_view.high.x - board_width >= in_view.high.y - board_height
+}
+
+// Swaps x and y if need be, so that y runs along the sides that scraps lie at. It undoes itself.
+fn oriented(point: Vector, in_view: Area) -> Vector {
+  if has_room_beside(in_view) { point } else { at(point.y, point.x) }
+}
+
+fn share_of(coordinate: F64, low: F64, high: F64) -> Share {
+  if high > low { ramp(coordinate, low, high) } else { 0.5 }
+}
+
+// How a scrap would lie at one side of the board, and the limits for its middle there.
+data Berth { fit: Fit, limits: Area, scatter: Share }
+
+// One that's too big for the room shrivels until it fits.
+fn Scrap.berth(self, is_before_board: Bool, in_view: Area) -> Berth {
   var dice = Dice(1, @piece)
-  is_beside = in_view.high.x - board_width >= in_view.high.y - board_height
-  gap = gap_nearest(@goal.position, in_view, is_beside)
+  gap = gap_in(in_view, is_before_board)
   room = gap.high - gap.low
   size = @curled_half_size()
 
   // Its longer side goes roughly along the board's edge, unless it fits better some other way.
-  is_upright = is_beside == (size.x > size.y)
+  is_upright = has_room_beside(in_view) == (size.x > size.y)
   skew = dice.between(-1.0, 1.0) * min(50.0 / max(size.x, size.y), 1.0)
   square = (if is_upright { pi / 2.0 } else { 0.0 }) + pi * F64(dice.below(2))
   var fit = @fitted(square + skew, room)
@@ -95,27 +147,18 @@ pub fn Scrap.put_down(edit self, in_view: Area) {
     if other.scale > fit.scale { fit = other }
   }
 
-  @turn_to(fit.angle)
-  @goal.curl = 1.0
-  @goal.scale = fit.scale
-
-  // These are the limits for its middle. If it's dropped too near the board, it scatters.
-  (low, high) = (gap.low - fit.extent.low, gap.high - fit.extent.high)
-  scattered = low + (high - low) * dice.fraction()
-  var place = copy @goal.position
-  if is_beside and is_short_of(place.x, low.x, high.x, board_middle.x) { place.x = scattered.x }
-  if not is_beside and is_short_of(place.y, low.y, high.y, board_middle.y) { place.y = scattered.y }
-  @goal.position = at(min(max(place.x, low.x), high.x), min(max(place.y, low.y), high.y))
+  limits = Area { low: gap.low - fit.extent.low, high: gap.high - fit.extent.high }
+  Berth { fit, limits, scatter: dice.fraction() }
 }
 
-// The stretch of clear desk on a point's side of the board: beside it, or else above or below.
-fn gap_nearest(point: Vector, in_view: Area, is_beside: Bool) -> Area {
+// The stretch of clear desk on one side of the board.
+fn gap_in(in_view: Area, is_before_board: Bool) -> Area {
   var gap = Area { low: in_view.low + view_clearance, high: in_view.high - view_clearance }
-  match (is_beside, point.x < board_middle.x, point.y < board_middle.y) {
-    (true, true, _) => gap.high.x = -board_clearance
-    (true, false, _) => gap.low.x = board_width + board_clearance
-    (false, _, true) => gap.high.y = -board_clearance
-    (false, _, false) => gap.low.y = board_height + board_clearance
+  match (has_room_beside(in_view), is_before_board) {
+    (true, true) => gap.high.x = -board_clearance
+    (true, false) => gap.low.x = board_width + board_clearance
+    (false, true) => gap.high.y = -board_clearance
+    (false, false) => gap.low.y = board_height + board_clearance
   }
 
   gap

@@ -74,3 +74,79 @@ test "a scrap of most of a page shrivels to fit, and has its full size when it's
   hole = outline.of_piece(desk.board, 0).flat_map(it => it)
   for i, point in drawn_edge(desk, desk.scraps[0]) { expect point.distance_to(hole[i]) < 0.01 }
 }
+
+// Tears off eight small scraps, and lays them evenly along the top or the bottom of an upright
+// phone.
+fn desk_with_row(y: F64) -> Desk {
+  var desk = Desk(2)
+  _ = resize(edit desk, 390.0, 800.0)
+  for i in 0..8 {
+    x = 65.0 + 90.0 * F64(i)
+    play.flick(edit desk, at(x, -5.0), at(x, 2000.0))
+    desk.advance(30.0)
+    move_scrap(edit desk, i, at(x, y))
+  }
+
+  expect desk.scraps.size == 8
+  desk
+}
+
+fn move_scrap(edit desk: Desk, index: Size, to: Vector) {
+  piece = desk.scraps[index].piece
+  play.flick(edit desk, desk.scraps[index].lie.position, to)
+  desk.advance(30.0)
+  expect desk.scraps.last()?.piece == piece
+}
+
+fn is_where_it_was(scrap: Scrap, before: Scrap) -> Bool {
+  scrap.piece == before.piece
+    and scrap.lie.position == before.lie.position
+    and scrap.lie.scale == before.lie.scale
+    and toward(scrap.lie.angle).distance_to(toward(before.lie.angle)) < 1e-9
+}
+
+test "a row of scraps stays spread out when a phone is turned, and goes back when that does" {
+  y = each(-170.0, 700.0)
+  var desk = desk_with_row(y)
+  row = copy desk.scraps
+  for i, scrap in row {
+    expect scrap.lie.position.distance_to(at(65.0 + 90.0 * F64(i), y)) < 2.0
+  }
+
+  in_view = resize(edit desk, 800.0, 390.0)
+  places = desk.scraps.map(scrap => scrap.lie.position)
+  expect is_clear(desk, in_view) and places.all(place => (place.x < 0.0) == (y < 0.0))
+  for i in 1..8 { expect 50.0 < places[i].y - places[i - 1].y < 90.0 }
+
+  move_scrap(edit desk, 7, at(if y < 0.0 { 1000.0 } else { -200.0 }, 270.0))
+  _ = resize(edit desk, 390.0, 800.0)
+  for i, before in row[..7] { expect is_where_it_was(desk.scraps[i], before) }
+  expect (desk.scraps[7].lie.position.y < 0.0) != (y < 0.0)
+}
+
+test "a row of scraps is spread along a side in any window" (width: u8, height: u8) {
+  var desk = desk_with_row(-170.0)
+  in_view = resize(edit desk, 320.0 + 12.0 * F64(width), 320.0 + 8.0 * F64(height))
+  places = desk.scraps.map(scrap => scrap.lie.position)
+  is_above = places.all(place => place.y < 0.0)
+  expect is_clear(desk, in_view) and (is_above or places.all(place => place.x < 0.0))
+  for i in 1..8 {
+    step = places[i] - places[i - 1]
+    expect (if is_above { step.x } else { step.y }) > 50.0
+  }
+}
+
+test "scraps go back to where they lay at every earlier size" (seed: u32, sizes: [(u8, u8); 3]) {
+  set_time_limit(2m)
+  var desk = play.worn_desk(seed, 10), visits = [(at(1280.0, 780.0), copy desk.scraps)].list()
+  for (width, height) in sizes {
+    size = at(F64(width), F64(height)) * 8.0 + 320.0
+    _ = resize(edit desk, size.x, size.y)
+    visits.push((size, desk.scraps))
+  }
+
+  for (size, scraps) in visits {
+    _ = resize(edit desk, size.x, size.y)
+    for i, before in scraps { expect is_where_it_was(desk.scraps[i], before) }
+  }
+}

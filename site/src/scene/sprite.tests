@@ -1,15 +1,16 @@
 import test_tabs { BrowserTab, TestColor, css, wait }
-import ../helpers { canvas, color_at, flick, flick_twin, open_desk, pull }
+import ../helpers { canvas, color_at, flick, open_desk, pull }
 import ../rules/desk { Desk }
 import ../rules/grid
 import ../rules/opening
 import ../rules/outline { encloses }
+import ../rules/play
 
 with test_tabs
 
 fn flick_both(tab: BrowserTab, edit twin: Desk, from: Vector, to: Vector) {
   flick(tab, from, to)
-  flick_twin(edit twin, from, to)
+  play.flick(edit twin, from, to)
 }
 
 fn color_of(tab: BrowserTab, point: Vector) -> TestColor { color_at(tab, point.x, point.y) }
@@ -100,7 +101,7 @@ fn covariance(first: [F64], second: [F64]) -> F64 {
 fn mirrored_likeness(tab: BrowserTab, edit twin: Desk, from: Vector, by: Vector) -> F64 {
   var after = copy twin
   stops = [from, from + by * 0.5, from + by]
-  for i in 0..2 { flick_twin(edit after, stops[i], stops[i + 1]) }
+  for i in 0..2 { play.flick(edit after, stops[i], stops[i + 1]) }
   after.advance(30.0)
   flap = after.flaps[after.flaps.size - 1]
 
