@@ -10,6 +10,7 @@ import ./paste { Haste, Paste }
 import ./pose { Pose }
 import ./remark { Remark }
 import ./scrap { Scrap }
+import ./specks { Specks }
 import ./strip
 import ./vector { Area, Vector, at, easing, ramp }
 
@@ -38,6 +39,7 @@ pub type Desk {
   pub readonly flaps: List<Flap> = [],
   // These are in the order that they were last torn off or handled.
   pub readonly scraps: List<Scrap> = [],
+  pub readonly specks: Specks = Specks(),
   pub readonly remark: Remark = :welcome,
   pub readonly tool: Tool = :fingers,
   pub readonly grasp: Grasp = :open,
@@ -131,6 +133,7 @@ pub fn Desk.press(edit self) {
 // A flick can be over between two frames, so the hand finishes its stroke before it opens.
 pub fn Desk.release(edit self) {
   while @hand.distance_to(@pointer) > 1.0 { @move_hand(0.016) }
+  @specks.catch_up(@board)
   @let_go()
 }
 
@@ -147,6 +150,7 @@ pub fn Desk.advance(edit self, seconds: F64) {
   if seconds <= 0.0 { return }
   @paste.damp.dry(seconds)
   @move_hand(seconds)
+  @specks.catch_up(@board)
   held_flap = if @grasp is :pulling { @flaps.size - 1 } else { -1 }
   for index, edit flap in @flaps {
     if index != held_flap { flap.relax(seconds) }

@@ -327,6 +327,7 @@ test "with enough water, the whole board can be peeled bare by hand" {
   }
 
   expect desk.flaps.is_empty() and desk.board.loose_count() == 6 * 380 * 270
+  expect desk.specks.with_rings().is_empty() and desk.specks.ringed_layers.size == 6
 }
 
 test "a strip doesn't jump as it comes free" {

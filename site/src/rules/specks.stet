@@ -1,0 +1,86 @@
+// The last few cells of a page are too small to see, so they're found here to be ringed.
+import ./board { Board }
+import ./grid { Layer, Spot, layer_count, spot_count }
+import ./leaves { Leaf }
+import ./outline
+import ./progress
+import ./vector { Vector }
+
+const ringed_from_percent = 95
+const most_cells = 25
+
+// A whole patch of one page's stuck cells. All of it is drawn within `reach` of `middle`.
+pub data Speck { spots: List<Spot>, middle: Vector, reach: F64 }
+
+// A page's specks, at a time when `peeled_count` of its cells had come up.
+data Survey { peeled_count: Int = 0, specks: List<Speck> = [] }
+
+pub type Specks {
+  surveys: List<Survey> = List.filled(layer_count, Survey {}),
+  // The pages that have ever had a ring, in the order that they got their first.
+  pub readonly ringed_layers: List<Layer> = [],
+}
+
+pub fn Specks.new() -> Specks { Specks {} }
+
+// Looks again at each page that has been peeled since the last call.
+pub fn Specks.catch_up(edit self, board: Board) {
+  for layer in 0..layer_count {
+    peeled_count = board.peeled_count(layer)
+    if peeled_count == @surveys[layer].peeled_count { continue }
+    specks = patches_to_ring(board, layer).map(spots => measured(spots, layer))
+    if not specks.is_empty() and not @ringed_layers.has(layer) { @ringed_layers.push(layer) }
+    @surveys[layer] = Survey { peeled_count, specks }
+  }
+}
+
+// A speck that lies on another is no larger than it, and so shares its ring.
+pub fn Specks.with_rings(self) -> List<Speck> {
+  var ringed = List<Speck>(), taken = Set<Spot>()
+  for _, survey in reverse @surveys {
+    for speck in survey.specks {
+      if taken.has(speck.spots[0]) { continue }
+      for spot in speck.spots { taken.add(spot) }
+      ringed.push(speck)
+    }
+  }
+
+  ringed
+}
+
+fn patches_to_ring(board: Board, layer: Layer) -> List<List<Spot>> {
+  if not ringed_from_percent <= progress.percent_of(board, Leaf.all[layer]) < 100 { return [] }
+  var patches = List<List<Spot>>(), is_seen = List.filled(spot_count, false)
+  for spot in 0..spot_count {
+    if is_seen[spot] or not board.is_stuck(layer, spot) { continue }
+    patch = patch_from(spot, board, layer, edit is_seen)
+    if patch.size <= most_cells { patches.push(patch) }
+  }
+
+  patches
+}
+
+// All of the stuck cells that are joined to `first`, side to side.
+fn patch_from(first: Spot, board: Board, layer: Layer, edit is_seen: List<Bool>) -> List<Spot> {
+  var patch: List<Spot> = [first], done = 0
+  is_seen[first] = true
+  while done < patch.size {
+    for neighbor in grid.neighbors_of(patch[done]) {
+      if is_seen[neighbor] or not board.is_stuck(layer, neighbor) { continue }
+      is_seen[neighbor] = true
+      patch.push(neighbor)
+    }
+
+    done += 1
+  }
+
+  patch
+}
+
+// This goes by the outline, since a cell at the rim is drawn out past the grid.
+fn measured(spots: [Spot], layer: Layer) -> Speck {
+  edge = outline.trace(outline.region_of(spots), layer, spot => spots.has(spot)).flat_map(it => it)
+  area = vector.bounds(edge, 0.0)
+  middle = (area.low + area.high) / 2.0
+  Speck { spots, middle, reach: middle.distance_to(area.high) }
+}
