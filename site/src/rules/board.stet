@@ -14,7 +14,7 @@ pub type Outcome = peeled | torn | covered | already_up
 
 // `holes` has an entry for each spot of each layer. It names the piece that took that cell, and is
 // none while the cell is stuck.
-pub type Board { holes: List<List<Size?>>, pub readonly pieces: List<Piece> }
+pub type Board { pub readonly holes: List<List<Size?>>, pub readonly pieces: List<Piece> }
   claim @holes.size == layer_count and every layer in @holes { layer.size == spot_count }
   // No cell is up while another is stuck over it.
   claim every layer in 1..layer_count {
@@ -66,6 +66,41 @@ pub fn Board.new() -> Board {
   }
 
   Board { holes: List.filled(layer_count, List<Size?>.filled(spot_count, none)), pieces: [] }
+}
+
+// Puts a board together again from its holes, and the layer of each piece. The pieces all come back
+// as flaps. It's none if a piece has no cells, or if the board would break one of its rules.
+pub fn Board.with_holes(holes: [List<Size?>], piece_layers: [Layer]) -> Board? {
+  if holes.size != layer_count or holes.any(layer => layer.size != spot_count) { return none }
+  var board = Board()
+  for layer in piece_layers { _ = board.add_piece(layer) }
+  for layer in 0..layer_count {
+    for spot in 0..spot_count {
+      number = holes[layer][spot] else continue
+      if not board.is_stuck(layer, spot) { continue }
+      piece = try board.pieces.get(number)
+      if piece.layer != layer or not piece.spots.is_empty() { return none }
+      if not board.lift_again(number, spot, holes[layer]) { return none }
+    }
+  }
+
+  if board.pieces.any(piece => piece.spots.is_empty()) { none } else { board }
+}
+
+// Lifts the cells that `holes` gives to a piece, as far as they're joined to `first`. Returns false
+// if one is covered.
+fn Board.lift_again(edit self, number: Size, first: Spot, holes: [Size?]) -> Bool {
+  layer = @pieces[number].layer
+  var joined: List<Spot> = [first]
+  while joined.pop() is some(spot) {
+    if holes[spot] != number or not @is_stuck(layer, spot) { continue }
+    if not @is_exposed(layer, spot) { return false }
+    @holes[layer][spot] = number
+    @pieces[number].spots.push(spot)
+    joined.extend(grid.neighbors_of(spot))
+  }
+
+  true
 }
 
 // The number of the piece that took a cell.

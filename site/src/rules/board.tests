@@ -55,3 +55,36 @@ test "a stubborn cell peels once it's soaked" {
   paste.damp.soak(grid.center_of(spot), 0.5)
   expect board.pull(flap, spot, paste, 0) == :peeled
 }
+
+// Each entry is a layer, a spot and the piece that took that cell.
+fn holes_at(taken: [(Layer, Spot, Size)]) -> List<List<Size?>> {
+  var holes = copy Board().holes
+  for (layer, spot, number) in taken { holes[layer][spot] = number }
+  holes
+}
+
+test "a board is put together from its holes, though a piece lay under a later one" {
+  // Piece 1 is a U, so its cells aren't joined in the order of their spots.
+  holes = holes_at([(0, 0, 1), (0, 2, 1), (0, 380, 1), (0, 381, 1), (0, 382, 1), (1, 2, 0)])
+  board = Board.with_holes(holes, [1, 0]) else panic("it keeps the rules")
+  expect board.holes == holes and board.pieces.map(piece => piece.layer) == [1, 0]
+  expect board.pieces.map(piece => piece.spots) == [[2], [0, 380, 381, 382, 2]]
+}
+
+test "holes that break a rule make no board" {
+  // A cell is up under a stuck one.
+  expect Board.with_holes(holes_at([(0, 7, 0), (1, 7, 1), (1, 8, 1)]), [0, 1]) is none
+
+  // A piece is in two parts, which meet at a corner or are at the ends of two rows.
+  expect Board.with_holes(holes_at([(0, 7, 0), (0, 388, 0)]), [0]) is none
+  expect Board.with_holes(holes_at([(0, 379, 0), (0, 380, 0)]), [0]) is none
+
+  // A piece is of two layers, isn't listed, or has no cells.
+  expect Board.with_holes(holes_at([(0, 7, 0), (1, 7, 0)]), [0]) is none
+  expect Board.with_holes(holes_at([(0, 7, 1)]), [0]) is none
+  expect Board.with_holes(holes_at([(0, 7, 0)]), [0, 0]) is none
+
+  // A layer is missing, or is short.
+  expect Board.with_holes(holes_at([])[1..], []) is none
+  expect Board.with_holes(holes_at([]).map(layer => layer[1..].list()), []) is none
+}
