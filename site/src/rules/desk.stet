@@ -9,9 +9,9 @@ import ./outline
 import ./paste { Haste, Paste }
 import ./pose { Pose }
 import ./remark { Remark }
-import ./scrap { Scrap }
+import ./scrap { SavedScrap, Scrap }
 import ./specks { Specks }
-import ./strip
+import ./strip { Strip }
 import ./vector { Area, Vector, at, easing, ramp }
 
 // The hand's speeds, in units a second, for no haste and for the most.
@@ -68,6 +68,51 @@ pub type Desk {
   claim @scraps.size == min(@board.pieces.size - @flaps.size, most_scraps)
 
 pub fn Desk.new(seed: u32) -> Desk { Desk { paste: Paste { seed } } }
+
+// The desk as it was left, but dry and with the hand open. Each piece that isn't one of the strips
+// has been torn away. It's none if the strips and the scraps don't go with the board.
+pub fn Desk.resumed(
+  seed: u32,
+  take board: Board,
+  strips: [Strip],
+  scraps: [SavedScrap],
+  take specks: Specks,
+  in_view: Area,
+) -> Desk? {
+  for number in 0..board.pieces.size {
+    if not strips.any(it => it.piece == number) { board.tear_away(number) }
+  }
+
+  if scraps.size != min(board.pieces.size - strips.size, most_scraps) { return none }
+  if has_repeats(strips.map(it => it.piece)) or has_repeats(scraps.map(it => it.piece)) {
+    return none
+  }
+
+  if not strips.all(it => it.could_hang_from(board)) { return none }
+  for scrap in scraps {
+    piece = try board.pieces.get(scrap.piece)
+    if not piece.is_torn_away or not scrap.heading.is_direction() { return none }
+  }
+
+  specks.catch_up(board)
+  Desk {
+    paste: Paste { seed },
+    flaps: strips.map(it => Flap(it, it.crease.middle)),
+    scraps: scraps.map(it => Scrap.resumed(board, it, in_view)),
+    board,
+    specks,
+    remark: :ready,
+    in_view,
+  }
+}
+
+fn has_repeats(pieces: [Size]) -> Bool {
+  for later in 0..pieces.size {
+    if pieces[..later].has(pieces[later]) { return true }
+  }
+
+  false
+}
 
 pub fn Desk.welcome(edit self) { @remark = :welcome }
 

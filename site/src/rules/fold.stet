@@ -1,8 +1,10 @@
+import json { Json }
 import ./vector { Vector }
 
 // A straight line that a flap is folded over. `heading` is a unit vector at right angles to it, and
 // points the way that the flap falls.
 pub data Fold { middle: Vector, heading: Vector }
+pub Fold is Json
 
 // How far a point is past the line. The part of a flap that turns over is where this is negative.
 pub fn Fold.ahead(self, point: Vector) -> F64 { (point - @middle).dot(@heading) }

@@ -1,4 +1,5 @@
 // A strip that has come free. It turns over as it falls, and curls up beside the board.
+import json { Json }
 import math { pi }
 import ./board { Board }
 import ./dice { Dice }
@@ -25,6 +26,11 @@ type Share = F64 where 0.0 <= it <= 1.0
 // there.
 pub data Place { is_before_board: Bool, along: Share, across: Share }
 
+// The rest of a scrap is worked out from its hole, so the two can't differ. It curls along
+// `heading`.
+pub data SavedScrap { piece: Size, heading: Vector, place: Place }
+pub SavedScrap is Json
+
 // `anchor` crosses the middle of the hole that it left, and `half_size` is along and across that.
 // `edge` is its outline there. It moves from `lie` toward `goal`, and `pose` is how `lie` bends it.
 pub type Scrap {
@@ -50,14 +56,32 @@ pub fn Scrap.new(board: Board, flap: Flap) -> Scrap {
   (anchor, half_size) = measure(board.pieces[piece].spots, heading)
   position = flap.landing_of(anchor.middle)
   angle = (position - flap.landing_of(anchor.middle + heading)).angle()
-  lie = Lie { position, angle, flip: pi, curl: 0.0 }
+  cut(board, piece, anchor, half_size, Lie { position, angle, flip: pi, curl: 0.0 })
+}
+
+// It comes back at rest in its place.
+pub fn Scrap.resumed(board: Board, saved: SavedScrap, in_view: Area) -> Scrap {
+  (anchor, half_size) = measure(board.pieces[saved.piece].spots, saved.heading)
+  var scrap = cut(board, saved.piece, anchor, half_size, Lie { position: Vector {}, angle: 0.0 })
+  scrap.place = saved.place
+  scrap.fit_to(in_view)
+  scrap.lie = scrap.goal
+  scrap.pose = posed(anchor, half_size, scrap.lie)
+  scrap
+}
+
+pub fn Scrap.saved(self) -> SavedScrap {
+  SavedScrap { piece: @piece, heading: @anchor.heading, place: @place }
+}
+
+fn cut(board: Board, piece: Size, anchor: Fold, half_size: Vector, lie: Lie) -> Scrap {
   Scrap {
     piece,
     anchor,
     half_size,
     edge: outline.of_piece(board, piece).flat_map(points => points),
     lie,
-    goal: Lie { position, angle },
+    goal: Lie { position: lie.position, angle: lie.angle },
     pose: posed(anchor, half_size, lie),
   }
 }

@@ -18,10 +18,10 @@ data Survey { peeled_count: Int = 0, specks: List<Speck> = [] }
 pub type Specks {
   surveys: List<Survey> = List.filled(layer_count, Survey {}),
   // The pages that have ever had a ring, in the order that they got their first.
-  pub readonly ringed_layers: List<Layer> = [],
+  pub readonly ringed_layers: List<Layer>,
 }
 
-pub fn Specks.new() -> Specks { Specks {} }
+pub fn Specks.new(take ringed_layers: List<Layer> = []) -> Specks { Specks { ringed_layers } }
 
 // Looks again at each page that has been peeled since the last call.
 pub fn Specks.catch_up(edit self, board: Board) {

@@ -1,6 +1,7 @@
 // A strip that's being peeled. It meets the stuck sheet at a crease, which the pull drives forward
 // a step at a time. A tear runs on from each end of the crease, and where the two meet, the strip
 // comes free.
+import json { Json }
 import extra/perlin { Noise }
 import ./board { Board, peeled_fairly }
 import ./fold { Fold }
@@ -37,6 +38,8 @@ pub type Strip {
   pub readonly snag: Snag? = none,
 }
 
+pub Strip is Json { skip snag }
+
 // The strip is one of the board's flaps, and all that it's joined to lies right beside it.
 pub spec fn Strip.hangs_from(self, board: Board) -> Bool {
   @piece < board.pieces.size
@@ -44,6 +47,25 @@ pub spec fn Strip.hangs_from(self, board: Board) -> Bool {
     and not board.pieces[@piece].is_torn_away
     and not board.pieces[@piece].spots.is_empty()
     and every spot in @front { board.pieces[@piece].borders(spot) }
+}
+
+// Whether a strip that was saved is one that could be hanging from this board.
+pub fn Strip.could_hang_from(self, board: Board) -> Bool {
+  piece = board.pieces.get(@piece) else return false
+  is_joined = @front.all(spot => {
+    grid.neighbors_of(spot).any(neighbor => board.taker(@layer, neighbor) == @piece)
+  })
+
+  // These limits are loose. They only rule out a crease that couldn't be drawn or pulled.
+  has_crease = @crease.heading.is_direction()
+    and piece.spots.any(spot => grid.center_of(spot).distance_to(@crease.middle) < grid.board_width)
+    and @half_width < grid.board_width
+    and 0.0 <= @length < 1e9
+  piece.layer == @layer
+    and not piece.is_torn_away
+    and is_joined
+    and has_crease
+    and not @is_free(board)
 }
 
 // Whether two boards have the same pieces, apart from the cells of one.

@@ -1,6 +1,9 @@
+import json { Json }
+
 // A position or a direction on the desk, with y pointing down.
 pub data Vector { x: F64 = 0.0, y: F64 = 0.0 }
 pub Vector is vector
+pub Vector is Json
 
 pub fn at(x: F64, y: F64) -> Vector { Vector { x, y } }
 
@@ -25,6 +28,8 @@ pub fn Vector.direction(self) -> Vector? {
   length = @length()
   if length > 1e-9 { self / length } else { none }
 }
+
+pub fn Vector.is_direction(self) -> Bool { (@length() - 1.0).abs() < 1e-6 }
 
 // A rectangle on the desk.
 pub data Area { low: Vector, high: Vector }
