@@ -33,9 +33,9 @@ test = "right button"
 
 ["the hand stays closed in another tab"]
 file = "session.stet"
-right = """["blur"])
+right = """["blur", "pagehide"])
     let_go()"""
-wrong = """["blur"])"""
+wrong = """["blur", "pagehide"])"""
 test = "another tab"
 
 ["every board has the paste of board 2"]
@@ -64,8 +64,8 @@ test = "an address repeats its board"
 
 ["a new board is the last one again"]
 file = "session.stet"
-right = "@desk = opening.picked_at(random_seed())"
-wrong = "@desk = opening.picked_at(@desk.paste.seed)"
+right = "{ begin(random_seed()) }"
+wrong = "{ begin(@desk.paste.seed) }"
 test = "wasn't seen before"
 
 ["patches reach one cell past a change"]

@@ -18,7 +18,6 @@ view Page() {
     ></canvas>
     <canvas
       id="desk"
-      key={session.boards_begun}
       role="application"
       tabindex="0"
       aria-label="The board of pasted pages"

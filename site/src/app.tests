@@ -1,5 +1,5 @@
 import test_tabs { BrowserTab, TestColor, css, role, wait }
-import ./helpers { color_at, is_sea, open_desk, point_at, pull }
+import ./helpers { color_at, is_marked, is_sea, open_desk, point_at, pull }
 
 with test_tabs
 
@@ -23,13 +23,6 @@ test "pulling an edge uncovers the next page as far as the fold, and no further"
   point_at(tab, 700.0, 271.0)
   wait(300ms)
   expect is_sea(color_at(tab, 140.0, 271.0)) and not is_sea(color_at(tab, 250.0, 271.0))
-}
-
-fn is_gold(color: TestColor) -> Bool { color.r > 240 and color.g > 200 and color.b < 130 }
-
-// Whether the gold line round a hole crosses a short stretch of the column at `x`.
-fn is_marked(tab: BrowserTab, x: F64, top: F64) -> Bool {
-  List.filled_by(12, i => color_at(tab, x, top + 2.0 * F64(i))).any(is_gold)
 }
 
 test "a freed strip lands on the desk, and picking it up marks its hole" {

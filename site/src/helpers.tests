@@ -4,8 +4,8 @@ import ./rules/vector { Vector, at }
 
 pub fn canvas() -> Text { css("#desk") }
 
-pub fn open_desk(address: Str = "/?board=2") -> BrowserTab {
-  tab = open_blank_tab()
+pub fn open_desk(address: Str = "/?board=2", browser: Str = "tab") -> BrowserTab {
+  tab = open_blank_tab(browser: browser)
   tab.resize(1280, 780)
   tab.set_frame_rate(20)
   tab.visit(address)
@@ -69,3 +69,14 @@ pub fn soak_band(tab: BrowserTab) {
 
 // Folds back a strip of the next page along that band.
 pub fn peel_band(tab: BrowserTab) { flick(tab, at(-10.0, 270.0), at(1010.0, 270.0)) }
+
+fn is_gold(color: TestColor) -> Bool { color.r > 240 and color.g > 200 and color.b < 130 }
+
+// Whether the gold line round a hole crosses a short stretch of the column at `x`.
+pub fn is_marked(tab: BrowserTab, x: F64, top: F64) -> Bool {
+  List.filled_by(12, i => color_at(tab, x, top + 2.0 * F64(i))).any(is_gold)
+}
+
+pub fn notices(tab: BrowserTab) -> List<Text> {
+  tab.texts(css(".toast")).map(text => text.replace(" ×", ""))
+}

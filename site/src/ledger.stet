@@ -7,9 +7,9 @@ import ./session
 live oldest_found = Leaf.all.last_where(leaf => progress.is_found(session.desk.board, leaf))
 live is_sun_uncovered = progress.is_sun_uncovered(session.desk.board)
 
-// The leaves that a board opens with aren't news.
+// What a board opens with, or comes back with, isn't news.
 task announce_leaves {
-  restart on session.boards_begun
+  restart on session.desks_laid
 
   loop {
     known = @oldest_found
@@ -19,8 +19,10 @@ task announce_leaves {
 }
 
 task announce_sun {
-  run while @is_sun_uncovered
+  restart on session.desks_laid
 
+  if @is_sun_uncovered { return }
+  await until @is_sun_uncovered
   toasts.show("After all those centuries, the sun is awake.", duration: 12s)
 }
 

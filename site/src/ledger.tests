@@ -18,6 +18,10 @@ test "digging to the bottom finds every leaf and wakes the sun, and a new board 
   eye = color_at(tab, 355.0, 256.0)
   expect eye.b > eye.r
 
+  tab.reload()
+  wait(100ms)
+  expect tab.count(role(:img, "Not found yet")) == 0 and tab.count(css(".toast")) == 0
+
   tab.click("New board")
   tab.click("Begin")
   wait(200ms)

@@ -1,18 +1,22 @@
 // The page's state, and the loop that moves it and draws it.
 import browser
 import router
+import widgets/dialog
+import widgets/toasts
+import ./keeper
 import ./rules/camera
-import ./rules/desk { Tool }
+import ./rules/desk { Desk, Tool }
 import ./rules/opening
 import ./rules/rustle
-import ./rules/vector { Vector, at }
+import ./rules/vector { Area, Vector, at }
 import ./scene/scene { Scene, draw_fingertip }
 import ./speaker
 
-pub var desk = opening.picked_at(seed_in_address() else random_seed())
+// This blank one is replaced before the first frame.
+pub var desk = Desk(0)
 
-// Each board gets a canvas and pictures of its own.
-pub var boards_begun = 1
+// Counts each time that a desk is begun or brought back.
+pub var desks_laid = 0
 
 type Holder = pointer(id: Int) | keys
 
@@ -34,15 +38,56 @@ var is_wiped = false
 // When the latest frame was, in milliseconds. It's none if the time since then doesn't count.
 var last_frame: F64? = none
 
-// An address that ends in ?board=7 always gives the same board.
+// An address that ends in ?board=7 asks for board 7.
 fn seed_in_address() -> u32? { u32.of(try (try router.query("board")).to_int()) }
 
 fn random_seed() -> u32 { u32(Random.below(1_000_000_000)) }
 
-pub fn begin_new_board() {
-  @desk = opening.picked_at(random_seed())
-  @boards_begun += 1
-  let_go()
+fn in_view() -> Area {
+  (width, height) = Window.size()
+  camera.fitted_to(F64(width), F64(height)).in_view
+}
+
+task open_page {
+  if keeper.saved_desk(in_view()) is some(saved) {
+    lay(saved)
+  } else {
+    if keeper.has_save() {
+      toasts.show("Your saved board couldn’t be read, so this is a new one.", kind: :warning)
+    }
+
+    begin(seed_in_address() else random_seed())
+  }
+
+  wanted = seed_in_address() else return
+  if wanted != @desk.paste.seed and await may_replace_with(wanted) { begin(wanted) }
+
+  // A reload would otherwise ask for that board again.
+  await until @desk.paste.seed != wanted
+  router.replace("/")
+}
+
+fn may_replace_with(seed: u32) -> Bool {
+  await dialog.confirm(
+    "Begin board {seed}?",
+    detail: "Your saved board will be cleared away, with all of its scraps.",
+    accept: "Begin",
+    decline: "Keep peeling",
+  )
+}
+
+pub fn begin_new_board() { begin(random_seed()) }
+
+fn begin(seed: u32) {
+  lay(opening.picked_at(seed))
+  keeper.keep(@desk)
+}
+
+fn lay(take desk: Desk) {
+  @desk = desk
+  @desks_laid += 1
+  @holder = none
+  repaint()
 }
 
 pub fn press(event: PointerEvent) {
@@ -76,7 +121,7 @@ pub fn release(event: PointerEvent) {
   if @holder != some(:pointer(event.id)) { return }
   follow(event)
   @desk.release()
-  @holder = none
+  save_if_opened()
   speaker.wake()
 }
 
@@ -112,7 +157,7 @@ pub fn leave_keys() {
 
 pub fn take_up(tool: Tool) {
   @desk.take_up(tool)
-  if @desk.grasp is :open { @holder = none }
+  save_if_opened()
   @is_stale = true
 }
 
@@ -124,14 +169,21 @@ fn repaint() {
 
 fn let_go() {
   @desk.let_go()
-  @holder = none
+  save_if_opened()
   @is_stale = true
+}
+
+// Only the hand changes what's saved, so that's never written during a pull, or by an idle tab.
+fn save_if_opened() {
+  if @holder is none or @desk.grasp is not :open { return }
+  @holder = none
+  keeper.keep(@desk)
 }
 
 // A button that's let go in another window is never reported.
 task let_go_on_leaving {
   loop {
-    await Window.wait_for(["blur"])
+    await Window.wait_for(["blur", "pagehide"])
     let_go()
   }
 }
@@ -155,6 +207,7 @@ task redraw_on_resizing {
 pub fn animate(canvas: HTMLCanvasElement) {
   pen = canvas.get_context("2d") else return
   var scene = Scene(@desk)
+  @is_wiped = false
   canvas.on_contextrestored(_ => repaint())
   loop {
     await until @is_stale
@@ -174,7 +227,7 @@ fn draw(edit scene: Scene, pen: CanvasRenderingContext2D) {
   @is_wiped = false
   fit = camera.fitted_to(F64(pen.canvas.client_width), F64(pen.canvas.client_height))
   @desk.fit_to(fit.in_view)
-  if @desk.grasp is :open { @holder = none }
+  save_if_opened()
   scene.draw(pen, @desk)
   if @is_led_by_keys { draw_fingertip(pen, @desk) }
 }

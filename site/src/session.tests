@@ -204,22 +204,20 @@ test "an address repeats its board, and another board has other writing and tear
   set_time_limit(2m)
   tab = open_desk()
   (writing, shares) = (writing_on(tab), tab.texts(css(".share")))
-  tab.reload()
-  wait(100ms)
-  expect writing_on(tab) == writing and tab.texts(css(".share")) == shares
+  elsewhere = open_desk(browser: "another")
+  expect writing_on(elsewhere) == writing and elsewhere.texts(css(".share")) == shares
 
   tab.visit("/?board=3")
-  wait(100ms)
+  tab.click("Begin")
+  wait(200ms)
   expect is_other_writing(writing_on(tab), writing) and tab.texts(css(".share")) != shares
 }
 
-test "a reload and the button each begin a board that wasn't seen before" {
+test "a first visit and the button each begin a board that wasn't seen before" {
   set_time_limit(2m)
   tab = open_desk(address: "/")
   first = writing_on(tab)
-  tab.reload()
-  wait(100ms)
-  second = writing_on(tab)
+  second = writing_on(open_desk(address: "/", browser: "another"))
   tab.click("New board")
   tab.click("Begin")
   wait(200ms)

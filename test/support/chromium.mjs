@@ -18,6 +18,7 @@ const server = http.createServer((request, response) => {
 })
 
 await once(server.listen(0, "127.0.0.1"), "listening")
+const origin = `http://127.0.0.1:${server.address().port}`
 
 const profile = fs.mkdtempSync(path.join(os.tmpdir(), "peel-"))
 const waiting = []
@@ -71,12 +72,20 @@ export async function passFrames(count) {
   for (let frame = 0; frame < count; frame++) await read("new Promise(requestAnimationFrame)")
 }
 
-export async function openDesk() {
+// Opens the page with whatever is saved.
+export async function visit(address) {
   const size = { width: 1280, height: 780, deviceScaleFactor: 1, mobile: false }
   await tab("Emulation.setDeviceMetricsOverride", size)
   await read("window.isOld = true")
-  await tab("Page.navigate", { url: `http://127.0.0.1:${server.address().port}/?board=2` })
+  await tab("Page.navigate", { url: origin + address })
   await until(`!window.isOld && document.querySelector("#desk")?.width === 1280`)
+}
+
+// Begins board 2. The old page is left first, since it saves as it goes.
+export async function openDesk() {
+  await tab("Page.navigate", { url: "about:blank" })
+  await tab("Storage.clearDataForOrigin", { origin, storageTypes: "all" })
+  await visit("/?board=2")
 }
 
 export async function runTests(tests, flags = []) {

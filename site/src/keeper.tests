@@ -1,0 +1,148 @@
+// What the browser keeps from one visit to the next.
+import test_tabs { BrowserTab, TestColor, css, wait }
+import ./helpers { color_at, flick, is_marked, is_sea, notices, open_desk, pull }
+import ./rules/vector { at }
+
+with test_tabs
+
+fn saved(tab: BrowserTab) -> Text { tab.stored(:unsent, "board") else panic("a board is saved") }
+
+fn ledger(tab: BrowserTab) -> List<Text> { tab.texts(css("header li")) }
+
+fn is_asking(tab: BrowserTab) -> Bool { tab.is_visible("Keep peeling") }
+
+// Tears a strip from the left side, and drops it to the right of the board.
+fn tear_strip(tab: BrowserTab, y: F64) {
+  pull(tab, (0.0, y), (900.0, y), 8)
+  tab.pointer_up()
+}
+
+// Some points of the board and of the desk to each side of it.
+fn picture(tab: BrowserTab) -> List<TestColor> {
+  List.filled_by(150, i => color_at(tab, F64(i % 15) * 76.0 - 160.0, F64(i / 15) * 54.0 + 20.0))
+}
+
+fn half_peeled_desk(browser: Str) -> BrowserTab {
+  tab = open_desk(browser: browser)
+  tear_strip(tab, 271.0)
+  tear_strip(tab, 370.0)
+  pull(tab, (760.0, 100.0), (560.0, 100.0), 8)
+  tab.pointer_up()
+  wait(1s)
+  pull(tab, (900.0, 271.0), (-130.0, 200.0), 4)
+  tab.pointer_up()
+  wait(2s)
+  tab
+}
+
+test "the plain address brings the board back, and it peels on as it would have" {
+  set_time_limit(5m)
+  (tab, unbroken) = (half_peeled_desk("tab"), half_peeled_desk("another"))
+  tab.visit("/")
+  wait(100ms)
+  expect ledger(tab) == ledger(unbroken) and notices(tab).is_empty()
+  expect picture(tab) == picture(unbroken)
+
+  for each_tab in [tab, unbroken] {
+    pull(each_tab, (-130.0, 200.0), (-130.0, 200.0), 1)
+    expect is_marked(each_tab, 80.0, 204.0)
+    each_tab.pointer_up()
+    before = ledger(each_tab)
+    flick(each_tab, at(600.0, 100.0), at(300.0, 120.0))
+    expect ledger(each_tab) != before
+  }
+
+  expect saved(tab) == saved(unbroken)
+}
+
+test "nothing is written during a pull, and it's saved however the hand comes to open" {
+  set_time_limit(2m)
+  tab = open_desk()
+  before = saved(tab)
+  pull(tab, (0.0, 271.0), (200.0, 271.0), 4)
+  expect saved(tab) == before
+  peeled = ledger(tab)
+  match each("release", "tool", "resize", "hide", "leave") {
+    "release" => tab.pointer_up()
+    "tool" => tab.press("s")
+    "resize" => {
+      tab.resize(1200, 780)
+      wait(100ms)
+    }
+    "hide" => tab.hide()
+    else => tab.visit("/")
+  }
+
+  expect saved(tab) != before and ledger(open_desk()) == peeled
+}
+
+test "an address for another board asks first, and a new board outlasts the address" {
+  set_time_limit(5m)
+  tab = open_desk()
+  tear_strip(tab, 271.0)
+  board_2 = saved(tab)
+  tab.reload()
+  expect not is_asking(tab) and saved(tab) == board_2
+
+  tab.visit("/?board=7")
+  expect tab.is_visible("Begin board 7?")
+  tab.click("Keep peeling")
+  wait(100ms)
+  expect is_sea(color_at(tab, 60.0, 271.0)) and saved(tab) == board_2
+  tab.reload()
+  expect not is_asking(tab)
+
+  tab.visit("/?board=7")
+  tab.click("Begin")
+  board_7 = saved(open_desk(address: "/?board=7", browser: "another"))
+  expect saved(tab) == board_7 and not is_sea(color_at(tab, 60.0, 271.0))
+
+  tab.click("New board")
+  tab.click("Begin")
+  wait(200ms)
+  (new_board, look) = (saved(tab), picture(tab))
+  tab.reload()
+  wait(100ms)
+  expect new_board != board_7 and saved(tab) == new_board
+  expect not is_asking(tab) and picture(tab) == look
+}
+
+test "a save that can't be read is replaced by a new board, with a notice" {
+  set_time_limit(2m)
+  tab = open_desk()
+  fresh = saved(tab)
+  tear_strip(tab, 271.0)
+  text = saved(tab)
+
+  // In the second, the herbal is all stuck down again over the sea chart's hole.
+  (start, rest) = text.cut_text(`"holes":[`)
+  lower_layers = (rest else "").cut_text("]],").1 else panic("there are several layers")
+  broken = each(Text(text[..text.size / 2]), "{start}\"holes\":[[[null,102600]],{lower_layers}")
+  tab.store(:unsent, "board", broken, is_heard: false)
+  tab.reload()
+  expect notices(tab) == ["Your saved board couldn’t be read, so this is a new one."]
+  expect saved(tab) == fresh
+}
+
+test "with the storage full, peeling goes on, and it says once that it can't save" {
+  set_time_limit(2m)
+  tab = open_desk()
+  tab.set_storage_full(true)
+  before = saved(tab)
+  for y in [171.0, 271.0, 371.0] {
+    shares = ledger(tab)
+    tear_strip(tab, y)
+    expect ledger(tab)[0] != shares[0]
+    if y == 171.0 {
+      expect notices(tab) == ["This browser won’t save your board, but you can go on peeling."]
+      tab.click(css(".toast button"))
+      wait(1s)
+    }
+
+    expect notices(tab).is_empty() and saved(tab) == before
+  }
+
+  tab.set_storage_full(false)
+  flick(tab, at(-200.0, 0.0), at(-200.0, 0.0))
+  expect ledger(open_desk()) == ledger(tab)
+}
