@@ -1,4 +1,4 @@
-// Keeps one desk in the browser's storage.
+// Keeps one desk in the browser's storage, which every tab shares.
 import page
 import widgets/toasts
 import ./rules/desk { Desk }
@@ -7,17 +7,32 @@ import ./rules/vector { Area }
 
 // This area outlasts a browser that's killed, as a phone's often is.
 const area = page.StorageArea.unsent
-const key = "board"
+pub const key = "board"
+
+// What was saved when this tab last read it or wrote it.
+var known: Text? = none
 
 var has_failed = false
 
-pub fn has_save() -> Bool { Storage.get(area, key) is not none }
+pub fn has_save() -> Bool { @known is not none }
 
-// It's none if nothing is saved, or if that can't be read.
-pub fn saved_desk(in_view: Area) -> Desk? { save.desk_from(try Storage.get(area, key), in_view) }
+// The desk that has been saved since this tab last looked. It's none if that can't be read.
+pub fn newer_desk(in_view: Area) -> Desk? {
+  text = Storage.get(area, key)
+  if text == @known { return none }
+  @known = text
+  save.desk_from(try text, in_view)
+}
 
+// This replaces whatever is there, so look for a newer desk first.
 pub fn keep(desk: Desk) {
-  if Storage.set(area, key, save.text_of(desk)) or @has_failed { return }
-  @has_failed = true
-  toasts.show("This browser won’t save your board, but you can go on peeling.", kind: :warning)
+  text = save.text_of(desk)
+  @known = Storage.get(area, key)
+  if text == @known { return }
+  if Storage.set(area, key, text) {
+    @known = text
+  } else if not @has_failed {
+    @has_failed = true
+    toasts.show("This browser won’t save your board, but you can go on peeling.", kind: :warning)
+  }
 }

@@ -1,6 +1,6 @@
 // What the browser keeps from one visit to the next.
 import test_tabs { BrowserTab, TestColor, css, wait }
-import ./helpers { color_at, flick, is_marked, is_sea, notices, open_desk, pull }
+import ./helpers { color_at, flick, is_marked, is_sea, notices, open_desk, point_at, pull }
 import ./rules/vector { at }
 
 with test_tabs
@@ -145,4 +145,76 @@ test "with the storage full, peeling goes on, and it says once that it can't sav
   tab.set_storage_full(false)
   flick(tab, at(-200.0, 0.0), at(-200.0, 0.0))
   expect ledger(open_desk()) == ledger(tab)
+}
+
+fn tear_by_flick(tab: BrowserTab, y: F64) { flick(tab, at(0.0, y), at(900.0, y)) }
+
+test "a second tab takes up the first's work, and the first never puts its own back" {
+  set_time_limit(5m)
+  (first, second, alone) = (open_desk(), open_desk(), open_desk(browser: "another"))
+  second.hide()
+  for tab in [first, alone] { tear_by_flick(tab, 271.0) }
+  wait(2s)
+  first.hide()
+  second.show()
+  wait(100ms)
+  expect ledger(second) == ledger(alone) and is_sea(color_at(second, 20.0, 271.0))
+  for tab in [second, alone] { tear_by_flick(tab, 370.0) }
+  wait(2s)
+  second.close()
+  first.close()
+  last = open_desk(address: "/")
+  expect saved(last) == saved(alone) and picture(last) == picture(alone)
+}
+
+test "of two tabs that are peeled at once, the first to let go wins whole" {
+  set_time_limit(5m)
+  (tab, other) = (open_desk(), open_desk(browser: "another"))
+  tear_by_flick(other, 370.0)
+
+  // The other's save arrives in the middle of a pull, and a browser may be slow to say so.
+  pull(tab, (0.0, 171.0), (200.0, 171.0), 4)
+  tab.store(:unsent, "board", saved(other), is_heard: each(true, false))
+  point_at(tab, 300.0, 171.0)
+  wait(200ms)
+  tab.pointer_up()
+  wait(2s)
+  expect saved(tab) == saved(other) and ledger(tab) == ledger(other)
+  expect picture(tab) == picture(other) and notices(tab).is_empty()
+}
+
+test "two tabs that are both in sight end up alike, with a new board too" {
+  set_time_limit(5m)
+  (first, second) = (open_desk(), open_desk())
+  pull(first, (0.0, 171.0), (200.0, 171.0), 4)
+  pull(second, (0.0, 371.0), (400.0, 371.0), 4)
+  winner = ledger(second)
+  second.pointer_up()
+  first.pointer_up()
+  wait(200ms)
+  expect ledger(first) == winner and ledger(second) == winner
+
+  second.press("s")
+  first.click("New board")
+  first.click("Begin")
+  wait(200ms)
+  expect second.attribute("Sponge", "aria-pressed") == "true"
+  second.press("f")
+  wait(100ms)
+  expect ledger(second) != winner and picture(second) == picture(first)
+  second.reload()
+  expect not is_asking(second)
+}
+
+test "a tab that missed a save takes it up at a press, and outlasts one that can't be read" {
+  set_time_limit(5m)
+  (tab, other) = (open_desk(), open_desk(browser: "another"))
+  tear_by_flick(other, 370.0)
+  tab.store(:unsent, "board", saved(other), is_heard: false)
+  for each_tab in [tab, other] { tear_by_flick(each_tab, 271.0) }
+  expect saved(tab) == saved(other)
+
+  tab.store(:unsent, "board", "nonsense")
+  for each_tab in [tab, other] { tear_by_flick(each_tab, 171.0) }
+  expect saved(tab) == saved(other)
 }

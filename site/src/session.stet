@@ -1,6 +1,7 @@
 // The page's state, and the loop that moves it and draws it.
 import browser
 import router
+import storage
 import widgets/dialog
 import widgets/toasts
 import ./keeper
@@ -49,9 +50,7 @@ fn in_view() -> Area {
 }
 
 task open_page {
-  if keeper.saved_desk(in_view()) is some(saved) {
-    lay(saved)
-  } else {
+  if not take_up_saved() {
     if keeper.has_save() {
       toasts.show("Your saved board couldn’t be read, so this is a new one.", kind: :warning)
     }
@@ -60,7 +59,10 @@ task open_page {
   }
 
   wanted = seed_in_address() else return
-  if wanted != @desk.paste.seed and await may_replace_with(wanted) { begin(wanted) }
+  is_accepted = wanted != @desk.paste.seed and await may_replace_with(wanted)
+
+  // Another tab may have begun it while the question stood.
+  if is_accepted and wanted != @desk.paste.seed { begin(wanted) }
 
   // A reload would otherwise ask for that board again.
   await until @desk.paste.seed != wanted
@@ -83,6 +85,29 @@ fn begin(seed: u32) {
   keeper.keep(@desk)
 }
 
+// Says whether there was a newer desk to take up. Any pull that's under way is dropped for it.
+fn take_up_saved() -> ignorable Bool {
+  var newer = keeper.newer_desk(in_view()) else return false
+  newer.take_up(@desk.tool)
+  newer.point_at(@desk.hand)
+  lay(newer)
+  true
+}
+
+// Reading a desk takes a while, which could hold up the tab that's being peeled.
+fn take_up_if_visible() {
+  if Window.is_visible() { take_up_saved() }
+}
+
+live other_tabs = storage.watch(keeper.key, on.outside_change: take_up_if_visible())
+
+task take_up_on_returning {
+  loop {
+    await Window.wait_for(["visibilitychange"])
+    take_up_if_visible()
+  }
+}
+
 fn lay(take desk: Desk) {
   @desk = desk
   @desks_laid += 1
@@ -93,6 +118,7 @@ fn lay(take desk: Desk) {
 pub fn press(event: PointerEvent) {
   if event.button != 0 or @holder is some(:pointer(_)) { return }
   let_go()
+  take_up_saved()
   follow(event)
   @holder = :pointer(event.id)
   @desk.press()
@@ -141,6 +167,7 @@ pub fn toggle_grasp() {
   if @holder is some(:pointer(_)) { return }
   nudge(Vector {})
   if @desk.grasp is :open {
+    take_up_saved()
     @desk.press()
     @holder = :keys
     speaker.wake()
@@ -177,7 +204,7 @@ fn let_go() {
 fn save_if_opened() {
   if @holder is none or @desk.grasp is not :open { return }
   @holder = none
-  keeper.keep(@desk)
+  if not take_up_saved() { keeper.keep(@desk) }
 }
 
 // A button that's let go in another window is never reported.
@@ -223,11 +250,11 @@ pub fn animate(canvas: HTMLCanvasElement) {
 }
 
 fn draw(edit scene: Scene, pen: CanvasRenderingContext2D) {
-  if @is_wiped { scene = Scene(@desk) }
-  @is_wiped = false
   fit = camera.fitted_to(F64(pen.canvas.client_width), F64(pen.canvas.client_height))
   @desk.fit_to(fit.in_view)
   save_if_opened()
+  if @is_wiped { scene = Scene(@desk) }
+  @is_wiped = false
   scene.draw(pen, @desk)
   if @is_led_by_keys { draw_fingertip(pen, @desk) }
 }
