@@ -6,6 +6,7 @@ import ./session
 
 live oldest_found = Leaf.all.last_where(leaf => progress.is_found(session.desk.board, leaf))
 live is_sun_uncovered = progress.is_sun_uncovered(session.desk.board)
+live ringed_layers = session.desk.specks.ringed_layers
 
 // What a board opens with, or comes back with, isn't news.
 task announce_leaves {
@@ -24,6 +25,19 @@ task announce_sun {
   if @is_sun_uncovered { return }
   await until @is_sun_uncovered
   toasts.show("After all those centuries, the sun is awake.", duration: 12s)
+}
+
+task explain_rings {
+  restart on session.desks_laid
+
+  loop {
+    known = @ringed_layers.size
+    await until @ringed_layers.size > known
+    for layer in @ringed_layers[known..] {
+      title = Leaf.all[layer].title.lower_ascii()
+      toasts.show("Blue rings mark the last specks of the {title}. Scrape them up.", duration: 12s)
+    }
+  }
 }
 
 pub view Ledger() {

@@ -9,6 +9,7 @@ import ../rules/desk { Desk }
 import ../rules/grid { board_height, board_width }
 import ../rules/pose { Pose }
 import ../rules/progress
+import ../rules/specks { Speck }
 import ../rules/vector { Vector }
 import ./sponge { Sponge }
 import ./sprite { Sprite, Workbench }
@@ -36,7 +37,7 @@ pub fn Scene.new(desk: Desk) -> Scene {
 }
 
 pub fn Scene.draw(edit self, pen: Pen, desk: Desk) {
-  aim(pen)
+  scale = aim(pen)
   @stack.catch_up(desk.board, @pages)
   pen.draw_image(@shadow.canvas, -100, -100, board_width + 200.0, board_height + 200.0)
   draw_sheet(pen, @stack.picture)
@@ -45,6 +46,7 @@ pub fn Scene.draw(edit self, pen: Pen, desk: Desk) {
   if desk.grasp is :scraping(nail) { draw_scratch(pen, nail.scratch) }
   for flap in desk.flaps { @draw_piece(pen, desk.board, flap.strip.piece, flap.pose()) }
   if desk.grasp is :studying and desk.held_scrap() is some(scrap) { @mark_hole(pen, scrap.piece) }
+  for speck in desk.specks.with_rings() { draw_ring(pen, speck, scale) }
   for scrap in desk.scraps { @draw_piece(pen, desk.board, scrap.piece, scrap.pose) }
   if desk.tool == :sponge { @sponge.draw(pen, desk.hand, desk.grasp is :sponging) }
   loose = desk.flaps.map(flap => flap.strip.piece) + desk.scraps.map(scrap => scrap.piece)
@@ -74,6 +76,15 @@ fn Scene.draw_piece(edit self, pen: Pen, board: Board, piece: Size, pose: Pose) 
   }
 }
 
+// It's measured in pixels, so that it shows on a phone. The dark edge is for the pale pages.
+fn draw_ring(pen: Pen, speck: Speck, scale: F64) {
+  radius = max(speck.reach * scale + 4.0, 9.0)
+  for (color, width) in [("#04182b", 4.5), ("#3fdcff", 2.5)] {
+    set_ink(pen, color, width / scale)
+    stroke_circle(pen, speck.middle, radius / scale)
+  }
+}
+
 // A ring that tightens as the hand closes. The sponge needs none.
 pub fn draw_fingertip(pen: Pen, desk: Desk) {
   if desk.tool == :sponge { return }
@@ -95,7 +106,8 @@ fn draw_scratch(pen: Pen, points: [Vector]) {
 }
 
 // Gives the canvas a pixel for each of the screen's, clears it, and has it measure in desk units.
-fn aim(pen: Pen) {
+// Returns the pixels in one of those.
+fn aim(pen: Pen) -> F64 {
   canvas = pen.canvas
   ratio = min(window.device_pixel_ratio, 2.0)
   (width, height) = (F64(canvas.client_width), F64(canvas.client_height))
@@ -110,6 +122,7 @@ fn aim(pen: Pen) {
   pen.scale(ratio, ratio)
   pen.translate(fit.origin.x, fit.origin.y)
   pen.scale(fit.scale, fit.scale)
+  fit.scale
 }
 
 // It's soft, so it can be painted at a quarter of its size.

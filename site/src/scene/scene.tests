@@ -1,0 +1,90 @@
+// The rings round the last specks. These tests begin from a saved board that's nearly peeled.
+import test_tabs { BrowserTab, TestColor, css, wait }
+import ../helpers { canvas, flick, notices, open_desk, point_at }
+import ../rules/board { Board }
+import ../rules/camera
+import ../rules/desk { Desk }
+import ../rules/grid { Spot, layer_count, spot_count }
+import ../rules/save
+import ../rules/scrap { Place, SavedScrap }
+import ../rules/specks { Specks, block }
+import ../rules/vector { Vector, at }
+
+with test_tabs
+
+// Each of the top pages has come off in one piece, apart from the cells that are `left` of it.
+fn save_with(left: [List<Spot>]) -> Text {
+  var holes = List.filled(layer_count, List<Size?>.filled(spot_count, none))
+  for layer, spots in left {
+    holes[layer].fill(layer)
+    for spot in spots { holes[layer][spot] = none }
+  }
+
+  board = Board.with_holes(holes, List.filled_by(left.size, i => i)) else panic("it's a board")
+  place = Place { is_before_board: false, along: 0.5, across: 0.5 }
+  scraps = List.filled_by(left.size, piece => SavedScrap { piece, heading: at(1.0, 0.0), place })
+  in_view = camera.fitted_to(1280.0, 780.0).in_view
+  save.text_of(Desk.resumed(2, board, [], scraps, Specks(), in_view) else panic("it's a desk"))
+}
+
+fn open_with(left: [List<Spot>], width: Int = 1280, height: Int = 780) -> BrowserTab {
+  tab = open_desk()
+  tab.resize(width, height)
+  tab.store(:unsent, "board", save_with(left))
+  wait(100ms)
+  tab
+}
+
+fn is_blue(color: TestColor) -> Bool { color.r < 110 and color.g > 180 and color.b > 220 }
+
+// Whether there's blue on all four sides of a point of the desk, from 6 to 22 pixels away.
+fn is_ringed(tab: BrowserTab, point: Vector) -> Bool {
+  box = tab.bounding_box(canvas())
+  fit = camera.fitted_to(box.width, box.height)
+  [at(1.0, 0.0), at(-1.0, 0.0), at(0.0, 1.0), at(0.0, -1.0)].all(way => {
+    pixels = List.filled_by(17, i => fit.origin + point * fit.scale + way * F64(6 + i))
+    pixels.any(pixel => is_blue(tab.color_at(canvas(), pixel.x, pixel.y)))
+  })
+}
+
+test "specks are ringed from 95% on until they're scraped up, and that's explained once" {
+  set_time_limit(5m)
+  patches = block(50, 50, 1, 1) + block(100, 50, 5, 25) + block(150, 50, 6, 26)
+  (lone, small, middling) = (at(101.0, 101.0), at(205.0, 105.0), at(306.0, 105.0))
+  tab = open_with([patches + block(0, 150, 100, 5079)])
+  expect tab.texts(css(".share"))[0] == "94% peeled"
+  expect not is_ringed(tab, lone) and not is_ringed(tab, small)
+
+  flick(tab, at(-5.0, 340.0), at(30.0, 340.0))
+  wait(100ms)
+  expect tab.texts(css(".share"))[0] == "95% peeled"
+  expect is_ringed(tab, lone) and is_ringed(tab, small) and not is_ringed(tab, middling)
+  expect notices(tab) == ["Blue rings mark the last specks of the herbal. Scrape them up."]
+  tab.screenshot("rings")
+
+  tab.reload()
+  wait(100ms)
+  expect is_ringed(tab, lone)
+  flick(tab, lone - at(6.0, 0.0), lone + at(12.0, 0.0))
+  point_at(tab, 380.0, 0.0)
+  wait(2s)
+  expect not is_ringed(tab, lone) and is_ringed(tab, small)
+  expect not notices(tab).any(text => text.contains("rings"))
+}
+
+test "a ring shows on every page and on the gilded board, on a phone too" {
+  set_time_limit(5m)
+  (width, height) = each((1280, 780), (320, 568))
+
+  // Each page has a lone cell, on a wide patch of the pages under it.
+  lone = List.filled_by(layer_count, layer => block(40 + 60 * layer, 60, 1, 1)[0])
+  var left = List<List<Spot>>(), under = List<Spot>()
+  for layer in 0..layer_count {
+    left.push(under + [lone[layer]])
+    under += block(25 + 60 * layer, 45, 31, 31 * 31)
+  }
+
+  tab = open_with(left, width: width, height: height)
+  tab.screenshot("rings-{width}")
+  for spot in lone { expect is_ringed(tab, grid.center_of(spot)) }
+}
