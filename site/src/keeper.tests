@@ -1,6 +1,8 @@
 // What the browser keeps from one visit to the next.
 import test_tabs { BrowserTab, TestColor, css, wait }
 import ./helpers { color_at, flick, is_marked, is_sea, notices, open_desk, point_at, pull }
+import ./rules/desk { bare_desk }
+import ./rules/save
 import ./rules/vector { at }
 
 with test_tabs
@@ -217,4 +219,25 @@ test "a tab that missed a save takes it up at a press, and outlasts one that can
   tab.store(:unsent, "board", "nonsense")
   for each_tab in [tab, other] { tear_by_flick(each_tab, 171.0) }
   expect saved(tab) == saved(other)
+}
+
+test "a board that was peeled bare comes back with its scraps, and nothing is announced" {
+  set_time_limit(5m)
+  desk = bare_desk()
+  expect desk.board.pieces.size > 200 and desk.scraps.size == 60
+  tab = open_desk()
+  tab.store(:unsent, "board", save.text_of(desk))
+  expect notices(tab).is_empty()
+  tab.reload()
+  point_at(tab, 380.0, 0.0)
+  wait(100ms)
+  tab.screenshot("bare")
+  expect tab.texts(css(".share")).map(share => Text(share[..4])) == List.filled(7, "100%")
+  eye = color_at(tab, 355.0, 256.0)
+  expect eye.b > eye.r and notices(tab).is_empty()
+
+  // This has the page write what it holds.
+  tab.store(:unsent, "board", none)
+  flick(tab, at(380.0, 270.0), at(380.0, 270.0))
+  expect saved(tab) == save.text_of(desk)
 }

@@ -225,3 +225,23 @@ test "a first visit and the button each begin a board that wasn't seen before" {
   expect is_other_writing(first, second)
   expect is_other_writing(first, third) and is_other_writing(second, third)
 }
+
+// Some points above and below the board, in a window of 390 by 800.
+fn desk_colors(tab: BrowserTab) -> List<TestColor> {
+  rows = [150.0, 190.0, 230.0, 560.0, 600.0, 640.0]
+  rows.flat_map(y => List.filled_by(19, i => tab.color_at(canvas(), 15.0 + 20.0 * F64(i), y)))
+}
+
+test "scraps go back to their places when a phone is turned back, with a reload between" {
+  set_time_limit(5m)
+  tab = open_touch_screen(390, 800)
+  wait(3s)
+  before = desk_colors(tab)
+  expect before.any(color => color.a == 255)
+  tab.resize(800, 390)
+  wait(3s)
+  tab.reload()
+  tab.resize(390, 800)
+  wait(3s)
+  expect desk_colors(tab) == before
+}

@@ -308,12 +308,17 @@ fn highest_cell(desk: Desk) -> Vector? {
   none
 }
 
-test "with enough water, the whole board can be peeled bare by hand" {
-  set_time_limit(5m)
+fn soaked_desk() -> Desk {
   var desk = Desk(seed)
   for x in 0..=760 by 38 {
     for y in 0..=540 by 36 { desk.paste.damp.soak(at(F64(x), F64(y)), 1.0) }
   }
+
+  desk
+}
+
+pub fn bare_desk() -> Desk {
+  var desk = soaked_desk()
 
   // These are flicks, so no time passes for the water to dry in.
   var flicks = 0
@@ -323,9 +328,15 @@ test "with enough water, the whole board can be peeled bare by hand" {
     press_at(edit desk, cell - at(5.0, 0.0))
     desk.point_at(cell + at(2000.0, 400.0))
     desk.release()
-    desk.scraps.clear()
+    for edit scrap in desk.scraps { scrap.advance(30.0, false) }
   }
 
+  desk
+}
+
+test "with enough water, the whole board can be peeled bare by hand" {
+  set_time_limit(5m)
+  desk = bare_desk()
   expect desk.flaps.is_empty() and desk.board.loose_count() == 6 * 380 * 270
   expect desk.specks.with_rings().is_empty() and desk.specks.ringed_layers.size == 6
 }
@@ -384,11 +395,7 @@ fn tear_off(edit desk: Desk, sizes: [Int]) {
 }
 
 fn desk_with_scraps(sizes: [Int]) -> Desk {
-  var desk = Desk(seed)
-  for x in 0..=760 by 38 {
-    for y in 0..=540 by 36 { desk.paste.damp.soak(at(F64(x), F64(y)), 1.0) }
-  }
-
+  var desk = soaked_desk()
   for cells in sizes { tear_off(edit desk, [cells]) }
   desk
 }
