@@ -44,6 +44,13 @@ async function start(extraFlags) {
   session = (await send("Target.attachToTarget", { targetId, flatten: true })).sessionId
 }
 
+// The browser gets no chance to write anything more.
+export async function killAndRestart() {
+  chromium.kill("SIGKILL")
+  await closed
+  await start([])
+}
+
 // Sends a command of the DevTools protocol, and waits for its answer.
 export async function send(method, params, sessionId) {
   const reply = new Promise(resolve => waiting.push(resolve))

@@ -1,0 +1,74 @@
+#!/usr/bin/env node
+// A page test has no real clock, and can't kill the browser.
+import assert from "node:assert/strict"
+import { setTimeout as sleep } from "node:timers/promises"
+import {
+  killAndRestart, openDesk, passFrames, read, runTests, tab, until, visit,
+} from "./support/chromium.mjs"
+
+const shares = () => read(`[...document.querySelectorAll(".share")].map(share => parseInt(share.textContent))`)
+const storedKey = `Object.keys(localStorage).find(key => key.endsWith("board"))`
+
+function mouse(type, x, y) {
+  const buttons = type === "mouseReleased" ? 0 : 1
+  return tab("Input.dispatchMouseEvent", { type, x: x + 260, y: y + 106, button: "left", buttons })
+}
+
+async function flick(from, to) {
+  await mouse("mousePressed", ...from)
+  await mouse("mouseMoved", ...to)
+  await mouse("mouseReleased", ...to)
+}
+
+// Every page is torn into 76 wavy strips from top to bottom, which is far more edge than a hand
+// leaves.
+function shreddedSave() {
+  const strips = 76
+  const holes = [0, 1, 2, 3, 4, 5].map(layer => Array.from({ length: 270 * strips }, (_, i) => {
+    const [row, strip] = [Math.floor(i / strips), i % strips]
+    const sway = Math.round(2 * Math.sin(row / 3 + layer))
+    return [layer * strips + strip, 5 + (strip === 0 ? sway : strip === strips - 1 ? -sway : 0)]
+  }))
+
+  const scraps = Array.from({ length: 60 }, (_, i) => ({
+    piece: 7 * i,
+    heading: { x: 0, y: 1 },
+    place: { is_before_board: i % 2 === 0, along: i / 60, across: 0.5 },
+  }))
+
+  const piece_layers = Array.from({ length: 6 * strips }, (_, i) => Math.floor(i / strips))
+  return JSON.stringify({ seed: 2, piece_layers, holes, flaps: [], scraps, ringed_layers: [] })
+}
+
+await runTests({
+  // The limits are loose, since other tests run beside this one. It prints what it measured.
+  async "a board of 456 pieces comes back soon, and is saved again without a long wait"() {
+    await openDesk()
+    await read(`localStorage.setItem(${storedKey}, ${JSON.stringify(shreddedSave())})`)
+    await visit("/")
+    await passFrames(2)
+    const opening = await read("performance.now()")
+    assert.deepEqual(await shares(), Array(7).fill(100))
+
+    await read(`addEventListener("pointerup", () => window.began = performance.now(), true)
+      addEventListener("pointerup", () => window.saving = performance.now() - began)`)
+    const before = await read(`localStorage.getItem(${storedKey})`)
+    await flick([-146, 270], [900, 270])
+    const saving = await read("saving")
+    assert.ok(before !== await read(`localStorage.getItem(${storedKey})`))
+    console.log(`It opened in ${Math.round(opening)} ms, and saved in ${Math.round(saving)} ms.`)
+    assert.ok(opening < 30_000 && saving < 1000)
+  },
+
+  async "what was let go of two seconds ago outlasts a killed browser"() {
+    await openDesk()
+    const [fresh] = await shares()
+    await flick([0, 271], [900, 271])
+    const [peeled] = await shares()
+    assert.ok(peeled > fresh)
+    await sleep(2000)
+    await killAndRestart()
+    await visit("/?board=2")
+    await until(`parseInt(document.querySelector(".share").textContent) === ${peeled}`)
+  },
+})
