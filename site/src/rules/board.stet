@@ -71,11 +71,25 @@ pub fn Board.new() -> Board {
 // Puts a board together again from its holes, and the layer of each piece. The pieces all come back
 // as flaps. It's none if a piece has no cells, or if the board would break one of its rules.
 pub fn Board.with_holes(holes: [List<Size?>], piece_layers: [Layer]) -> Board? {
+  claim if result is some(board) { board.holes == holes }
+
   if holes.size != layer_count or holes.any(layer => layer.size != spot_count) { return none }
   var board = Board()
   for layer in piece_layers { _ = board.add_piece(layer) }
   for layer in 0..layer_count {
+    invariant board.is_part_of(holes)
+    invariant every done in 0..layer {
+      every spot: Spot { board.holes[done][spot] == holes[done][spot] }
+    }
+
     for spot in 0..spot_count {
+      invariant board.is_part_of(holes)
+      invariant every done in 0..layer {
+        every other: Spot { board.holes[done][other] == holes[done][other] }
+      }
+
+      invariant every done in 0..spot { board.holes[layer][done] == holes[layer][done] }
+
       number = holes[layer][spot] else continue
       if not board.is_stuck(layer, spot) { continue }
       piece = try board.pieces.get(number)
@@ -87,12 +101,39 @@ pub fn Board.with_holes(holes: [List<Size?>], piece_layers: [Layer]) -> Board? {
   if board.pieces.any(piece => piece.spots.is_empty()) { none } else { board }
 }
 
+spec fn Board.is_part_of(self, holes: [List<Size?>]) -> Bool {
+  every layer: Layer {
+    every spot: Spot {
+      @holes[layer][spot] is none or @holes[layer][spot] == holes[layer][spot]
+    }
+  }
+}
+
 // Lifts the cells that `holes` gives to a piece, as far as they're joined to `first`. Returns false
 // if one is covered.
 fn Board.lift_again(edit self, number: Size, first: Spot, holes: [Size?]) -> Bool {
+  proved require number < @pieces.size and @pieces[number].spots.is_empty()
+  proved require holes.size == spot_count
+  spec sheet = old @pieces[number].layer
+  claim if result and holes[first] == number { not @is_stuck(sheet, first) }
+  claim every layer: Layer {
+    every spot: Spot {
+      @holes[layer][spot] == old @holes[layer][spot]
+        or (layer == sheet and @holes[layer][spot] == number and holes[spot] == number)
+    }
+  }
+
   layer = @pieces[number].layer
   var joined: List<Spot> = [first]
   while joined.pop() is some(spot) {
+    invariant number < @pieces.size and @pieces[number].layer == layer
+    invariant joined == [first] or holes[first] != number or not @is_stuck(layer, first)
+    invariant if @pieces[number].spots.is_empty() {
+      joined.size <= 1
+    } else {
+      every next in joined { @pieces[number].borders(next) }
+    }
+
     if holes[spot] != number or not @is_stuck(layer, spot) { continue }
     if not @is_exposed(layer, spot) { return false }
     @holes[layer][spot] = number

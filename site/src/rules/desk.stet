@@ -80,6 +80,10 @@ pub fn Desk.resumed(
   in_view: Area,
 ) -> Desk? {
   for number in 0..board.pieces.size {
+    invariant every done in 0..number {
+      board.pieces[done].is_torn_away or strips.any(it => it.piece == done)
+    }
+
     if not strips.any(it => it.piece == number) { board.tear_away(number) }
   }
 
@@ -107,6 +111,10 @@ pub fn Desk.resumed(
 }
 
 fn has_repeats(pieces: [Size]) -> Bool {
+  claim result == any later in 0..pieces.size {
+    any earlier in 0..later { pieces[earlier] == pieces[later] }
+  }
+
   for later in 0..pieces.size {
     if pieces[..later].has(pieces[later]) { return true }
   }
@@ -270,6 +278,13 @@ fn Desk.pull(edit self) {
 
 // The last `just_freed` scraps came free with this one, so they're spared while there's any other.
 fn Desk.tear_away(edit self, index: Size, just_freed: Size) {
+  // No scrap is swept away while a smaller one stays, other than those that have just come free.
+  claim every gone in old @scraps {
+    @scraps.any(kept => kept.piece == gone.piece) or every place, other in old @scraps {
+      place + just_freed >= most_scraps or size_of(gone, @board) <= size_of(other, @board)
+    }
+  }
+
   if @scraps.size == most_scraps {
     older = if just_freed < most_scraps { most_scraps - just_freed } else { most_scraps }
     _ = @scraps.remove(first_smallest(@scraps[..older], @board))
@@ -281,8 +296,16 @@ fn Desk.tear_away(edit self, index: Size, just_freed: Size) {
 }
 
 fn first_smallest(scraps: [Scrap], board: Board) -> Size {
+  claim result < scraps.size
+  claim every other in scraps { size_of(scraps[result], board) <= size_of(other, board) }
+  claim every earlier in scraps[..result] {
+    size_of(scraps[result], board) < size_of(earlier, board)
+  }
+
   scraps.find_min_by(scrap => board.pieces[scrap.piece].spots.size) else panic("there are scraps")
 }
+
+spec fn size_of(scrap: Scrap, board: Board) -> Int { board.pieces[scrap.piece].spots.size }
 
 // The piece that's seen under the hand, or else the topmost one that it has only just missed.
 fn Desk.piece_under_hand(self) -> Size? {

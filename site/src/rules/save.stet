@@ -49,9 +49,19 @@ pub fn desk_from(text: Str, in_view: Area) -> Desk? {
   Desk.resumed(save.seed, board, save.flaps, save.scraps, Specks(save.ringed_layers), in_view)
 }
 
+spec fn cells_of(runs: [Run]) -> [Size?] {
+  runs.flat_map(run => range_list(0, run.1).map(_ => run.0))
+}
+
 fn runs_of(holes: [Size?]) -> List<Run> {
+  claim cells_of(result) == holes
+
   var runs = List<Run>(), start = 0
   for end in 1..=holes.size {
+    invariant 0 <= start < end and cells_of(runs) == holes[..start]
+    invariant every spot in start..min(end, holes.size) { holes[spot] == holes[start] }
+    invariant end <= holes.size or start == holes.size
+
     if end < holes.size and holes[end] == holes[start] { continue }
     runs.push((holes[start], end - start))
     start = end
@@ -61,6 +71,8 @@ fn runs_of(holes: [Size?]) -> List<Run> {
 }
 
 fn expanded(runs: [Run]) -> List<Size?> {
+  claim result == cells_of(runs)
+
   var holes = List<Size?>()
   for (taker, length) in runs { holes.grow_by(length, taker) }
   holes

@@ -51,6 +51,8 @@ pub spec fn Strip.hangs_from(self, board: Board) -> Bool {
 
 // Whether a strip that was saved is one that could be hanging from this board.
 pub fn Strip.could_hang_from(self, board: Board) -> Bool {
+  claim if result { @hangs_from(board) }
+
   piece = board.pieces.get(@piece) else return false
   is_joined = @front.all(spot => {
     grid.neighbors_of(spot).any(neighbor => board.taker(@layer, neighbor) == @piece)
