@@ -78,12 +78,8 @@ pub fn Board.with_holes(holes: [List<Size?>], piece_layers: [Layer]) -> Board? {
   for layer in piece_layers { _ = board.add_piece(layer) }
   for layer in 0..layer_count {
     invariant board.is_part_of(holes)
-    invariant every done in 0..layer {
-      every spot: Spot { board.holes[done][spot] == holes[done][spot] }
-    }
 
     for spot in 0..spot_count {
-      invariant board.is_part_of(holes)
       invariant every done in 0..layer {
         every other: Spot { board.holes[done][other] == holes[done][other] }
       }

@@ -60,7 +60,6 @@ fn runs_of(holes: [Size?]) -> List<Run> {
   for end in 1..=holes.size {
     invariant 0 <= start < end and cells_of(runs) == holes[..start]
     invariant every spot in start..min(end, holes.size) { holes[spot] == holes[start] }
-    invariant end <= holes.size or start == holes.size
 
     if end < holes.size and holes[end] == holes[start] { continue }
     runs.push((holes[start], end - start))
