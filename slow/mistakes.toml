@@ -267,3 +267,69 @@ file = "rules/desk.stet"
 right = "scrap.fit_to(in_view)"
 wrong = "scrap.put_down(in_view)"
 test = "when a phone is turned"
+
+["a save may have a cell up under a stuck one"]
+file = "rules/board.stet"
+right = "    if not @is_exposed(layer, spot) { return false }\n"
+wrong = "    if not @is_stuck(layer, spot) { return false }\n"
+proof = "lift_again"
+
+["a saved scrap may be a flap's piece"]
+file = "rules/desk.stet"
+right = "not piece.is_torn_away or not scrap.heading"
+wrong = "piece.spots.is_empty() or not scrap.heading"
+proof = "resumed"
+
+["a saved flap loses its length"]
+file = "rules/strip.stet"
+right = "{ skip snag }"
+wrong = "{ skip snag, length }"
+test = "peels on as that one does"
+
+["a pull puts its save over a newer one"]
+file = "session.stet"
+right = "if not take_up_saved() { keeper.keep(@desk) }"
+wrong = "keeper.keep(@desk)"
+test = "first to let go wins"
+
+["a save waits for the next press after a change of tool"]
+file = "session.stet"
+right = "  @desk.take_up(tool)\n  save_if_opened()\n"
+wrong = "  @desk.take_up(tool)\n"
+test = "however the hand comes to open"
+
+["a saved board's address stays after a new board"]
+file = "session.stet"
+right = "  router.replace(\"/\")\n"
+wrong = ""
+test = "outlasts the address"
+
+["a failed save is reported every time"]
+file = "keeper.stet"
+right = "    @has_failed = true\n"
+wrong = "    @has_failed = false\n"
+test = "storage full"
+
+["a saved board's sun is announced again"]
+file = "ledger.stet"
+right = "  if @is_sun_uncovered { return }\n"
+wrong = ""
+test = "was peeled bare"
+
+["a speck may have 26 cells"]
+file = "rules/specks.stet"
+right = "most_cells = 25"
+wrong = "most_cells = 26"
+test = "25 cells or fewer"
+
+["specks are ringed at 94%"]
+file = "rules/specks.stet"
+right = "ringed_from_percent = 95"
+wrong = "ringed_from_percent = 94"
+test = "25 cells or fewer"
+
+["a speck's ring shrinks with the window"]
+file = "scene/scene.stet"
+right = "max(speck.reach * scale + 4.0, 9.0)"
+wrong = "max(speck.reach + 4.0, 9.0) * scale"
+test = "on a phone too"
