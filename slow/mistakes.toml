@@ -280,10 +280,10 @@ right = "not piece.is_torn_away or not scrap.heading"
 wrong = "piece.spots.is_empty() or not scrap.heading"
 proof = "resumed"
 
-["a saved flap loses its length"]
-file = "rules/strip.stet"
-right = "{ skip snag }"
-wrong = "{ skip snag, length }"
+["a saved board comes back with other paste"]
+file = "rules/save.stet"
+right = "Desk.resumed(save.seed,"
+wrong = "Desk.resumed(save.seed / 2,"
 test = "peels on as that one does"
 
 ["a pull puts its save over a newer one"]
@@ -292,10 +292,10 @@ right = "if not take_up_saved() { keeper.keep(@desk) }"
 wrong = "keeper.keep(@desk)"
 test = "first to let go wins"
 
-["a save waits for the next press after a change of tool"]
+["a pull that a resize ends is left unsaved"]
 file = "session.stet"
-right = "  @desk.take_up(tool)\n  save_if_opened()\n"
-wrong = "  @desk.take_up(tool)\n"
+right = "  @desk.fit_to(fit.in_view)\n  save_if_opened()\n"
+wrong = "  @desk.fit_to(fit.in_view)\n"
 test = "however the hand comes to open"
 
 ["a saved board's address stays after a new board"]
