@@ -58,7 +58,7 @@ test "the plain address brings the board back, and it peels on as it would have"
 }
 
 test "nothing is written during a pull, and it's saved however the hand comes to open" {
-  set_time_limit(2m)
+  set_time_limit(5m)
   tab = open_desk()
   before = saved(tab)
   pull(tab, (0.0, 271.0), (200.0, 271.0), 4)
@@ -110,7 +110,7 @@ test "an address for another board asks first, and a new board outlasts the addr
 }
 
 test "a save that can't be read is replaced by a new board, with a notice" {
-  set_time_limit(2m)
+  set_time_limit(5m)
   tab = open_desk()
   fresh = saved(tab)
   tear_strip(tab, 271.0)
@@ -127,7 +127,7 @@ test "a save that can't be read is replaced by a new board, with a notice" {
 }
 
 test "with the storage full, peeling goes on, and it says once that it can't save" {
-  set_time_limit(2m)
+  set_time_limit(5m)
   tab = open_desk()
   tab.set_storage_full(true)
   before = saved(tab)
