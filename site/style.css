@@ -114,7 +114,10 @@ footer button[aria-pressed="true"] { background: var(--cream); color: #3a2210 }
 
 #desk:focus-visible ~ #keys { display: block }
 
+/* The widget lists the newest first, and they should read in the order that things happened. */
 .toasts { --toasts-inset: auto 16px 76px auto; width: 216px }
+.toasts:popover-open { display: flex; flex-direction: column-reverse }
+.toast { flex: none }
 
 .toast, dialog {
   border: 1px solid #d9ab4580;

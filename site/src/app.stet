@@ -1,10 +1,10 @@
 import browser
 import widgets/dialog
-import widgets/toasts
 import ./art/wood
 import ./controls
 import ./keys
 import ./ledger { Ledger }
+import ./notices { Notices }
 import ./session
 
 view Page() {
@@ -47,6 +47,6 @@ view Page() {
     </footer>
     <keys.Help/>
     <dialog.ConfirmDialog/>
-    <toasts.ToastList/>
+    <Notices/>
   </main>
 }

@@ -77,6 +77,11 @@ pub fn is_marked(tab: BrowserTab, x: F64, top: F64) -> Bool {
   List.filled_by(12, i => color_at(tab, x, top + 2.0 * F64(i))).any(is_gold)
 }
 
+// These are in the order that they stand in, from the top down.
 pub fn notices(tab: BrowserTab) -> List<Text> {
-  tab.texts(css(".toast")).map(text => text.replace(" ×", ""))
+  texts = tab.texts(css(".toast"))
+  if texts.is_empty() { return [] }
+  boxes = tab.bounding_boxes(css(".toast"))
+  from_top = List.filled_by(texts.size, i => i).sorted_by(i => boxes[i].y.ordered_bits())
+  from_top.map(i => texts[i].replace(" ×", ""))
 }

@@ -1,44 +1,7 @@
 // The row of leaves at the top of the page, which names each one as it's found.
-import widgets/toasts
 import ./rules/leaves { Leaf }
 import ./rules/progress
 import ./session
-
-live oldest_found = Leaf.all.last_where(leaf => progress.is_found(session.desk.board, leaf))
-live is_sun_uncovered = progress.is_sun_uncovered(session.desk.board)
-live ringed_layers = session.desk.specks.ringed_layers
-
-// What a board opens with, or comes back with, isn't news.
-task announce_leaves {
-  restart on session.desks_laid
-
-  loop {
-    known = @oldest_found
-    await until @oldest_found != known
-    if @oldest_found is some(leaf) { toasts.show("You’ve found the {leaf.title.lower_ascii()}.") }
-  }
-}
-
-task announce_sun {
-  restart on session.desks_laid
-
-  if @is_sun_uncovered { return }
-  await until @is_sun_uncovered
-  toasts.show("After all those centuries, the sun is awake.", duration: 12s)
-}
-
-task explain_rings {
-  restart on session.desks_laid
-
-  loop {
-    known = @ringed_layers.size
-    await until @ringed_layers.size > known
-    for layer in @ringed_layers[known..] {
-      title = Leaf.all[layer].title.lower_ascii()
-      toasts.show("Blue rings mark the last specks of the {title}. Scrape them up.", duration: 12s)
-    }
-  }
-}
 
 pub view Ledger() {
   <ol aria-label="Pages, from the newest to the oldest">

@@ -1,4 +1,4 @@
-import test_tabs { css, role, wait }
+import test_tabs { becomes_true, css, role, wait }
 import ./helpers { color_at, open_desk, peel_band, point_at, soak_band }
 
 with test_tabs
@@ -13,8 +13,8 @@ test "digging to the bottom finds every leaf and wakes the sun, and a new board 
   wait(100ms)
   expect tab.count(role(:img, "Not found yet")) == 0
   expect tab.texts(css(".title"))[3..] == ["Star atlas", "Geometry", "Labyrinth", "Gilded board"]
-  expect tab.is_visible("You’ve found the gilded board.")
-  expect tab.is_visible("After all those centuries, the sun is awake.")
+  expect becomes_true(10s, () => tab.is_visible("You’ve found the gilded board."))
+  expect becomes_true(10s, () => tab.is_visible("After all those centuries, the sun is awake."))
   eye = color_at(tab, 355.0, 256.0)
   expect eye.b > eye.r
 

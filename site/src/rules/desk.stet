@@ -2,6 +2,7 @@
 // and the time.
 import ./board { Board, peeled_fairly }
 import ./camera
+import ./chronicle { Chronicle }
 import ./flap { Flap }
 import ./grid
 import ./nail { Nail }
@@ -40,6 +41,7 @@ pub type Desk {
   // These are in the order that they were last torn off or handled.
   pub readonly scraps: List<Scrap> = [],
   pub readonly specks: Specks = Specks(),
+  pub readonly chronicle: Chronicle = Chronicle(),
   pub readonly remark: Remark = :welcome,
   pub readonly tool: Tool = :fingers,
   pub readonly grasp: Grasp = :open,
@@ -98,8 +100,7 @@ pub fn Desk.resumed(
     if not piece.is_torn_away or not scrap.heading.is_direction() { return none }
   }
 
-  specks.catch_up(board)
-  Desk {
+  var desk = Desk {
     paste: Paste { seed },
     flaps: strips.map(it => Flap(it, it.crease.middle)),
     scraps: scraps.map(it => Scrap.resumed(board, it, in_view)),
@@ -108,6 +109,10 @@ pub fn Desk.resumed(
     remark: :ready,
     in_view,
   }
+
+  desk.chronicle.catch_up(desk.board)
+  desk.look_for_specks()
+  desk
 }
 
 fn has_repeats(pieces: [Size]) -> Bool {
@@ -186,7 +191,7 @@ pub fn Desk.press(edit self) {
 // A flick can be over between two frames, so the hand finishes its stroke before it opens.
 pub fn Desk.release(edit self) {
   while @hand.distance_to(@pointer) > 1.0 { @move_hand(0.016) }
-  @specks.catch_up(@board)
+  @look_for_specks()
   @let_go()
 }
 
@@ -203,7 +208,7 @@ pub fn Desk.advance(edit self, seconds: F64) {
   if seconds <= 0.0 { return }
   @paste.damp.dry(seconds)
   @move_hand(seconds)
-  @specks.catch_up(@board)
+  @look_for_specks()
   held_flap = if @grasp is :pulling { @flaps.size - 1 } else { -1 }
   for index, edit flap in @flaps {
     if index != held_flap { flap.relax(seconds) }
@@ -221,12 +226,21 @@ pub fn Desk.is_still(self) -> Bool {
     and @scraps.all(it => it.is_at_rest())
 }
 
+fn Desk.look_for_specks(edit self) {
+  @specks.catch_up(@board)
+  for layer in @specks.ringed_layers { @chronicle.add(:ringed(layer)) }
+}
+
 fn Desk.move_hand(edit self, seconds: F64) {
   stroke = (@pointer - @hand) * easing(30.0, seconds)
   @hand += stroke
   @speed += (stroke.length() / seconds - @speed) * easing(10.0, seconds)
   if @grasp is :scraping(nail) { @scrape(nail) }
-  if @grasp is :pulling { @pull() }
+  if @grasp is :pulling {
+    @pull()
+    @chronicle.catch_up(@board)
+  }
+
   if @grasp is :sponging { @paste.damp.wipe(@hand - stroke, @hand, seconds) }
   if @grasp is :carrying | :studying { @scraps[@scraps.size - 1].carry(@hand) }
 }
