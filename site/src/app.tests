@@ -115,3 +115,18 @@ test "each scrap on the desk is cut from its own page" {
   (herbal, sea_chart) = (color_at(tab, -110.0, 470.0), color_at(tab, 918.0, 92.0))
   expect herbal.a == 255 and not is_sea(herbal) and is_sea(sea_chart)
 }
+
+test "the flap in the hand is drawn over a scrap" {
+  set_time_limit(2m)
+  (tab, scrapless) = (open_desk(), open_desk(browser: "another"))
+  pull(tab, (918.0, 92.0), (-120.0, 271.0), 2)
+  tab.pointer_up()
+  wait(2s)
+  on_scrap = color_at(tab, -120.0, 271.0)
+  expect on_scrap.a == 255 and color_at(scrapless, -120.0, 271.0).a == 0
+
+  for each_tab in [tab, scrapless] { pull(each_tab, (290.0, 271.0), (-180.0, 271.0), 20) }
+  tab.screenshot("flap-over-scrap")
+  on_flap = color_at(scrapless, -120.0, 271.0)
+  expect on_flap.a == 255 and on_flap != on_scrap and color_at(tab, -120.0, 271.0) == on_flap
+}

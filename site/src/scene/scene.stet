@@ -6,6 +6,7 @@ import ../art/pen { Pen, blank, cast_shadow, draw_sheet, set_ink, stroke_circle,
 import ../rules/board { Board }
 import ../rules/camera
 import ../rules/desk { Desk }
+import ../rules/flap { Flap }
 import ../rules/grid { board_height, board_width }
 import ../rules/pose { Pose }
 import ../rules/progress
@@ -44,13 +45,27 @@ pub fn Scene.draw(edit self, pen: Pen, desk: Desk) {
   @sponge.draw_damp(pen, desk.paste.damp)
   if progress.is_sun_uncovered(desk.board) { gilded_board.wake(pen, desk.hand) }
   if desk.grasp is :scraping(nail) { draw_scratch(pen, nail.scratch) }
-  for flap in desk.flaps { @draw_piece(pen, desk.board, flap.strip.piece, flap.pose()) }
+
+  // The marks go over every flap, and whatever is in the hand goes over the scraps.
+  is_pulling = desk.grasp is :pulling
+  hanging_count = desk.flaps.size - Int(is_pulling)
+  @draw_flaps(pen, desk.board, desk.flaps[..hanging_count])
+  if is_pulling { @draw_scraps(pen, desk) }
+  @draw_flaps(pen, desk.board, desk.flaps[hanging_count..])
   if desk.grasp is :studying and desk.held_scrap() is some(scrap) { @mark_hole(pen, scrap.piece) }
   for speck in desk.specks.with_rings() { draw_ring(pen, speck, scale) }
-  for scrap in desk.scraps { @draw_piece(pen, desk.board, scrap.piece, scrap.pose) }
+  if not is_pulling { @draw_scraps(pen, desk) }
   if desk.tool == :sponge { @sponge.draw(pen, desk.hand, desk.grasp is :sponging) }
   loose = desk.flaps.map(flap => flap.strip.piece) + desk.scraps.map(scrap => scrap.piece)
   @sprites.retain((piece, _) => loose.has(piece))
+}
+
+fn Scene.draw_flaps(edit self, pen: Pen, board: Board, flaps: [Flap]) {
+  for flap in flaps { @draw_piece(pen, board, flap.strip.piece, flap.pose()) }
+}
+
+fn Scene.draw_scraps(edit self, pen: Pen, desk: Desk) {
+  for scrap in desk.scraps { @draw_piece(pen, desk.board, scrap.piece, scrap.pose) }
 }
 
 // Shows where a scrap came from.
