@@ -50,7 +50,20 @@ h1 {
   font-style: italic;
   font-weight: normal;
   white-space: nowrap;
-  text-shadow: 0 2px 6px #000a;
+}
+
+/* A pale flap can pass behind any of these. */
+main > header, main > footer { isolation: isolate }
+h1, header ol, .remark { position: relative }
+
+:is(h1, header ol, .remark)::before {
+  content: "";
+  position: absolute;
+  inset: 0;
+  z-index: -1;
+  border-radius: 6px;
+  background: #1c0f07d9;
+  box-shadow: 0 0 10px 10px #1c0f07d9;
 }
 
 main > footer {
@@ -90,12 +103,12 @@ footer button[aria-pressed="true"] { background: var(--cream); color: #3a2210 }
 
 .remark {
   grid-area: hint;
+  justify-self: center;
   margin: 0;
   font-size: 17px;
   font-style: italic;
   line-height: 1.2;
   text-align: center;
-  text-shadow: 0 1px 3px #000, 0 0 10px #000, 0 0 18px #000;
 }
 
 /* The keys are listed while the keyboard is on the board. */
