@@ -4,7 +4,7 @@ import ./board { Board, peeled_fairly }
 import ./camera
 import ./chronicle { Chronicle }
 import ./flap { Flap }
-import ./grid
+import ./grid { Spot }
 import ./nail { Nail }
 import ./outline
 import ./paste { Haste, Paste }
@@ -41,6 +41,8 @@ pub type Desk {
   // These are in the order that they were last torn off or handled.
   pub readonly scraps: List<Scrap> = [],
   pub readonly specks: Specks = Specks(),
+  // Where stubborn paste has held since the fingers last pressed.
+  pub readonly stubborn_spots: Set<Spot> = Set(),
   pub readonly chronicle: Chronicle = Chronicle(),
   pub readonly remark: Remark = :welcome,
   pub readonly tool: Tool = :fingers,
@@ -127,7 +129,10 @@ fn has_repeats(pieces: [Size]) -> Bool {
   false
 }
 
-pub fn Desk.welcome(edit self) { @remark = :welcome }
+pub fn Desk.welcome(edit self) {
+  @remark = :welcome
+  @stubborn_spots.clear()
+}
 
 pub fn Desk.haste(self) -> Haste {
   (100.0 * ramp(@speed, creeping_speed, yanking_speed)).to_int_clamped(0, 100)
@@ -166,6 +171,7 @@ pub fn Desk.nudge(edit self, by: Vector) {
 
 pub fn Desk.press(edit self) {
   if @grasp is not :open { return }
+  if @tool == :fingers { @stubborn_spots.clear() }
   touched = @piece_under_hand()
   if @tool == :sponge {
     @paste.damp.soak(@hand, dab_seconds)
@@ -251,6 +257,7 @@ fn Desk.scrape(edit self, take nail: Nail) {
 
   while nail.scrape(@board, @hand) is some(caught) {
     if strip.begin(edit @board, @paste, caught.spot, caught.heading) is some(lifted) {
+      for spot in lifted.stubborn_spots { @stubborn_spots.add(spot) }
       @flaps.push(Flap(lifted, nail.position))
       @grasp = :pulling
       @remark = :pulling
@@ -258,6 +265,7 @@ fn Desk.scrape(edit self, take nail: Nail) {
     }
 
     @remark = :stubborn
+    @stubborn_spots.add(caught.spot)
   }
 
   @grasp = :scraping(nail)
@@ -268,6 +276,7 @@ fn Desk.pull(edit self) {
 
   haste = @haste()
   @flaps[@flaps.size - 1].pull(edit @board, @paste, @hand, haste)
+  for spot in @flaps[@flaps.size - 1].strip.stubborn_spots { @stubborn_spots.add(spot) }
   match @flaps[@flaps.size - 1].strip.snag {
     some(:stubborn) => @remark = :stubborn
     some(:too_quick) if @remark != :stubborn => @remark = :too_quick

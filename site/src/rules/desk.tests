@@ -246,6 +246,33 @@ test "scraping at a stubborn patch lifts nothing, and says why" {
   var desk = Desk(seed)
   drag(edit desk, stubborn_patch - at(70.0, 0.0), stubborn_patch + at(4.0, 0.0))
   expect desk.board.pieces.is_empty() and desk.remark == :stubborn
+  expect desk.stubborn_spots.size == 1
+  expect desk.stubborn_spots.all(spot => grid.center_of(spot).distance_to(stubborn_patch) < 6.0)
+}
+
+test "the cells that held are marked until the fingers next press" {
+  var desk = Desk(seed)
+  drag(edit desk, before_stubborn_patch - at(70.0, 0.0), at(900.0, 300.0))
+  marked = copy desk.stubborn_spots
+  expect desk.remark == :stubborn and marked.size > 20
+  for spot in marked {
+    expect desk.board.is_stuck(0, spot) and not desk.paste.gives(0, spot, 0)
+    expect grid.neighbors_of(spot).any(neighbor => not desk.board.is_stuck(0, neighbor))
+  }
+
+  desk.take_up(:sponge)
+  drag(edit desk, at(480.0, 320.0), at(640.0, 310.0))
+  desk.take_up(:fingers)
+  settle(edit desk)
+  expect desk.stubborn_spots == marked
+  press_at(edit desk, at(-100.0, -20.0))
+  expect desk.stubborn_spots.is_empty()
+}
+
+test "a tear that was only too quick marks nothing" {
+  var desk = Desk(seed)
+  drag(edit desk, at(0.0, 271.0), at(900.0, 271.0), speed: 4000.0)
+  expect desk.remark == :too_quick and desk.stubborn_spots.is_empty()
 }
 
 test "the remark tells how a pull ended" {

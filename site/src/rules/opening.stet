@@ -30,7 +30,7 @@ fn drag(edit desk: Desk, points: [Vector], stride: F64) {
 
 test "every board opens with a loose corner, and two scraps of different pages" (seed: u32) {
   desk = picked_at(seed)
-  expect desk.is_still() and desk.remark == :welcome
+  expect desk.is_still() and desk.remark == :welcome and desk.stubborn_spots.is_empty()
   expect desk.flaps.map(flap => flap.strip.layer) == [0]
   expect desk.scraps.map(scrap => desk.board.pieces[scrap.piece].layer) == [0, 1]
 }

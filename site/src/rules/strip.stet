@@ -36,9 +36,14 @@ pub type Strip {
   front: Set<Spot>,
   // Why the latest pull tore round some cells, if it did.
   pub readonly snag: Snag? = none,
+  // Those of them that need water.
+  pub readonly stubborn_spots: List<Spot> = [],
 }
 
-pub Strip is Json { skip snag }
+pub Strip is Json {
+  skip snag
+  skip stubborn_spots
+}
 
 // The strip is one of the board's flaps, and all that it's joined to lies right beside it.
 pub spec fn Strip.hangs_from(self, board: Board) -> Bool {
@@ -131,6 +136,7 @@ pub fn Strip.pull(
   claim peeled_fairly(old board, board, paste, haste)
 
   @snag = none
+  @stubborn_spots.clear()
   wanted = fold.between(grip, hand) else return
   while not @is_free(board) and @is_taut(grip, hand, wanted) {
     distance = @advance_crease(wanted)
@@ -206,7 +212,10 @@ fn Strip.peel_to_crease(edit self, edit board: Board, paste: Paste, haste: Haste
     } else if ahead > -crease_depth and @crease.aside(center).abs() <= @half_width {
       match board.pull(@piece, spot, paste, haste) {
         :peeled => joined.extend(stuck_beside(board, @layer, spot))
-        :torn if not paste.gives(@layer, spot, 0) => @snag = :stubborn
+        :torn if not paste.gives(@layer, spot, 0) => {
+          @snag = :stubborn
+          @stubborn_spots.push(spot)
+        }
         :torn => @snag = @snag else :too_quick
         :covered | :already_up => {}
       }

@@ -2,16 +2,18 @@
 import browser
 import ../art/leaves/gilded_board
 import ../art/pages
-import ../art/pen { Pen, blank, cast_shadow, draw_sheet, set_ink, stroke_circle, stroke_line }
+import ../art/pen {
+  Pen, add_line, blank, cast_shadow, draw_sheet, set_ink, stroke_circle, stroke_line,
+}
 import ../rules/board { Board }
 import ../rules/camera
 import ../rules/desk { Desk }
 import ../rules/flap { Flap }
-import ../rules/grid { board_height, board_width }
+import ../rules/grid { Spot, board_height, board_width, cell_size }
 import ../rules/pose { Pose }
 import ../rules/progress
 import ../rules/specks { Speck }
-import ../rules/vector { Vector }
+import ../rules/vector { Vector, at }
 import ./sponge { Sponge }
 import ./sprite { Sprite, Workbench }
 import ./stack { Stack }
@@ -54,6 +56,7 @@ pub fn Scene.draw(edit self, pen: Pen, desk: Desk) {
   @draw_flaps(pen, desk.board, desk.flaps[hanging_count..])
   if desk.grasp is :studying and desk.held_scrap() is some(scrap) { @mark_hole(pen, scrap.piece) }
   for speck in desk.specks.with_rings() { draw_ring(pen, speck, scale) }
+  mark_stubborn(pen, desk.stubborn_spots, scale)
   if not is_pulling { @draw_scraps(pen, desk) }
   if desk.tool == :sponge { @sponge.draw(pen, desk.hand, desk.grasp is :sponging) }
   loose = desk.flaps.map(flap => flap.strip.piece) + desk.scraps.map(scrap => scrap.piece)
@@ -97,6 +100,30 @@ fn draw_ring(pen: Pen, speck: Speck, scale: F64) {
   for (color, width) in [("#04182b", 4.5), ("#3fdcff", 2.5)] {
     set_ink(pen, color, width / scale)
     stroke_circle(pen, speck.middle, radius / scale)
+  }
+}
+
+// Each cell is colored in. That's too fine to see on a phone, so crosses are spaced along them.
+fn mark_stubborn(pen: Pen, spots: Set<Spot>, scale: F64) {
+  if spots.is_empty() { return }
+  (pink, arm) = ("#f0148c", 4.0 / scale)
+  var crosses = List<Vector>()
+  pen.fill_style = pink
+  for spot in spots {
+    center = grid.center_of(spot)
+    pen.fill_rect(center.x - cell_size / 2.0, center.y - cell_size / 2.0, cell_size, cell_size)
+    if crosses.all(cross => cross.distance_to(center) > 3.0 * arm) { crosses.push(center) }
+  }
+
+  pen.begin_path()
+  for cross in crosses {
+    for reach in [at(arm, arm), at(arm, -arm)] { add_line(pen, [cross - reach, cross + reach]) }
+  }
+
+  pen.line_cap = :round
+  for (color, width) in [("#fff", 4.0), (pink, 2.2)] {
+    set_ink(pen, color, width / scale)
+    pen.stroke()
   }
 }
 

@@ -1,6 +1,6 @@
-// The rings round the last specks. These tests begin from a saved board that's nearly peeled.
+// The marks on the board. The tests of the rings begin from a saved board that's nearly peeled.
 import test_tabs { BrowserTab, TestColor, css, wait }
-import ../helpers { canvas, flick, notices, open_desk, point_at }
+import ../helpers { canvas, color_at, flick, notices, open_desk, point_at, pull }
 import ../rules/board { Board }
 import ../rules/camera
 import ../rules/desk { Desk }
@@ -87,4 +87,34 @@ test "a ring shows on every page and on the gilded board, on a phone too" {
   tab = open_with(left, width: width, height: height)
   tab.screenshot("rings-{width}")
   for spot in lone { expect is_ringed(tab, grid.center_of(spot)) }
+}
+
+fn is_pink(color: TestColor) -> Bool { color.r > 220 and color.g < 70 and color.b > 110 }
+
+// The pink pixels of some rows that cross the near side of board 2's stubborn patch.
+fn pink_count(tab: BrowserTab) -> Int {
+  colors = List.filled_by(300, i => color_at(tab, 480.0 + F64(i % 30), 300.0 + 5.0 * F64(i / 30)))
+  colors.count(is_pink)
+}
+
+test "stubborn cells are marked through a sponging, until the fingers next press" {
+  set_time_limit(5m)
+  tab = open_desk()
+  expect pink_count(tab) == 0
+  pull(tab, (370.0, 330.0), (720.0, 310.0), 20)
+  tab.pointer_up()
+  wait(1s)
+  tab.screenshot("stubborn")
+  marked = pink_count(tab)
+  expect marked >= 5 and tab.has_text(css(".remark"), "stubborn")
+
+  tab.press("s")
+  pull(tab, (500.0, 310.0), (680.0, 310.0), 4)
+  expect pink_count(tab) == marked
+  tab.pointer_up()
+  tab.press("f")
+  wait(100ms)
+  expect pink_count(tab) == marked
+  pull(tab, (-100.0, 0.0), (-100.0, 0.0), 1)
+  expect pink_count(tab) == 0
 }
