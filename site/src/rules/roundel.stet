@@ -1,0 +1,116 @@
+// Where each creature is on a board, and what has become of it.
+import ./board { Board }
+import ./creatures { Creature }
+import ./dice { Dice }
+import ./grid { Spot, columns, rows }
+
+// These are all in cells. The margin is from a roundel's middle to the board's side, and the
+// spacing is between two middles.
+pub const radius = 18
+const margin = 32
+const spacing = 44
+
+pub table Fate | text: Str {
+  hidden       | "hidden"
+  in_sight     | "in sight"
+  torn         | "torn"
+  rescued      | "rescued"
+}
+
+// The cells of its page that a creature fills.
+pub type Roundel {
+  pub readonly creature: Creature,
+  pub readonly middle: Spot,
+  pub readonly spots: List<Spot>,
+}
+  claim every spot: Spot { @spots.has(spot) == (squared_gap(spot, @middle) <= 18 * 18) }
+
+fn squared_gap(first: Spot, second: Spot) -> Int {
+  (across, down) = (first % columns - second % columns, first / columns - second / columns)
+  across * across + down * down
+}
+
+fn Roundel.new(creature: Creature, middle: Spot) -> Roundel {
+  var spots = List<Spot>()
+  for spot in max(middle - radius * columns, 0)..min(
+    middle + radius * columns + 1,
+    grid.spot_count,
+  ) {
+    if squared_gap(spot, middle) <= radius * radius { spots.push(spot) }
+  }
+
+  Roundel { creature, middle, spots }
+}
+
+// A saved board or album only has the board's number, so these places can never change.
+pub fn all_on(seed: u32) -> List<Roundel> {
+  claim result.map(it => it.creature) == Creature.all
+
+  // No two overlap, even on different pages.
+  claim every later in 0..result.size {
+    every earlier in 0..later {
+      every spot in result[later].spots { not result[earlier].spots.has(spot) }
+    }
+  }
+
+  var dice = Dice(seed, 20), roundels = List<Roundel>()
+  for creature in Creature.all {
+    middle = clear_spot(creature, roundels, edit dice)
+    roundels.push(Roundel(creature, middle))
+  }
+
+  roundels
+}
+
+// The others are too few to leave no room, so this always ends.
+fn clear_spot(creature: Creature, others: [Roundel], edit dice: Dice) -> Spot {
+  loop {
+    column = margin + dice.below(columns - 2 * margin)
+    row = margin + dice.below(rows - 2 * margin)
+    spot = row * columns + column
+
+    // A board opens with a corner folded over, and a strip along its foot that shows three pages.
+    is_near_opening = creature.layer < 3 and (row > 145 or (column < 130 and row < 105))
+    if not is_near_opening and others.all(it => squared_gap(spot, it.middle) >= spacing * spacing) {
+      return spot
+    }
+  }
+}
+
+// Whether a piece has come free with every cell of the creature.
+pub spec fn Roundel.is_rescued_by(self, piece: board.Piece) -> Bool {
+  piece.is_torn_away
+    and piece.layer == @creature.layer
+    and every spot in @spots { piece.spots.has(spot) }
+}
+
+spec fn Roundel.is_touched_by(self, piece: board.Piece) -> Bool {
+  piece.layer == @creature.layer and any spot in @spots { piece.spots.has(spot) }
+}
+
+pub fn Roundel.fate_on(self, board: Board) -> Fate {
+  claim (result == :rescued) == any piece in board.pieces { @is_rescued_by(piece) }
+  claim (result == :torn) == any number, piece in board.pieces {
+    @is_touched_by(piece)
+      and ((piece.is_torn_away and not @is_rescued_by(piece))
+        or any other, second in board.pieces { other != number and @is_touched_by(second) })
+  }
+
+  claim (result == :hidden) == every spot in @spots {
+    any above in 0..@creature.layer { board.is_stuck(above, spot) }
+  }
+
+  layer = @creature.layer
+  if @spots.first_where(spot => not board.is_stuck(layer, spot)) is some(first) {
+    taker = board.taker(layer, first)
+    if board.state(layer, first) == :torn_away {
+      return if @spots.all(spot => board.taker(layer, spot) == taker) { :rescued } else { :torn }
+    }
+
+    is_shared =
+      @spots.any(spot => not board.is_stuck(layer, spot) and board.taker(layer, spot) != taker)
+    return if is_shared { :torn } else { :in_sight }
+  }
+
+  if @spots.any(spot => board.is_exposed(layer, spot)) { :in_sight } else { :hidden }
+}
