@@ -89,6 +89,7 @@ test "a new board is only begun if that's confirmed" {
   tab.click("Begin")
   wait(200ms)
   expect not is_sea(color_at(tab, 60.0, 271.0)) and tab.has_text(css(".remark"), "loose corner")
+  expect tab.has_text(css(".remark"), "roundel off whole to rescue its creature")
   pull(tab, (0.0, 271.0), (100.0, 271.0), 3)
   expect is_sea(color_at(tab, 10.0, 271.0))
 }

@@ -3,6 +3,7 @@ import browser
 import ../rules/dice { Dice }
 import ../rules/leaves { Leaf }
 import ../rules/paste { Paste }
+import ../rules/roundel
 import ./alphabet { Hand }
 import ./leaves/almanac
 import ./leaves/geometry
@@ -13,12 +14,13 @@ import ./leaves/sea_chart
 import ./leaves/star_atlas
 import ./parchment
 import ./pen { Pen, blank_sheet }
+import ./roundels
 import ./scribe { Scribe }
 
 // There's a picture for each layer, and then one for the board beneath them.
 pub fn paint_all(paste: Paste) -> List<Pen> { Leaf.all.map(leaf => paint(leaf, paste)) }
 
-fn paint(leaf: Leaf, paste: Paste) -> Pen {
+pub fn paint(leaf: Leaf, paste: Paste) -> Pen {
   pen = blank_sheet()
   var dice = Dice(paste.seed, Int(leaf))
   parchment.prepare(pen, leaf.color, edit dice)
@@ -31,6 +33,10 @@ fn paint(leaf: Leaf, paste: Paste) -> Pen {
     :geometry => geometry.paint(edit scribe)
     :labyrinth => labyrinth.paint(edit scribe)
     :gilded_board => gilded_board.paint(edit scribe)
+  }
+
+  for painted in roundel.all_on(paste.seed) {
+    if painted.creature.leaf() == leaf { roundels.paint(pen, painted) }
   }
 
   parchment.age(pen, leaf.color, edit dice)

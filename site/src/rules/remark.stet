@@ -1,6 +1,6 @@
 // What the line under the board says about the latest thing that happened.
 pub table Remark | text: Str {
-  welcome        | "Take hold of the loose corner and pull, or scrape up any edge."
+  welcome        | "Try the loose corner. Peel a roundel off whole to rescue its creature."
   ready          | "Scrape up an edge and pull. Damp pages come away in wider strips."
   scraping       | "Scrape across the page, and your nail will catch an edge or dig one up."
   pulling        | "Pull slowly for a long strip, and lean to one side to steer it."

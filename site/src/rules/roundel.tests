@@ -1,6 +1,11 @@
+import ./camera
+import ./desk { Desk }
 import ./grid { Layer, layer_count, spot_count }
 import ./opening
 import ./play
+import ./scrap { Place, SavedScrap }
+import ./specks { Specks }
+import ./vector { at }
 
 pub fn roundel_of(creature: Creature, seed: u32 = 2) -> Roundel { all_on(seed)[Int(creature)] }
 
@@ -48,6 +53,17 @@ pub fn board_with(pieces: [Lifted]) -> Board {
 
   board
 }
+
+// All of the pieces have to be free. If the desk can't hold them all, it has the last 60.
+pub fn desk_with(pieces: [Lifted], seed: u32 = 2) -> Desk {
+  place = Place { is_before_board: false, along: 0.5, across: 0.5 }
+  scraps = List.filled_by(pieces.size, piece => SavedScrap { piece, heading: at(1.0, 0.0), place })
+  in_view = camera.fitted_to(1280.0, 780.0).in_view
+  kept = scraps[max(scraps.size - 60, 0)..]
+  Desk.resumed(seed, board_with(pieces), [], kept, Specks(), in_view) else panic("it's a desk")
+}
+
+pub fn whole_page(layer: Layer) -> Lifted { Lifted { layer, spots: List.filled_by(spot_count, i => i) } }
 
 fn hanging(take spots: List<Spot>) -> Lifted { Lifted { spots, is_free: false } }
 
