@@ -77,6 +77,13 @@ pub fn is_marked(tab: BrowserTab, x: F64, top: F64) -> Bool {
   List.filled_by(12, i => color_at(tab, x, top + 2.0 * F64(i))).any(is_gold)
 }
 
+pub fn fates(tab: BrowserTab) -> List<Text> {
+  List.filled_by(
+    12,
+    i => tab.name_of(css("header li:nth-child({i / 2 + 1}) .mark:nth-child({i % 2 + 1})")),
+  )
+}
+
 // These are in the order that they stand in, from the top down.
 pub fn notices(tab: BrowserTab) -> List<Text> {
   texts = tab.texts(css(".toast"))

@@ -9,8 +9,9 @@ ol {
 
 li {
   display: grid;
-  grid-template: auto auto / auto auto;
+  grid-template: auto auto auto / auto auto;
   align-items: center;
+  column-gap: 2px;
   margin: 0;
   font-size: 14px;
   line-height: 1.2;
@@ -21,7 +22,7 @@ li {
 li.is-found { column-gap: 8px; margin-right: 7px; animation: found 1.6s ease-out }
 
 .swatch {
-  grid-row: span 2;
+  grid-row: 1 / -1;
   display: grid;
   width: 26px;
   height: 34px;
@@ -35,23 +36,34 @@ li.is-found { column-gap: 8px; margin-right: 7px; animation: found 1.6s ease-out
 .title { align-self: end }
 .share { align-self: start; color: #d8c49a; font-size: 13px; font-variant-numeric: tabular-nums }
 
+.creatures { grid-area: 3 / 2; display: flex; gap: 3px; font-size: 16px }
+li:not(.is-found) .creatures { grid-row: 1 / -1; flex-direction: column }
+.mark, .fate { display: flex }
+.fate > :global(svg) { width: 1em; height: 1em; stroke-width: 2.5 }
+.fate-hidden { color: #b3a486 }
+.fate-torn { color: #ff9478 }
+.fate-rescued { border-radius: 50%; background: #a9d97c; color: #14240a }
+
 @keyframes found {
   from { filter: drop-shadow(0 0 12px #ffd966) brightness(1.8) }
 }
 
-/* With less room, each leaf is just its swatch and its share. */
+/* With less room, each leaf is just its swatch, its share and its creatures. */
 @media (max-width: 1179px), (max-height: 499px) {
   .title, .verb { position: absolute; width: 1px; height: 1px; overflow: hidden; clip-path: inset(50%) }
-  .share { grid-row: span 2; align-self: center }
+  .share { grid-row: 1 / 3; align-self: center }
+  .creatures { gap: 1px; font-size: 14px }
   li.is-found { column-gap: 4px; margin-right: 0 }
   .swatch { width: 18px; height: 24px }
 }
 
 @media (max-width: 439px) {
   ol { gap: 4px }
+  li { column-gap: 1px }
   li.is-found { column-gap: 3px }
   .swatch { width: 14px; height: 20px }
   .share { font-size: 11px }
+  .creatures { font-size: 12px }
 }
 
 @media (max-width: 359px) {

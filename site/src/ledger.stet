@@ -1,6 +1,10 @@
-// The row of leaves at the top of the page, which names each one as it's found.
+// The row of leaves at the top of the page, which names each one as it's found, and shows what
+// has become of its creatures.
+import icons { Icon }
+import ./rules/creatures { Creature }
 import ./rules/leaves { Leaf }
 import ./rules/progress
+import ./rules/roundel { Fate }
 import ./session
 
 pub view Ledger() {
@@ -31,5 +35,29 @@ view Entry(leaf: Leaf) {
     } else {
       <span class="swatch" role="img" aria-label="Not found yet">"?"</span>
     }
+
+    if leaf != :gilded_board {
+      <span class="creatures">
+        for creature in Creature.all.filter(it => it.leaf() == leaf) { <Mark creature={creature}/> }
+      </span>
+    }
   </li>
+}
+
+view Mark(creature: Creature) {
+  live fate = session.desk.fate_of(creature)
+  live label = "{if @fate == :hidden { "Creature" } else { creature.title }}: {@fate.text}"
+
+  <span class="mark" role="img" aria-label={@label}><FateIcon fate={@fate}/></span>
+}
+
+pub view FateIcon(fate: Fate) {
+  <span class="fate fate-{fate.name}">
+    match fate {
+      :hidden => <Icon name={icons.circle_dashed}/>
+      :in_sight => <Icon name={icons.eye}/>
+      :torn => <Icon name={icons.x}/>
+      :rescued => <Icon name={icons.check}/>
+    }
+  </span>
 }

@@ -1,5 +1,7 @@
 import test_tabs { becomes_true, css, role, wait }
-import ./helpers { color_at, open_desk, peel_band, point_at, soak_band }
+import ./helpers { color_at, fates, notices, open_desk, peel_band, point_at, soak_band }
+import ./rules/roundel { Lifted, desk_with, roundel_of }
+import ./rules/save
 
 with test_tabs
 
@@ -27,4 +29,28 @@ test "digging to the bottom finds every leaf and wakes the sun, and a new board 
   wait(200ms)
   expect tab.count(role(:img, "Not found yet")) == 4
   expect not tab.is_visible("You’ve found the almanac.")
+}
+
+test "each creature's fate stands beside its page, with a picture of its own" {
+  set_time_limit(2m)
+  tab = open_desk()
+  expect fates(tab)
+    == ["Snail: in sight", "Bee: in sight"] + List<Text>.filled(10, "Creature: hidden")
+
+  (snail, bee, crab) = (roundel_of(:snail), roundel_of(:bee), roundel_of(:crab))
+  pieces = [snail.spots, [bee.middle], [crab.middle]].map(spots => Lifted { spots })
+  tab.store(:unsent, "board", save.text_of(desk_with(pieces)))
+  wait(100ms)
+  expect fates(tab)[..4] == ["Snail: rescued", "Bee: torn", "Creature: hidden", "Crab: in sight"]
+  expect notices(tab).is_empty()
+  pictures = ["rescued", "torn", "in_sight"].map(
+    fate => tab.attribute(css(".fate-{fate} svg > :first-child"), "d")
+  )
+  expect Set.of(pictures).size == 3
+  for (width, height) in [(1280, 780), (390, 800), (320, 320), (740, 360)] {
+    tab.resize(width, height)
+    wait(100ms)
+    tab.screenshot("ledger-{width}")
+    expect tab.bounding_boxes(css(".mark")).count(box => box.width >= 12.0) == 12
+  }
 }

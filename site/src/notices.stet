@@ -34,6 +34,9 @@ action announce(news: News) {
   match news {
     :found(leaf) => toasts.show("You’ve found the {leaf.title.lower_ascii()}.")
     :sun_woke => toasts.show("After all those centuries, the sun is awake.", duration: 12s)
+    :torn(creature) => toasts.show("The {creature.title.lower_ascii()} is torn.")
+    :rescued(creature) =>
+      toasts.show("You’ve rescued the {creature.title.lower_ascii()}.", kind: :success)
     :ringed(layer) => {
       title = Leaf.all[layer].title.lower_ascii()
       toasts.show("Blue rings mark the last specks of the {title}. Scrape them up.", duration: 12s)

@@ -3,6 +3,7 @@
 import ./board { Board, peeled_fairly }
 import ./camera
 import ./chronicle { Chronicle }
+import ./creatures { Creature }
 import ./flap { Flap }
 import ./grid { Spot }
 import ./nail { Nail }
@@ -10,6 +11,7 @@ import ./outline
 import ./paste { Haste, Paste }
 import ./pose { Pose }
 import ./remark { Remark }
+import ./roundel { Fate, Roundel }
 import ./scrap { SavedScrap, Scrap }
 import ./specks { Specks }
 import ./strip { Strip }
@@ -37,6 +39,7 @@ pub type Tool = fingers | sponge
 pub type Desk {
   pub readonly board: Board = Board(),
   pub readonly paste: Paste,
+  roundels: List<Roundel>,
   pub readonly flaps: List<Flap> = [],
   // These are in the order that they were last torn off or handled.
   pub readonly scraps: List<Scrap> = [],
@@ -71,7 +74,9 @@ pub type Desk {
   // None is missing unless the desk is full.
   claim @scraps.size == min(@board.pieces.size - @flaps.size, most_scraps)
 
-pub fn Desk.new(seed: u32) -> Desk { Desk { paste: Paste { seed } } }
+pub fn Desk.new(seed: u32) -> Desk {
+  Desk { paste: Paste { seed }, roundels: roundel.all_on(seed) }
+}
 
 // The desk as it was left, but dry and with the hand open. Each piece that isn't one of the strips
 // has been torn away. It's none if the strips and the scraps don't go with the board.
@@ -104,6 +109,7 @@ pub fn Desk.resumed(
 
   var desk = Desk {
     paste: Paste { seed },
+    roundels: roundel.all_on(seed),
     flaps: strips.map(it => Flap(it, it.crease.middle)),
     scraps: scraps.map(it => Scrap.resumed(board, it, in_view)),
     board,
@@ -112,7 +118,7 @@ pub fn Desk.resumed(
     in_view,
   }
 
-  desk.chronicle.catch_up(desk.board)
+  desk.chronicle.catch_up(desk.board, desk.roundels)
   desk.look_for_specks()
   desk
 }
@@ -137,6 +143,8 @@ pub fn Desk.welcome(edit self) {
 pub fn Desk.haste(self) -> Haste {
   (100.0 * ramp(@speed, creeping_speed, yanking_speed)).to_int_clamped(0, 100)
 }
+
+pub fn Desk.fate_of(self, creature: Creature) -> Fate { @roundels[Int(creature)].fate_on(@board) }
 
 // The scrap that's in the hand.
 pub fn Desk.held_scrap(self) -> read Scrap? {
@@ -244,7 +252,7 @@ fn Desk.move_hand(edit self, seconds: F64) {
   if @grasp is :scraping(nail) { @scrape(nail) }
   if @grasp is :pulling {
     @pull()
-    @chronicle.catch_up(@board)
+    @chronicle.catch_up(@board, @roundels)
   }
 
   if @grasp is :sponging { @paste.damp.wipe(@hand - stroke, @hand, seconds) }

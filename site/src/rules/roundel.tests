@@ -63,7 +63,9 @@ pub fn desk_with(pieces: [Lifted], seed: u32 = 2) -> Desk {
   Desk.resumed(seed, board_with(pieces), [], kept, Specks(), in_view) else panic("it's a desk")
 }
 
-pub fn whole_page(layer: Layer) -> Lifted { Lifted { layer, spots: List.filled_by(spot_count, i => i) } }
+pub fn whole_page(layer: Layer) -> Lifted {
+  Lifted { layer, spots: List.filled_by(spot_count, i => i) }
+}
 
 fn hanging(take spots: List<Spot>) -> Lifted { Lifted { spots, is_free: false } }
 
