@@ -47,6 +47,23 @@ pub fn neighbors_of(spot: Spot) -> List<Spot> {
   })
 }
 
+// All of the spots that `has` picks out and that are joined to `first`, side to side.
+pub fn patch_from(first: Spot, edit is_seen: List<Bool>, has: fn(Spot) -> Bool) -> List<Spot> {
+  var patch: List<Spot> = [first], done = 0
+  is_seen[first] = true
+  while done < patch.size {
+    for neighbor in neighbors_of(patch[done]) {
+      if is_seen[neighbor] or not has(neighbor) { continue }
+      is_seen[neighbor] = true
+      patch.push(neighbor)
+    }
+
+    done += 1
+  }
+
+  patch
+}
+
 // The spots in a square that reaches this many cells to each side of a point.
 pub fn spots_around(point: Vector, reach: Int) -> List<Spot> {
   (column, row) = (line_at(point.x), line_at(point.y))

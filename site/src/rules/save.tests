@@ -95,7 +95,7 @@ test "a save with a cell torn away under a stuck one is refused" {
   // too.
   is_covered = each(true, false)
   expect is_covered == is_refused(save => {
-    var holes = save.holes.map(runs => expanded(runs))
+    var holes = save.holes.map(layer => expanded(layer))
     spot = holes[1].find(1) else panic("the sea chart has a hole")
     var above = spot - grid.columns
     while holes[0][above] is not none {

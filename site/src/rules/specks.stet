@@ -53,28 +53,11 @@ fn patches_to_ring(board: Board, layer: Layer) -> List<List<Spot>> {
   var patches = List<List<Spot>>(), is_seen = List.filled(spot_count, false)
   for spot in 0..spot_count {
     if is_seen[spot] or not board.is_stuck(layer, spot) { continue }
-    patch = patch_from(spot, board, layer, edit is_seen)
+    patch = grid.patch_from(spot, edit is_seen, other => board.is_stuck(layer, other))
     if patch.size <= most_cells { patches.push(patch) }
   }
 
   patches
-}
-
-// All of the stuck cells that are joined to `first`, side to side.
-fn patch_from(first: Spot, board: Board, layer: Layer, edit is_seen: List<Bool>) -> List<Spot> {
-  var patch: List<Spot> = [first], done = 0
-  is_seen[first] = true
-  while done < patch.size {
-    for neighbor in grid.neighbors_of(patch[done]) {
-      if is_seen[neighbor] or not board.is_stuck(layer, neighbor) { continue }
-      is_seen[neighbor] = true
-      patch.push(neighbor)
-    }
-
-    done += 1
-  }
-
-  patch
 }
 
 // This goes by the outline, since a cell at the rim is drawn out past the grid.
