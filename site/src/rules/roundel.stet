@@ -114,3 +114,11 @@ pub fn Roundel.fate_on(self, board: Board) -> Fate {
 
   if @spots.any(spot => board.is_exposed(layer, spot)) { :in_sight } else { :hidden }
 }
+
+// The number of the piece that has rescued the creature, if one has.
+pub fn Roundel.rescuer_on(self, board: Board) -> Size? {
+  claim if result is some(number) { number < board.pieces.size }
+  claim every number, piece in board.pieces { (result == number) == @is_rescued_by(piece) }
+
+  if @fate_on(board) == :rescued { board.taker(@creature.layer, @middle) } else { none }
+}
