@@ -70,7 +70,7 @@ main > footer {
   position: absolute;
   inset: auto 0 0;
   display: grid;
-  grid-template: "hint hint hint" 1fr "sound tools new" auto / 1fr auto 1fr;
+  grid-template: "hint hint hint" 1fr "sound tools books" auto / 1fr auto 1fr;
   align-items: center;
   gap: 4px 12px;
   height: 104px;
@@ -99,7 +99,8 @@ footer button[aria-pressed="true"] { background: var(--cream); color: #3a2210 }
 .key kbd { color: inherit }
 
 .sound { grid-area: sound; justify-self: start; padding: 0 18px }
-.new-board { grid-area: new; justify-self: end; padding: 0 18px }
+.books { grid-area: books; justify-self: end; display: flex; gap: 8px }
+.books button { padding: 0 18px }
 
 .remark {
   grid-area: hint;
@@ -139,12 +140,14 @@ footer button[aria-pressed="true"] { background: var(--cream); color: #3a2210 }
   font-size: 16px;
 }
 
+dialog.album { width: min(860px, 100vw - 16px); max-width: none; padding: 16px }
+
 @media (max-width: 759px), (max-height: 499px) {
   h1 { font-size: 22px }
   .remark { font-size: 15px }
   .tools button { padding: 0 14px }
   .key { display: none }
-  .new-board, .sound { width: 42px; padding: 0 }
+  .books button, .sound { width: 42px; padding: 0 }
   .word { position: absolute; width: 1px; height: 1px; overflow: hidden; clip-path: inset(50%) }
 }
 
@@ -157,7 +160,7 @@ footer button[aria-pressed="true"] { background: var(--cream); color: #3a2210 }
 
 @media (max-height: 499px) and (min-width: 640px) {
   main > header { gap: 8px; height: 44px; padding: 0 12px }
-  main > footer { grid-template: "sound tools hint new" 1fr / auto auto 1fr auto; height: 52px; padding: 0 12px }
+  main > footer { grid-template: "sound tools hint books" 1fr / auto auto 1fr auto; height: 52px; padding: 0 12px }
 }
 
 @media (max-height: 499px) and (max-width: 639px) {
@@ -168,6 +171,19 @@ footer button[aria-pressed="true"] { background: var(--cream); color: #3a2210 }
   .toasts { --toasts-inset: auto 16px 96px auto }
 }
 
-@media (max-width: 359px) {
+/* With less room than this, the album's button is only its picture. */
+@media (max-width: 959px) {
+  .open-album .key { display: none }
+  .open-album .word { position: absolute; width: 1px; height: 1px; overflow: hidden; clip-path: inset(50%) }
+  .books .open-album { width: 42px; padding: 0 }
+}
+
+@media (max-width: 419px) {
   .tools svg { display: none }
+}
+
+@media (max-width: 359px) {
+  main > footer { column-gap: 4px; padding-inline: 8px }
+  .tools, .books { gap: 4px }
+  .tools button { padding: 0 10px }
 }

@@ -1,5 +1,6 @@
 import browser
 import widgets/dialog
+import ./album_view
 import ./art/wood
 import ./controls
 import ./keys
@@ -8,7 +9,7 @@ import ./notices { Notices }
 import ./session
 
 view Page() {
-  <main class="dark" on.keydown={keys.choose_tool(event)}>
+  <main class="dark" on.keydown={keys.run_shortcut(event)}>
     <canvas
       class="wood"
       width="1600"
@@ -43,9 +44,13 @@ view Page() {
       <p class="remark" role="status">{session.desk.remark.text}</p>
       <controls.Sound/>
       <controls.Tools/>
-      <controls.NewBoard/>
+      <div class="books">
+        <controls.AlbumButton/>
+        <controls.NewBoard/>
+      </div>
     </footer>
     <keys.Help/>
+    <album_view.AlbumDialog/>
     <dialog.ConfirmDialog/>
     <Notices/>
   </main>

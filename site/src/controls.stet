@@ -2,6 +2,7 @@
 import icons { Icon }
 import widgets/dialog
 import widgets/shortcuts
+import ./album_view
 import ./keys
 import ./rules/desk { Tool }
 import ./session
@@ -31,6 +32,13 @@ pub view Sound() {
     <span class="word">
       if speaker.is_muted { "Sound is off" } else { "Sound is on" }
     </span>
+  </button>
+}
+
+pub view AlbumButton() {
+  <button class="open-album" aria-keyshortcuts={keys.album_key} on.click={album_view.open()}>
+    <Icon name={icons.images}/><span class="word">"Album"</span>
+    <span class="key" aria-hidden="true"><shortcuts.KeyCaps keys={keys.album_key}/></span>
   </button>
 }
 

@@ -77,6 +77,14 @@ pub fn is_marked(tab: BrowserTab, x: F64, top: F64) -> Bool {
   List.filled_by(12, i => color_at(tab, x, top + 2.0 * F64(i))).any(is_gold)
 }
 
+// Opens the album, reads its twelve places, and closes it.
+pub fn places(tab: BrowserTab) -> List<Text> {
+  tab.click("Album")
+  texts = tab.texts(css(".place"))
+  tab.press("escape")
+  texts
+}
+
 pub fn fates(tab: BrowserTab) -> List<Text> {
   List.filled_by(
     12,

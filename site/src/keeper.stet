@@ -1,6 +1,7 @@
-// Keeps one desk in the browser's storage, which every tab shares.
+// Keeps one desk and the album in the browser's storage, which every tab shares.
 import page
 import widgets/toasts
+import ./rules/album { Album }
 import ./rules/desk { Desk }
 import ./rules/save
 import ./rules/vector { Area }
@@ -8,11 +9,17 @@ import ./rules/vector { Area }
 // This area outlasts a browser that's killed, as a phone's often is.
 const area = page.StorageArea.unsent
 pub const key = "board"
+pub const album_key = "album"
+
+// This has all that has been saved, and any rescues that the browser wouldn't save.
+pub var album = Album()
 
 // What was saved when this tab last read it or wrote it.
 var known: Text? = none
+var known_album: Text? = none
 
-var has_failed = false
+// The keys that the browser has refused to save.
+var refused = Set<Text>()
 
 pub fn has_save() -> Bool { @known is not none }
 
@@ -28,11 +35,41 @@ pub fn newer_desk(in_view: Area) -> Desk? {
 pub fn keep(desk: Desk) {
   text = save.text_of(desk)
   @known = Storage.get(area, key)
-  if text == @known { return }
-  if Storage.set(area, key, text) {
-    @known = text
-  } else if not @has_failed {
-    @has_failed = true
-    toasts.show("This browser won’t save your board, but you can go on peeling.", kind: :warning)
+  if text != @known and write(key, text) { @known = text }
+  keep_album(desk)
+}
+
+// Takes in the album that has been saved since this tab last looked. Returns false if that can't be
+// read.
+pub fn read_album() -> ignorable Bool {
+  text = Storage.get(area, album_key)
+  if text == @known_album { return true }
+  @known_album = text
+  var saved = Album.from_text(text else return true) else return false
+  saved.merge(@album)
+  @album = saved
+  true
+}
+
+// The saved album is read first, since its scraps came earlier than this desk's.
+pub fn collect_rescues(desk: Desk) {
+  read_album()
+  @album.collect(desk.board, desk.paste.seed)
+}
+
+pub fn keep_album(desk: Desk) {
+  collect_rescues(desk)
+  text = @album.text()
+  if text != @known_album and write(album_key, text) { @known_album = text }
+}
+
+// Once the board has been refused, there's no need to say so of the album too.
+fn write(name: Str, text: Str) -> Bool {
+  if Storage.set(area, name, text) { return true }
+  if not @refused.has(name) and not @refused.has(key) {
+    toasts.show("This browser won’t save your {name}, but you can go on peeling.", kind: :warning)
   }
+
+  @refused.add(name)
+  false
 }

@@ -1,5 +1,6 @@
 // Peeling without a pointer.
 import widgets/shortcuts
+import ./album_view
 import ./rules/desk { Tool }
 import ./rules/vector { Vector, at }
 import ./session
@@ -17,10 +18,21 @@ pub table key_for(tool: Tool) -> shortcuts.Keys {
   :sponge  => "s"
 }
 
-pub fn choose_tool(event: KeyEvent) {
-  commands =
-    Tool.all.map(tool => shortcuts.Command { id: tool, label: tool.name, keys: key_for(tool) })
-  if @listener.press(event, commands) is some(tool) { session.take_up(tool) }
+pub const album_key: shortcuts.Keys = "a"
+
+type Shortcut = take_up(Tool) | open_album
+
+pub fn run_shortcut(event: KeyEvent) {
+  var commands = Tool.all.map(tool => {
+    shortcuts.Command { id: Shortcut.take_up(tool), label: tool.name, keys: key_for(tool) }
+  })
+
+  commands.push(shortcuts.Command { id: Shortcut.open_album, label: "album", keys: album_key })
+  match @listener.press(event, commands) {
+    some(:take_up(tool)) => session.take_up(tool)
+    some(:open_album) => album_view.open()
+    none => {}
+  }
 }
 
 pub fn press(event: KeyEvent) {
@@ -71,5 +83,6 @@ pub view Help() {
     <li><b>"Shift"</b> " hurries it"</li>
     <li><b>"Space"</b> " takes hold, or lets go"</li>
     <li><b>"F"</b> " and " <b>"S"</b> " change the tool"</li>
+    <li><b>"A"</b> " opens the album"</li>
   </ul>
 }

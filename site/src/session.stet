@@ -50,7 +50,13 @@ fn in_view() -> Area {
 }
 
 task open_page {
-  if not take_up_saved() {
+  if not keeper.read_album() {
+    toasts.show("Your album couldn’t be read, so it begins again from this board.", kind: :warning)
+  }
+
+  if take_up_saved() {
+    keeper.keep_album(@desk)
+  } else {
     if keeper.has_save() {
       toasts.show("Your saved board couldn’t be read, so this is a new one.", kind: :warning)
     }
@@ -80,7 +86,9 @@ fn may_replace_with(seed: u32) -> Bool {
 
 pub fn begin_new_board() { begin(random_seed()) }
 
+// A second finger can ask for this while the first still carries a rescue, which mustn't be lost.
 fn begin(seed: u32) {
+  let_go()
   lay(opening.picked_at(seed))
   keeper.keep(@desk)
 }
@@ -91,15 +99,19 @@ fn take_up_saved() -> ignorable Bool {
   newer.take_up(@desk.tool)
   newer.point_at(@desk.hand)
   lay(newer)
+  keeper.collect_rescues(@desk)
   true
 }
 
 // Reading a desk takes a while, which could hold up the tab that's being peeled.
 fn take_up_if_visible() {
-  if Window.is_visible() { take_up_saved() }
+  if not Window.is_visible() { return }
+  take_up_saved()
+  keeper.read_album()
 }
 
 live other_tabs = storage.watch(keeper.key, on.outside_change: take_up_if_visible())
+live other_albums = storage.watch(keeper.album_key, on.outside_change: take_up_if_visible())
 
 task take_up_on_returning {
   loop {
@@ -194,7 +206,7 @@ fn repaint() {
   @is_stale = true
 }
 
-fn let_go() {
+pub fn let_go() {
   @desk.let_go()
   save_if_opened()
   @is_stale = true

@@ -106,7 +106,7 @@ test "the controls fit a phone, whichever way it's held" {
   (width, height) = each((360, 740), (740, 360))
   tab = open_touch_screen(width, height)
   boxes = tab.bounding_boxes(css("h1, header ol, .remark, footer button"))
-  expect boxes.size == 7
+  expect boxes.size == 8
   for i, box in boxes {
     expect box.x >= 0.0 and box.x + box.width <= F64(width)
     expect box.y >= 0.0 and box.y + box.height <= F64(height)
@@ -136,7 +136,7 @@ test "everything fits in its bar in any window, with a full ledger and the longe
   tab.pointer_up()
   longest = Remark.all.max_by(remark => remark.text.char_count()) else panic("there are remarks")
   expect tab.texts(css(".share")).size == 7 and tab.has_text(css(".remark"), longest.text)
-  for width in [320, 359, 360, 439, 440, 639, 640, 759, 760, 1179, 1180] {
+  for width in [320, 359, 360, 419, 420, 439, 440, 639, 640, 759, 760, 959, 960, 1179, 1180] {
     for height in [320, 499, 500] {
       tab.resize(width, height)
       for (bar, parts) in [("header", "h1, header li"), ("footer", ".remark, footer button")] {

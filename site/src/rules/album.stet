@@ -109,7 +109,7 @@ SavedAlbum is Json { is_saved = true }
 pub fn Album.text(self) -> Text { json.encode(SavedAlbum { places: @places }) }
 
 // It's none if the text can't be read, or has a scrap that couldn't be a rescue.
-pub fn from_text(text: Str) -> Album? {
+pub fn Album.from_text(text: Str) -> Album? {
   SavedAlbum { places } = try json.try_decode<SavedAlbum>(text)
   if places.size != Creature.all.size { return none }
   for i, place in places {

@@ -81,7 +81,7 @@ test "a worn board's rescues are read back with the shapes of their holes" (seed
   board = play.worn_desk(seed, 10).board
   var album = Album()
   album.collect(board, seed)
-  expect from_text(album.text()) == album
+  expect Album.from_text(album.text()) == album
   for i, painted in roundel.all_on(seed) {
     expect (album.places[i] is not none) == (painted.fate_on(board) == :rescued)
     cells = expanded((album.places[i] else continue).shape)
@@ -96,7 +96,7 @@ fn is_refused(change: fn(edit Keepsake)) -> Bool {
   rescue(edit album, [:snail], 2, 2000)
   var places = copy album.places
   if edit places[0] is some(kept) { change(edit kept) }
-  from_text(json.encode(SavedAlbum { places })) is none
+  Album.from_text(json.encode(SavedAlbum { places })) is none
 }
 
 fn flip(edit kept: Keepsake, spot: Spot) {
@@ -122,6 +122,6 @@ test "a saved album with a scrap that isn't a rescue is refused" {
 }
 
 test "text that isn't an album of twelve places is refused" {
-  expect from_text(Album().text()) == Album()
-  expect from_text(each("", `{}`, "null", `{"places":[null]}`)) is none
+  expect Album.from_text(Album().text()) == Album()
+  expect Album.from_text(each("", `{}`, "null", `{"places":[null]}`)) is none
 }

@@ -79,10 +79,10 @@ test "a scrap that's held flat over the desk has the shape of its hole" {
   expect inside > 100 and in_neighbor > 20
 }
 
-fn brightness(color: TestColor) -> F64 { F64(color.r + color.g + color.b) }
+pub fn brightness(color: TestColor) -> F64 { F64(color.r + color.g + color.b) }
 
 // This is 1 for two series that rise and fall together, and near 0 for two that are unrelated.
-fn correlation(first: [F64], second: [F64]) -> F64 {
+pub fn correlation(first: [F64], second: [F64]) -> F64 {
   covariance(first, second) / (covariance(first, first) * covariance(second, second)).sqrt()
 }
 
