@@ -1,7 +1,12 @@
 // What the browser keeps from one visit to the next.
 import test_tabs { BrowserTab, TestColor, css, wait }
-import ./helpers { color_at, flick, is_marked, is_sea, notices, open_desk, point_at, pull }
+import ./album_view { lift_snail }
+import ./helpers {
+  color_at, fates, flick, is_marked, is_sea, notices, open_desk, places, point_at, pull,
+}
+import ./rules/album { scrap_round }
 import ./rules/desk { bare_desk }
+import ./rules/roundel { Lifted, desk_with, roundel_of }
 import ./rules/save
 import ./rules/vector { at }
 
@@ -240,4 +245,149 @@ test "a board that was peeled bare comes back with its scraps, and nothing is an
   tab.store(:unsent, "board", none)
   flick(tab, at(380.0, 270.0), at(380.0, 270.0))
   expect saved(tab) == save.text_of(desk)
+}
+
+// The names in the album's filled places.
+fn kept(tab: BrowserTab) -> List<Text> {
+  places(tab).filter(text => text.contains("cells")).map(text => Text(text.cut(' ').0))
+}
+
+// The snail's scrap is still in the hand.
+fn carry_snail(tab: BrowserTab) {
+  lift_snail(tab)
+  point_at(tab, -250.0, 400.0)
+  wait(300ms)
+  expect fates(tab)[0] == "Snail: rescued"
+}
+
+fn rescue_snail(tab: BrowserTab) {
+  carry_snail(tab)
+  tab.pointer_up()
+}
+
+fn rescue_bee(tab: BrowserTab) {
+  tab.press("s")
+  for x in [328.0, 390.0] {
+    pull(tab, (x, 10.0), (x, 130.0), 6)
+    tab.pointer_up()
+  }
+
+  tab.press("f")
+  pull(tab, (359.0, -30.0), (359.0, 260.0), 14)
+  point_at(tab, 1000.0, 670.0)
+  tab.pointer_up()
+  expect fates(tab)[1] == "Bee: rescued"
+}
+
+// Opens the page on a board that was saved with no word of the album, as an older page did.
+fn open_on(tab: BrowserTab, desk: Desk) {
+  tab.store(:unsent, "board", save.text_of(desk), is_heard: false)
+  tab.visit("/")
+}
+
+test "the album keeps the neatest rescue from board to board" {
+  set_time_limit(5m)
+  tab = open_desk()
+  for (seed, cell_count, shown) in [
+    (2, 5000, "Snail 5,000 cells Board 2"),
+    (3, 5000, "Snail 5,000 cells Board 2"),
+    (4, 6000, "Snail 5,000 cells Board 2"),
+    (5, 4999, "Snail 4,999 cells Board 5"),
+  ] {
+    open_on(tab, desk_with([scrap_round([:snail], u32(seed), cell_count)], seed: u32(seed)))
+    expect fates(tab)[0] == "Snail: rescued" and places(tab)[..2] == [shown, "Herbal"]
+  }
+
+  open_on(tab, desk_with([scrap_round([:snail, :bee], 6, 20_000)], seed: 6))
+  expect places(tab)[..2] == ["Snail 4,999 cells Board 5", "Bee 20,000 cells Board 6"]
+}
+
+test "the album outlasts an unreadable board, and an unreadable album begins again from the board" {
+  set_time_limit(5m)
+  tab = open_desk()
+  rescue_snail(tab)
+  before = places(tab)
+  tab.store(:unsent, "board", "nonsense", is_heard: false)
+  tab.reload()
+  expect fates(tab)[0] == "Snail: in sight" and places(tab) == before
+
+  rescue_bee(tab)
+  board = saved(tab)
+  tab.store(:unsent, "album", "nonsense")
+  expect kept(tab) == ["Snail", "Bee"]
+  tab.reload()
+  expect notices(tab) == ["Your album couldn’t be read, so it begins again from this board."]
+  expect saved(tab) == board and kept(tab) == ["Bee"]
+  tab.reload()
+  expect notices(tab).is_empty() and kept(tab) == ["Bee"]
+}
+
+test "two tabs share their rescues, though one has missed the other's board" {
+  set_time_limit(5m)
+  (first, second) = (open_desk(), open_desk())
+  second.hide()
+  rescue_snail(first)
+  first.click("New board")
+  first.click("Begin")
+  first.visit("/?board=2")
+  first.click("Begin")
+  wait(2s)
+  second.show()
+  expect kept(second) == ["Snail"]
+  rescue_bee(second)
+  wait(2s)
+  expect kept(first) == ["Snail", "Bee"] and places(second) == places(first)
+}
+
+test "a save doesn't undo another tab's rescue that hasn't been heard of" {
+  set_time_limit(5m)
+  (tab, other) = (open_desk(), open_desk(browser: "another"))
+  rescue_bee(other)
+  carry_snail(tab)
+  tab.store(:unsent, "album", other.stored(:unsent, "album"), is_heard: false)
+  tab.pointer_up()
+  tab.reload()
+  expect kept(tab) == ["Snail", "Bee"]
+}
+
+test "a rescue that's dropped for another tab's pull adds nothing to the album" {
+  set_time_limit(5m)
+  (tab, other) = (open_desk(), open_desk(browser: "another"))
+  tear_by_flick(other, 370.0)
+  carry_snail(tab)
+  tab.store(:unsent, "board", saved(other), is_heard: each(true, false))
+  tab.pointer_up()
+  expect fates(tab)[0] == "Snail: in sight" and kept(tab).is_empty()
+  expect tab.stored(:unsent, "album") == other.stored(:unsent, "album")
+}
+
+test "if the browser won't save, the album lasts for the visit, and is saved once it can be" {
+  set_time_limit(5m)
+  tab = open_desk()
+  tab.set_storage_full(true)
+  rescue_snail(tab)
+  tab.click("New board")
+  tab.click("Begin")
+  expect kept(tab) == ["Snail"] and notices(tab).count(text => text.contains("won’t save")) == 1
+  tab.set_storage_full(false)
+  flick(tab, at(-200.0, 0.0), at(-200.0, 0.0))
+  expect kept(open_desk(address: "/")) == ["Snail"]
+}
+
+test "a board from before the creatures comes back, and its rescues are kept unannounced" {
+  set_time_limit(5m)
+  tab = open_desk()
+  bee = roundel_of(:bee).spots
+  halves = [bee[..486], bee[486..]].map(half => Lifted { spots: half.list() })
+  old_desk = desk_with([scrap_round([:snail], 2, 3000)] + halves)
+  tab.store(:unsent, "album", none, is_heard: false)
+  open_on(tab, old_desk)
+  wait(100ms)
+  expect fates(tab)[..2] == ["Snail: rescued", "Bee: torn"] and notices(tab).is_empty()
+  expect places(tab)[..2] == ["Snail 3,000 cells Board 2", "Herbal"]
+
+  // This has the page write what it holds.
+  tab.store(:unsent, "board", none)
+  flick(tab, at(380.0, 400.0), at(380.0, 400.0))
+  expect saved(tab) == save.text_of(old_desk)
 }
