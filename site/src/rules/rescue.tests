@@ -1,16 +1,17 @@
 // A careful hand, which has only the sponge and the fingers that a player has.
+import math { tau }
 import ./creatures { Creature }
 import ./desk { Desk }
 import ./dice { Dice }
-import ./grid { board_height, board_width }
+import ./grid
 import ./opening
 import ./play
 import ./roundel { roundel_of }
-import ./vector { Vector, at, toward }
+import ./vector { Vector, toward }
 
 // Soaks a wide band from `start` to past the creature, and pulls a strip off along it.
 fn peel_toward(edit desk: Desk, start: Vector, middle: Vector) {
-  heading = (middle - start).direction() else panic("a creature isn't at the rim")
+  heading = (middle - start).direction() else panic("it starts some way off")
   past = middle + heading * 50.0
   desk.take_up(:sponge)
   for aside in [-60.0, 0.0, 60.0] {
@@ -37,26 +38,20 @@ fn peel_toward(edit desk: Desk, start: Vector, middle: Vector) {
 
 fn has_torn_any(desk: Desk) -> Bool { Creature.all.any(it => desk.fate_of(it) == :torn) }
 
-// It tries each side of the board, and goes by the first that tears no creature.
-fn rescue(edit desk: Desk, creature: Creature) {
-  if desk.fate_of(creature) == :rescued { return }
+// It tries coming from each side, and goes by a way that tears none and leaves room for the next.
+fn after_rescuing(desk: Desk, kinds: [Creature]) -> Desk? {
+  creature = kinds.first_where(it => desk.fate_of(it) != :rescued) else return desk
   middle = grid.center_of(roundel_of(creature, seed: desk.paste.seed).middle)
-  for slant in [0.0, 120.0, -120.0] {
-    (x, y) = (middle.x + slant, middle.y + slant)
-    for start in [
-      at(x, -10.0),
-      at(x, board_height + 10.0),
-      at(-10.0, y),
-      at(board_width + 10.0, y),
-    ] {
+  for distance in [190.0, 280.0] {
+    for way in 0..16 {
       var tried = copy desk
-      peel_toward(edit tried, start, middle)
-      if tried.fate_of(creature) == :rescued and not has_torn_any(tried) {
-        desk = tried
-        return
-      }
+      peel_toward(edit tried, middle + toward(tau * F64(way) / 16.0) * distance, middle)
+      if tried.fate_of(creature) != :rescued or has_torn_any(tried) { continue }
+      return after_rescuing(tried, kinds) else continue
     }
   }
+
+  none
 }
 
 fn first_stuck(desk: Desk, layer: grid.Layer) -> Vector? {
@@ -84,7 +79,7 @@ fn rescued_on(seed: u32) -> List<Creature> {
   var desk = opening.picked_at(seed), dice = Dice(seed, 0)
   for layer in 0..grid.layer_count {
     if layer > 0 { clear(edit desk, layer - 1, edit dice) }
-    for creature in Creature.all.filter(it => it.layer == layer) { rescue(edit desk, creature) }
+    desk = after_rescuing(desk, Creature.all.filter(it => it.layer == layer)) else break
   }
 
   Creature.all.filter(it => desk.fate_of(it) == :rescued)
@@ -93,4 +88,9 @@ fn rescued_on(seed: u32) -> List<Creature> {
 test "all twelve creatures of a new board can be rescued with the sponge and a careful hand" {
   set_time_limit(5m)
   expect rescued_on(u32(each(0..16))) == Creature.all
+}
+
+test "so can those of a board where one strip could strand the other creature of its page" {
+  set_time_limit(5m)
+  expect rescued_on(104) == Creature.all
 }
