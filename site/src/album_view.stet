@@ -4,7 +4,6 @@ import icons { Icon }
 import widgets/dialog
 import ./keeper
 import ./ledger { FateIcon }
-import ./rules/album { Keepsake }
 import ./rules/creatures { Creature }
 import ./rules/roundel { Fate }
 import ./scene/plate
@@ -72,5 +71,5 @@ action paint(canvas: HTMLCanvasElement, creature: Creature) {
   if not canvas.is_connected { return }
   _ = await Window.next_frame()
   pen = canvas.get_context("2d") else return
-  if keeper.album.places[Int(creature)] is some(kept) { plate.paint(pen, creature, kept) }
+  if keeper.album.places[Int(creature)] is some(kept) { plate.paint(pen, kept) }
 }

@@ -3,24 +3,27 @@ import json { Json }
 import ./board { Board }
 import ./creatures { Creature }
 import ./grid { Spot, spot_count }
-import ./roundel { Roundel }
+import ./roundel
 import ./runs { Run, cells_of, expanded, fill_a_page, runs_of }
 
 // A scrap that outlasts its board. `shape` is true at each spot of its hole, and its writing comes
 // from `seed`.
-pub data Keepsake { seed: u32, cell_count: Size, shape: List<Run<Bool>> }
+pub type Keepsake {
+  pub readonly creature: Creature,
+  pub readonly seed: u32,
+  pub readonly cell_count: Size,
+  pub readonly shape: List<Run<Bool>>,
+}
+  // Whatever was saved, it has the whole roundel that its creature had on its board.
+  claim cells_of(@shape).size == spot_count
+  claim every spot in roundel.all_on(@seed)[Int(@creature)].spots { cells_of(@shape)[spot] }
 
 // There's a place for each creature, in their order.
 pub type Album { pub readonly places: List<Keepsake?> }
   claim @places.size == Creature.all.size
-  // Whatever was saved, each scrap has the whole roundel that its creature had on its board.
   claim every i, place in @places {
-    if place is some(kept) { kept.covers(roundel.all_on(kept.seed)[i]) }
+    if place is some(kept) { Int(kept.creature) == i }
   }
-
-spec fn Keepsake.covers(self, painted: Roundel) -> Bool {
-  cells_of(@shape).size == spot_count and every spot in painted.spots { cells_of(@shape)[spot] }
-}
 
 spec fn Keepsake.matches(self, board: Board, number: Size) -> Bool {
   piece = board.pieces[number]
@@ -74,19 +77,22 @@ pub fn Album.collect(edit self, board: Board, seed: u32) {
 
   for i, painted in roundel.all_on(seed) {
     number = painted.rescuer_on(board) else continue
-    if @would_take(i, board.pieces[number].spots.size) {
-      @places[i] = keepsake_of(board, seed, number)
+    cell_count = board.pieces[number].spots.size
+    if @would_take(i, cell_count) {
+      shape = shape_of(board, number)
+      @places[i] = Keepsake { creature: painted.creature, seed, cell_count, shape }
     }
   }
 }
 
-fn keepsake_of(board: Board, seed: u32, number: Size) -> Keepsake {
-  claim result.seed == seed and result.matches(board, number)
-  claim cells_of(result.shape).size == spot_count
+fn shape_of(board: Board, number: Size) -> List<Run<Bool>> {
+  spec layer = board.pieces[number].layer
+  claim cells_of(result).size == spot_count
+  claim every spot: Spot {
+    cells_of(result)[spot] == (board.taker(layer, spot) == number)
+  }
 
-  piece = board.pieces[number]
-  shape = runs_of(board.holes[piece.layer].map(taker => taker == number))
-  Keepsake { seed, cell_count: piece.spots.size, shape }
+  runs_of(board.holes[board.pieces[number].layer].map(taker => taker == number))
 }
 
 // Takes in whatever is neater in another album. Of equals, this one's stays.
@@ -102,31 +108,43 @@ pub fn Album.merge(edit self, other: Album) {
   }
 }
 
-data SavedAlbum { places: List<Keepsake?> }
+data SavedKeepsake { seed: u32, cell_count: Size, shape: List<Run<Bool>> }
+data SavedAlbum { places: List<SavedKeepsake?> }
 
 SavedAlbum is Json { is_saved = true }
 
-pub fn Album.text(self) -> Text { json.encode(SavedAlbum { places: @places }) }
+pub fn Album.text(self) -> Text {
+  json.encode(SavedAlbum { places: @places.map(place => place.map(kept => kept.saved())) })
+}
+
+fn Keepsake.saved(self) -> SavedKeepsake {
+  SavedKeepsake { seed: @seed, cell_count: @cell_count, shape: @shape }
+}
 
 // It's none if the text can't be read, or has a scrap that couldn't be a rescue.
 pub fn Album.from_text(text: Str) -> Album? {
-  SavedAlbum { places } = try json.try_decode<SavedAlbum>(text)
-  if places.size != Creature.all.size { return none }
-  for i, place in places {
-    if place is some(kept) and not kept.could_be_of(roundel.all_on(kept.seed)[i]) { return none }
+  saved = try json.try_decode<SavedAlbum>(text)
+  if saved.places.size != Creature.all.size { return none }
+  var album = Album()
+  for i, place in saved.places {
+    if place is some(kept) { album.places[i] = try kept.checked(Creature.all[i]) }
   }
 
-  Album { places }
+  album
 }
 
-// Whether it's in one piece, with as many cells as it says, and the whole roundel among them.
-fn Keepsake.could_be_of(self, painted: Roundel) -> Bool {
-  claim if result { @covers(painted) }
+// It has to be in one piece, with as many cells as it says, and the whole roundel among them.
+fn SavedKeepsake.checked(self, creature: Creature) -> Keepsake? {
+  claim if result is some(kept) { kept.creature == creature }
 
-  if not fill_a_page(@shape) { return false }
-  cells = expanded(@shape)
+  if not fill_a_page(@shape) { return none }
+  (cells, painted) = (expanded(@shape), roundel.all_on(@seed)[Int(creature)])
   var is_seen = List.filled(spot_count, false)
-  painted.spots.all(spot => cells[spot])
-    and cells.count(is_taken => is_taken) == @cell_count
-    and grid.patch_from(painted.middle, edit is_seen, spot => cells[spot]).size == @cell_count
+  if not painted.spots.all(spot => cells[spot])
+      or cells.count(is_taken => is_taken) != @cell_count
+      or grid.patch_from(painted.middle, edit is_seen, spot => cells[spot]).size != @cell_count {
+    return none
+  }
+
+  Keepsake { creature, seed: @seed, cell_count: @cell_count, shape: @shape }
 }

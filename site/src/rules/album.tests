@@ -54,7 +54,8 @@ test "a place keeps the scrap with the fewest cells, and of equals the earlier" 
 test "one scrap may fill two places" {
   var album = Album()
   rescue(edit album, [:snail, :bee], 6, 20_000)
-  expect album.places[0] is not none and album.places[0] == album.places[1]
+  (snail, bee) = (album.places[0]?.saved(), album.places[1]?.saved())
+  expect snail is not none and snail == bee
 }
 
 test "a flap that has a whole creature adds nothing, and nor does a scrap that lacks a cell" {
@@ -91,15 +92,15 @@ test "a worn board's rescues are read back with the shapes of their holes" (seed
   }
 }
 
-fn is_refused(change: fn(edit Keepsake)) -> Bool {
+fn is_refused(change: fn(edit SavedKeepsake)) -> Bool {
   var album = Album()
   rescue(edit album, [:snail], 2, 2000)
-  var places = copy album.places
+  var places = album.places.map(place => place.map(kept => kept.saved()))
   if edit places[0] is some(kept) { change(edit kept) }
   Album.from_text(json.encode(SavedAlbum { places })) is none
 }
 
-fn flip(edit kept: Keepsake, spot: Spot) {
+fn flip(edit kept: SavedKeepsake, spot: Spot) {
   var cells = expanded(kept.shape)
   cells[spot] = not cells[spot]
   kept.shape = runs_of(cells)

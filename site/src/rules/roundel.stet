@@ -30,12 +30,46 @@ fn squared_gap(first: Spot, second: Spot) -> Int {
   across * across + down * down
 }
 
+// Spots that are more than 18 rows apart in their order can't be within 18 cells.
+proof fn far_in_order(first: Spot, second: Spot) {
+  claim (first - second).abs() <= 18 * columns or squared_gap(first, second) > 18 * 18
+
+  (across, down) = (first % columns - second % columns, first / columns - second / columns)
+  prove first - second == down * columns + across
+  prove down.abs() <= 18 or down * down > 18 * 18
+  prove down.abs() != 18 or down * down == 18 * 18
+  prove across == 0 or across * across > 0
+}
+
+proof fn apart(first: Spot, second: Spot, spot: Spot) {
+  require squared_gap(first, second) > 36 * 36
+  claim squared_gap(spot, first) > 18 * 18 or squared_gap(spot, second) > 18 * 18
+
+  (a, b) = (spot % columns - first % columns, spot / columns - first / columns)
+  (c, d) = (spot % columns - second % columns, spot / columns - second / columns)
+  prove squared_gap(first, second) == (c - a) * (c - a) + (d - b) * (d - b)
+  prove (c - a) * (c - a) <= 2 * a * a + 2 * c * c
+  prove (d - b) * (d - b) <= 2 * b * b + 2 * d * d
+}
+
 fn Roundel.new(creature: Creature, middle: Spot) -> Roundel {
+  claim result.creature == creature and result.middle == middle
+
+  prove every spot: Spot {
+    (spot - middle).abs() <= 18 * columns or squared_gap(spot, middle) > 18 * 18
+  } by {
+    far_in_order(spot, middle)
+  }
+
   var spots = List<Spot>()
   for spot in max(middle - radius * columns, 0)..min(
     middle + radius * columns + 1,
     grid.spot_count,
   ) {
+    invariant every other: Spot {
+      spots.has(other) == (other < spot and squared_gap(other, middle) <= 18 * 18)
+    }
+
     if squared_gap(spot, middle) <= radius * radius { spots.push(spot) }
   }
 
@@ -56,6 +90,12 @@ pub fn all_on(seed: u32) -> List<Roundel> {
   var dice = Dice(seed, 20), roundels = List<Roundel>()
   for creature in Creature.all {
     middle = clear_spot(creature, roundels, edit dice)
+    prove every other in roundels {
+      every spot in other.spots { squared_gap(spot, middle) > 18 * 18 }
+    } by {
+      apart(middle, other.middle, spot)
+    }
+
     roundels.push(Roundel(creature, middle))
   }
 
@@ -64,6 +104,8 @@ pub fn all_on(seed: u32) -> List<Roundel> {
 
 // The others are too few to leave no room, so this always ends.
 fn clear_spot(creature: Creature, others: [Roundel], edit dice: Dice) -> Spot {
+  claim every other in others { squared_gap(result, other.middle) > 36 * 36 }
+
   loop {
     column = margin + dice.below(columns - 2 * margin)
     row = margin + dice.below(rows - 2 * margin)

@@ -26,7 +26,11 @@ pub fn runs_of<T: Copy + Equal>(cells: [T]) -> List<Run<T>> {
 }
 
 // Ask this before expanding what was saved, since a short text could stand for a great many cells.
-pub fn fill_a_page<T>(runs: [Run<T>]) -> Bool { runs.sum(run => Int(run.1)) == spot_count }
+pub fn fill_a_page<T: Copy>(runs: [Run<T>]) -> Bool {
+  claim result == (cells_of(runs).size == spot_count)
+
+  runs.sum(run => Int(run.1)) == spot_count
+}
 
 pub fn expanded<T: Copy + Equal>(runs: [Run<T>]) -> List<T> {
   claim result == cells_of(runs)

@@ -3,7 +3,6 @@ import browser
 import ../art/pages
 import ../art/pen { Pen, cast_shadow, path_of }
 import ../rules/album { Keepsake }
-import ../rules/creatures { Creature }
 import ../rules/outline
 import ../rules/paste { Paste }
 import ../rules/runs
@@ -13,9 +12,9 @@ import ./stack { paint_torn_sheet }
 // This many pixels are left clear on each side.
 const border = 20.0
 
-pub fn paint(pen: Pen, creature: Creature, kept: Keepsake) {
+pub fn paint(pen: Pen, kept: Keepsake) {
   cells = runs.expanded(kept.shape)
-  loops = outline.trace(outline.whole_board, creature.layer, spot => cells[spot])
+  loops = outline.trace(outline.whole_board, kept.creature.layer, spot => cells[spot])
   area = vector.bounds(loops.flat_map(it => it), 0.0)
   (size, middle) = (area.high - area.low, (area.low + area.high) / 2.0)
   (width, height) = (F64(pen.canvas.width), F64(pen.canvas.height))
@@ -32,5 +31,5 @@ pub fn paint(pen: Pen, creature: Creature, kept: Keepsake) {
   pen.fill_style = "#d9c9a3"
   pen.fill(shape)
   pen.restore()
-  paint_torn_sheet(pen, shape, pages.paint(creature.leaf(), Paste { seed: kept.seed }))
+  paint_torn_sheet(pen, shape, pages.paint(kept.creature.leaf(), Paste { seed: kept.seed }))
 }
