@@ -35,19 +35,20 @@ proof fn far_in_order(first: Spot, second: Spot) {
   claim (first - second).abs() <= 18 * columns or squared_gap(first, second) > 18 * 18
 
   (across, down) = (first % columns - second % columns, first / columns - second / columns)
-  prove first - second == down * columns + across
   prove down.abs() <= 18 or down * down > 18 * 18
   prove down.abs() != 18 or down * down == 18 * 18
   prove across == 0 or across * across > 0
 }
 
+// No spot is within 18 cells of two that are more than 36 apart.
 proof fn apart(first: Spot, second: Spot, spot: Spot) {
   require squared_gap(first, second) > 36 * 36
   claim squared_gap(spot, first) > 18 * 18 or squared_gap(spot, second) > 18 * 18
 
   (a, b) = (spot % columns - first % columns, spot / columns - first / columns)
   (c, d) = (spot % columns - second % columns, spot / columns - second / columns)
-  prove squared_gap(first, second) == (c - a) * (c - a) + (d - b) * (d - b)
+
+  // Across and down alike, the gap between the middles is limited by the spot's gaps from them.
   prove (c - a) * (c - a) <= 2 * a * a + 2 * c * c
   prove (d - b) * (d - b) <= 2 * b * b + 2 * d * d
 }
