@@ -1,7 +1,7 @@
 #!/usr/bin/env node
 // A page test can send the event for a restored canvas, but can't make the browser lose one.
 import assert from "node:assert/strict"
-import { openDesk, passFrames, read, runTests, send, until } from "./support/chromium.mjs"
+import { openDesk, passFrames, read, runTests, send, until, visit } from "./support/chromium.mjs"
 
 // A canvas can only be lost if it's on a GPU, and this one is in software.
 const gpu = [
@@ -35,5 +35,19 @@ await runTests({
     assert.equal(await read(`${pixel}.data[3]`), 255)
     const after = await thumbnails()
     assert.equal(before.filter((channel, i) => channel !== after[i]).length, 0)
+  },
+
+  async "so does a scrap in the open album"() {
+    await openDesk()
+    const places = [{ seed: 3, cell_count: 380 * 270, shape: [[true, 380 * 270]] }, ...Array(11).fill(null)]
+    const key = `Object.keys(localStorage).find(key => key.endsWith("album"))`
+    await read(`localStorage.setItem(${key}, ${JSON.stringify(JSON.stringify({ places }))})`)
+    await visit("/")
+    await read(`document.querySelector(".open-album").click()`)
+    await passFrames(5)
+    const before = await thumbnails()
+    await loseCanvases()
+    assert.equal(before.length, 3 * 16 * 10 * 4)
+    assert.deepEqual(await thumbnails(), before)
   },
 }, gpu)

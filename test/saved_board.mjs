@@ -8,6 +8,8 @@ import {
 
 const shares = () => read(`[...document.querySelectorAll(".share")].map(share => parseInt(share.textContent))`)
 const storedKey = `Object.keys(localStorage).find(key => key.endsWith("board"))`
+const albumKey = `Object.keys(localStorage).find(key => key.endsWith("album"))`
+const rescues = `JSON.parse(localStorage.getItem(${albumKey})).places.filter(Boolean).length`
 
 function mouse(type, x, y) {
   const buttons = type === "mouseReleased" ? 0 : 1
@@ -40,6 +42,14 @@ function shreddedSave() {
   return JSON.stringify({ seed: 2, piece_layers, holes, flaps: [], scraps, ringed_layers: [] })
 }
 
+// Each place has nearly a whole page, from a board of its own, with a comb for its top edge.
+function largestAlbum() {
+  const teeth = Array.from({ length: 12 * 380 }, (_, i) => [i % 2 === 0, 1])
+  const shape = [...teeth, [true, 258 * 380]]
+  const places = Array.from({ length: 12 }, (_, i) => ({ seed: 100 + i, cell_count: 264 * 380, shape }))
+  return JSON.stringify({ places })
+}
+
 await runTests({
   // The limits are loose, since other tests run beside this one. It prints what it measured.
   async "a board of 456 pieces comes back soon, and is saved again without a long wait"() {
@@ -58,6 +68,48 @@ await runTests({
     assert.ok(before !== await read(`localStorage.getItem(${storedKey})`))
     console.log(`It opened in ${Math.round(opening)} ms, and saved in ${Math.round(saving)} ms.`)
     assert.ok(opening < 30_000 && saving < 1000)
+  },
+
+  async "the largest album comes back soon, is painted, and doesn't hold up a save"() {
+    await openDesk()
+    await read(`localStorage.setItem(${albumKey}, ${JSON.stringify(largestAlbum())})`)
+    await visit("/")
+    await passFrames(2)
+    const opening = await read("performance.now()")
+    await read(`addEventListener("pointerup", () => window.began = performance.now(), true)
+      addEventListener("pointerup", () => window.saving = performance.now() - began)`)
+    await flick([0, 271], [900, 271])
+    const saving = await read("saving")
+
+    const clicked = await read(`document.querySelector(".open-album").click(), performance.now()`)
+    await until(`[...document.querySelectorAll(".place canvas")]
+      .filter(canvas => canvas.getContext("2d").getImageData(240, 180, 1, 1).data[3] === 255).length === 12`)
+    const painting = await read("performance.now()") - clicked
+    const [opened, saved, painted] = [opening, saving, painting].map(Math.round)
+    console.log(`It opened in ${opened} ms, saved in ${saved} ms, and was painted in ${painted} ms.`)
+    assert.ok(opening < 30_000 && saving < 1000 && painting < 30_000)
+  },
+
+  async "a rescue outlasts its board and a killed browser"() {
+    await openDesk()
+    const place = { is_before_board: false, along: 0.5, across: 0.5 }
+    await read(`localStorage.setItem(${storedKey}, ${JSON.stringify(JSON.stringify({
+      seed: 2,
+      piece_layers: [0],
+      holes: [0, null, null, null, null, null].map(taker => [[taker, 380 * 270]]),
+      flaps: [],
+      scraps: [{ piece: 0, heading: { x: 1, y: 0 }, place }],
+      ringed_layers: [],
+    }))})`)
+    await visit("/")
+    await read(`localStorage.setItem(${storedKey}, "nonsense")`)
+    await visit("/")
+    assert.equal(await read(rescues), 2)
+    await sleep(2000)
+    await killAndRestart()
+    await visit("/")
+    await read(`document.querySelector(".open-album").click()`)
+    await until(`document.querySelectorAll(".place canvas").length === 2 && ${rescues} === 2`)
   },
 
   async "what was let go of two seconds ago outlasts a killed browser"() {
