@@ -31,6 +31,8 @@ test "A opens twelve empty places and lets go of the flap, and Escape closes the
   expect tab.texts(css(".place")) == empty_places and tab.is_visible("You’re peeling board 2.")
   expect tab.count(css(".is-holding")) == 0 and saved_desk(tab).flaps.size == 2
   tab.screenshot("album-empty")
+  tab.pointer_up()
+  expect tab.is_visible(role(:dialog, "Album"))
   tab.press("escape")
   point_at(tab, 600.0, 271.0)
   wait(200ms)

@@ -39,6 +39,7 @@ li.is-found { column-gap: 8px; margin-right: 7px; animation: found 1.6s ease-out
 .creatures { grid-area: 3 / 2; display: flex; gap: 3px; font-size: 16px }
 li:not(.is-found) .creatures { grid-row: 1 / -1; flex-direction: column }
 .mark, .fate { display: flex }
+.mark { pointer-events: auto }
 .fate > :global(svg) { width: 1em; height: 1em; stroke-width: 2.5 }
 .fate-hidden { color: #b3a486 }
 .fate-torn { color: #ff9478 }

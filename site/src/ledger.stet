@@ -48,7 +48,7 @@ view Mark(creature: Creature) {
   live fate = session.desk.fate_of(creature)
   live label = "{if @fate == :hidden { "Creature" } else { creature.title }}: {@fate.text}"
 
-  <span class="mark" role="img" aria-label={@label}><FateIcon fate={@fate}/></span>
+  <span class="mark" role="img" aria-label={@label} title={@label}><FateIcon fate={@fate}/></span>
 }
 
 pub view FateIcon(fate: Fate) {

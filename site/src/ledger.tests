@@ -42,6 +42,7 @@ test "each creature's fate stands beside its page, with a picture of its own" {
   tab.store(:unsent, "board", save.text_of(desk_with(pieces)))
   wait(100ms)
   expect fates(tab)[..4] == ["Snail: rescued", "Bee: torn", "Creature: hidden", "Crab: in sight"]
+  expect tab.attribute(css(".mark:has(.fate-torn)"), "title") == "Bee: torn"
   expect notices(tab).is_empty()
   pictures = ["rescued", "torn", "in_sight"].map(
     fate => tab.attribute(css(".fate-{fate} svg > :first-child"), "d")
