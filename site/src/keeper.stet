@@ -1,6 +1,6 @@
 // Keeps one desk and the album in the browser's storage, which every tab shares.
 import page
-import widgets/toasts
+import ./notices
 import ./rules/album { Album }
 import ./rules/desk { Desk }
 import ./rules/save
@@ -67,7 +67,7 @@ pub fn keep_album(desk: Desk) {
 fn write(name: Str, text: Str) -> Bool {
   if Storage.set(area, name, text) { return true }
   if not @refused.has(name) and not @refused.has(key) {
-    toasts.show("This browser won’t save your {name}, but you can go on peeling.", kind: :warning)
+    notices.warn("This browser won’t save your {name}, but you can go on peeling.")
   }
 
   @refused.add(name)

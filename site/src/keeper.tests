@@ -391,3 +391,13 @@ test "a board from before the creatures comes back, and its rescues are kept una
   flick(tab, at(380.0, 400.0), at(380.0, 400.0))
   expect saved(tab) == save.text_of(old_desk)
 }
+
+test "a rescue that's still in the hand outlasts a new board" {
+  set_time_limit(5m)
+  tab = open_desk()
+  carry_snail(tab)
+  tab.press_in("New board", "enter")
+  tab.press_in("Begin", "enter")
+  tab.pointer_up()
+  expect fates(tab)[0] == "Snail: in sight" and kept(tab) == ["Snail"]
+}

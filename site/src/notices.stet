@@ -1,4 +1,4 @@
-// Announces what happens to the board.
+// Every notice is shown from here, so that they keep the order that things happened in.
 import widgets/toasts
 import ./rules/chronicle { News }
 import ./rules/leaves { Leaf }
@@ -11,18 +11,47 @@ const least_showing = 2s
 // When each of the latest few was shown.
 var shown_at = List<MonotonicTime>()
 
-// What a board opens with, or comes back with, isn't news.
-task follow_chronicle {
-  restart on session.desks_laid
+// Which desk's chronicle is being followed, and how many of its entries have been dealt with.
+var desk_number = 0
+var told_count = 0
 
-  loop {
-    known = session.desk.chronicle.entries.size
-    await until session.desk.chronicle.entries.size > known
-    for news in session.desk.chronicle.entries[known..] { announce(news) }
+task follow_chronicle {
+  restart on session.desks_laid, session.desk.chronicle.entries.size
+
+  tell_news()
+}
+
+// What a board opens with, or comes back with, isn't news.
+fn tell_news() {
+  entries = session.desk.chronicle.entries
+  if @desk_number == session.desks_laid {
+    for news in entries[@told_count..] { announce(news) }
+  }
+
+  @desk_number = session.desks_laid
+  @told_count = entries.size
+}
+
+fn announce(news: News) {
+  match news {
+    :found(leaf) => show("You’ve found the {leaf.title.lower_ascii()}.")
+    :sun_woke => show("After all those centuries, the sun is awake.", duration: 12s)
+    :torn(creature) => show("The {creature.title.lower_ascii()} is torn.")
+    :rescued(creature) => show("You’ve rescued the {creature.title.lower_ascii()}.", kind: :success)
+    :ringed(layer) => {
+      title = Leaf.all[layer].title.lower_ascii()
+      show("Blue rings mark the last specks of the {title}. Scrape them up.", duration: 12s)
+    }
   }
 }
 
-action announce(news: News) {
+// A flick may have made news in the same moment, before it came to be saved.
+pub fn warn(text: Str) {
+  tell_news()
+  show(text, kind: :warning)
+}
+
+action show(text: Text, kind: toasts.Kind = :info, duration: Duration = 5s) {
   queue if running
 
   if @shown_at.size == most_at_once {
@@ -31,17 +60,7 @@ action announce(news: News) {
   }
 
   @shown_at.push(Clock.monotonic())
-  match news {
-    :found(leaf) => toasts.show("You’ve found the {leaf.title.lower_ascii()}.")
-    :sun_woke => toasts.show("After all those centuries, the sun is awake.", duration: 12s)
-    :torn(creature) => toasts.show("The {creature.title.lower_ascii()} is torn.")
-    :rescued(creature) =>
-      toasts.show("You’ve rescued the {creature.title.lower_ascii()}.", kind: :success)
-    :ringed(layer) => {
-      title = Leaf.all[layer].title.lower_ascii()
-      toasts.show("Blue rings mark the last specks of the {title}. Scrape them up.", duration: 12s)
-    }
-  }
+  toasts.show(text, kind: kind, duration: duration)
 }
 
 pub view Notices() { <toasts.ToastList/> }

@@ -1,5 +1,6 @@
 import test_tabs { wait }
-import ./helpers { notices, open_desk, peel_band, soak_band }
+import ./helpers { flick, notices, open_desk, peel_band, soak_band }
+import ./rules/vector { at }
 
 with test_tabs
 
@@ -18,4 +19,14 @@ test "notices that come at once are each seen, in the order that things happened
     "You’ve found the gilded board.",
     "After all those centuries, the sun is awake.",
   ]
+}
+
+test "a tearing comes before the warning that it couldn't be saved" {
+  set_time_limit(2m)
+  tab = open_desk()
+  tab.set_storage_full(true)
+  flick(tab, at(765.0, 190.0), at(-250.0, 190.0))
+  wait(100ms)
+  expect notices(tab)
+    == ["The snail is torn.", "This browser won’t save your board, but you can go on peeling."]
 }

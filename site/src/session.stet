@@ -3,8 +3,8 @@ import browser
 import router
 import storage
 import widgets/dialog
-import widgets/toasts
 import ./keeper
+import ./notices
 import ./rules/camera
 import ./rules/desk { Desk, Tool }
 import ./rules/opening
@@ -51,14 +51,14 @@ fn in_view() -> Area {
 
 task open_page {
   if not keeper.read_album() {
-    toasts.show("Your album couldn’t be read, so it begins again from this board.", kind: :warning)
+    notices.warn("Your album couldn’t be read, so it begins again from this board.")
   }
 
   if take_up_saved() {
     keeper.keep_album(@desk)
   } else {
     if keeper.has_save() {
-      toasts.show("Your saved board couldn’t be read, so this is a new one.", kind: :warning)
+      notices.warn("Your saved board couldn’t be read, so this is a new one.")
     }
 
     begin(seed_in_address() else random_seed())
