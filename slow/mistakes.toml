@@ -306,14 +306,14 @@ test = "outlasts the address"
 
 ["a failed save is reported every time"]
 file = "keeper.stet"
-right = "    @has_failed = true\n"
-wrong = "    @has_failed = false\n"
+right = "  @refused.add(name)\n"
+wrong = "  @refused.clear()\n"
 test = "storage full"
 
 ["a saved board's sun is announced again"]
-file = "ledger.stet"
-right = "  if @is_sun_uncovered { return }\n"
-wrong = ""
+file = "notices.stet"
+right = "  if @desk_number == session.desks_laid {"
+wrong = "  if @desk_number <= session.desks_laid and @told_count <= entries.size {"
 test = "was peeled bare"
 
 ["a speck may have 26 cells"]
@@ -333,3 +333,75 @@ file = "scene/scene.stet"
 right = "max(speck.reach * scale + 4.0, 9.0)"
 wrong = "max(speck.reach + 4.0, 9.0) * scale"
 test = "on a phone too"
+
+["a fourth notice replaces the oldest unseen"]
+file = "notices.stet"
+right = "least_showing = 2s"
+wrong = "least_showing = 0s"
+test = "are each seen"
+
+["the flap in the hand is drawn under the scraps"]
+file = "scene/scene.stet"
+right = "is_pulling = desk.grasp is :pulling"
+wrong = "is_pulling = desk.grasp is :sponging and not desk.flaps.is_empty()"
+test = "drawn over a scrap"
+
+["the sponge clears the stubborn marks"]
+file = "rules/desk.stet"
+right = "if @tool == :fingers { @stubborn_spots.clear() }"
+wrong = "@stubborn_spots.clear()"
+test = "the cells that held are marked"
+
+["a roundel may lie in the opening strip"]
+file = "rules/roundel.stet"
+right = "row > 145"
+wrong = "row > 215"
+test = "boards 0 to 199"
+
+["roundels may overlap"]
+file = "rules/roundel.stet"
+right = "const spacing = 44"
+wrong = "const spacing = 36"
+proof = "clear_spot"
+
+["two hanging flaps don't tear a creature"]
+file = "rules/roundel.stet"
+right = "return if is_shared { :torn }"
+wrong = "return if is_shared and layer > 0 { :torn }"
+proof = "Roundel.fate_on"
+
+["a later equal takes an album's place"]
+file = "rules/album.stet"
+right = "  cell_count < kept.cell_count"
+wrong = "  cell_count <= kept.cell_count"
+test = "of equals the earlier"
+
+["an album's scrap has the writing of board 3"]
+file = "scene/plate.stet"
+right = "seed: kept.seed"
+wrong = "seed: 3"
+test = "swept off an earlier board"
+
+["a save overwrites another tab's album"]
+file = "keeper.stet"
+right = "  read_album()\n  @album.collect"
+wrong = "  @album.collect"
+test = "hasn't been heard of"
+
+["an unreadable album isn't replaced as the page opens"]
+file = "session.stet"
+right = "    keeper.keep_album(@desk)\n"
+wrong = "    keeper.collect_rescues(@desk)\n"
+test = "unreadable album begins"
+
+["a new board loses the rescue in the hand"]
+file = "session.stet"
+right = "  let_go()\n  lay(opening"
+wrong = "  lay(opening"
+test = "still in the hand outlasts"
+
+["opening the album doesn't let go"]
+file = "album_view.stet"
+right = "  session.let_go()\n"
+wrong = ""
+test = "A opens twelve"
