@@ -1,7 +1,7 @@
 #!/usr/bin/env node
 // A page test can send the event for a restored canvas, but can't make the browser lose one.
 import assert from "node:assert/strict"
-import { openDesk, passFrames, read, runTests, send, until, visit } from "./support/chromium.mjs"
+import { openDesk, passFrames, read, runTests, send, until } from "../test/support/chromium.mjs"
 
 // A canvas can only be lost if it's on a GPU, and this one is in software.
 const gpu = [
@@ -25,29 +25,27 @@ function thumbnails() {
   })`)
 }
 
+// The page reads the saved album whenever it comes back into sight.
+async function openAlbumWithScrap() {
+  const scrap = { seed: 3, cell_count: 380 * 270, shape: [[true, 380 * 270]] }
+  const album = JSON.stringify({ places: [scrap, ...Array(11).fill(null)] })
+  await read(`localStorage.setItem(Object.keys(localStorage).find(key => key.endsWith("album")), '${album}')
+    document.dispatchEvent(new Event("visibilitychange", { bubbles: true }))
+    document.querySelector(".open-album").click()`)
+  await until(`document.querySelector(".place canvas")?.getContext("2d").getImageData(240, 180, 1, 1).data[3] === 255`)
+}
+
 await runTests({
   async "every canvas shows what it did before the graphics driver restarted"() {
     await openDesk()
+    await openAlbumWithScrap()
     await passFrames(5)
     const before = await thumbnails()
+    assert.equal(before.length, 3 * 16 * 10 * 4)
     await loseCanvases()
     const pixel = `document.querySelector(".wood").getContext("2d").getImageData(50, 50, 1, 1)`
     assert.equal(await read(`${pixel}.data[3]`), 255)
     const after = await thumbnails()
     assert.equal(before.filter((channel, i) => channel !== after[i]).length, 0)
-  },
-
-  async "so does a scrap in the open album"() {
-    await openDesk()
-    const places = [{ seed: 3, cell_count: 380 * 270, shape: [[true, 380 * 270]] }, ...Array(11).fill(null)]
-    const key = `Object.keys(localStorage).find(key => key.endsWith("album"))`
-    await read(`localStorage.setItem(${key}, ${JSON.stringify(JSON.stringify({ places }))})`)
-    await visit("/")
-    await read(`document.querySelector(".open-album").click()`)
-    await passFrames(5)
-    const before = await thumbnails()
-    await loseCanvases()
-    assert.equal(before.length, 3 * 16 * 10 * 4)
-    assert.deepEqual(await thumbnails(), before)
   },
 }, gpu)
