@@ -1,5 +1,6 @@
 # Mistakes that the checks have to notice. Each replaces `right` with `wrong` in a file of site/src,
-# and names the test that should then fail, by part of its title, or the function whose proof should.
+# and names the test that should then fail, by part of its title, or the script of test/ that should,
+# or the function whose proof should.
 
 ["every scrap is cut from the top page"]
 file = "scene/scene.stet"
@@ -405,3 +406,21 @@ file = "album_view.stet"
 right = "  session.let_go()\n"
 wrong = ""
 test = "A opens twelve"
+
+["a lost canvas's wood isn't painted again"]
+file = "art/wood.stet"
+right = "  canvas.on_contextrestored(_ => paint(canvas))\n"
+wrong = ""
+script = "emptied_canvas.mjs"
+
+["a lost canvas in the album isn't painted again"]
+file = "album_view.stet"
+right = "  canvas.on_contextrestored(_ => paint(canvas, creature))\n"
+wrong = ""
+script = "emptied_canvas.mjs"
+
+["the desk's lost canvas is drawn again from pictures that were lost too"]
+file = "session.stet"
+right = "on_contextrestored(_ => repaint())"
+wrong = "on_contextrestored(_ => let_go())"
+script = "emptied_canvas.mjs"

@@ -20,6 +20,9 @@ def check_for(mistake):
     if "proof" in mistake:
         return ("stet", "prove", mistake["proof"])
 
+    if "script" in mistake:
+        return ("sh", "-c", f"stet build && SITE=site/tmp/site test/{mistake['script']}")
+
     return ("stet", "test", "--thorough", "--only", mistake["test"])
 
 
