@@ -330,9 +330,9 @@ wrong = "ringed_from_percent = 94"
 test = "25 cells or fewer"
 
 ["a speck's ring shrinks with the window"]
-file = "scene/scene.stet"
-right = "max(speck.reach * scale + 4.0, 9.0)"
-wrong = "max(speck.reach + 4.0, 9.0) * scale"
+file = "rules/specks.stet"
+right = "max(@reach * scale + 4.0, 9.0)"
+wrong = "max(@reach + 4.0, 9.0) * scale"
 test = "on a phone too"
 
 ["a fourth notice replaces the oldest unseen"]

@@ -10,7 +10,16 @@ const ringed_from_percent = 95
 const most_cells = 25
 
 // A whole patch of one page's stuck cells. All of it is drawn within `reach` of `middle`.
-pub data Speck { spots: List<Spot>, middle: Vector, reach: F64 }
+pub data Speck { layer: Layer, spots: List<Spot>, middle: Vector, reach: F64 }
+
+// A ring is measured in pixels, so that it shows on a phone. `scale` is the pixels in a desk unit.
+pub const ring_line_width = 4.5
+
+pub fn Speck.ring_radius(self, scale: F64) -> F64 { max(@reach * scale + 4.0, 9.0) }
+
+fn Speck.has_in_ring(self, point: Vector, scale: F64) -> Bool {
+  @middle.distance_to(point) * scale <= @ring_radius(scale) + ring_line_width / 2.0
+}
 
 // A page's specks, at a time when `peeled_count` of its cells had come up.
 data Survey { peeled_count: Int = 0, specks: List<Speck> = [] }
@@ -48,6 +57,12 @@ pub fn Specks.with_rings(self) -> List<Speck> {
   ringed
 }
 
+// The speck whose ring a point is in, or on the line of. Of several, it's the nearest.
+pub fn Specks.ringed_at(self, point: Vector, scale: F64) -> Speck? {
+  around = @with_rings().filter(speck => speck.has_in_ring(point, scale))
+  around.min_by(speck => speck.middle.distance_to(point))
+}
+
 fn patches_to_ring(board: Board, layer: Layer) -> List<List<Spot>> {
   if not ringed_from_percent <= progress.percent_of(board, Leaf.all[layer]) < 100 { return [] }
   var patches = List<List<Spot>>(), is_seen = List.filled(spot_count, false)
@@ -65,5 +80,5 @@ fn measured(spots: [Spot], layer: Layer) -> Speck {
   edge = outline.trace(outline.region_of(spots), layer, spot => spots.has(spot)).flat_map(it => it)
   area = vector.bounds(edge, 0.0)
   middle = (area.low + area.high) / 2.0
-  Speck { spots, middle, reach: middle.distance_to(area.high) }
+  Speck { layer, spots, middle, reach: middle.distance_to(area.high) }
 }

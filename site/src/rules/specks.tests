@@ -87,6 +87,33 @@ test "a speck at the rim is within its reach, as it's drawn" {
   expect speck.reach < 32.0
 }
 
+fn specks_of(left: [Spot]) -> Specks {
+  var board = Board(), specks = Specks()
+  peel_all_but(edit board, 0, left)
+  specks.catch_up(board)
+  specks
+}
+
+// The least radius is 9 pixels, and the line reaches 2.25 past that.
+test "a point is in a ring as far as the outside of its line, in pixels" {
+  (scale, specks) = (each(0.25, 1.0, 2.0), specks_of(block(50, 50, 1, 1)))
+  middle = specks.with_rings()[0].middle
+  for way in [at(1.0, 0.0), at(-0.6, 0.8)] {
+    expect specks.ringed_at(middle + way * 11.2 / scale, scale) is not none
+    expect specks.ringed_at(middle + way * 11.3 / scale, scale) is none
+  }
+}
+
+test "a point goes to the nearest middle, of the rings that it's in" {
+  (long, lone) = (block(50, 50, 25, 25), block(62, 60, 1, 1))
+  specks = specks_of(long + lone)
+  expect specks.ringed_at(at(125.0, 110.5), 1.0)?.spots == long
+  expect specks.ringed_at(at(125.0, 112.0), 1.0)?.spots == lone
+
+  // This is nearer the lone cell, but only in the long speck's ring.
+  expect specks.ringed_at(at(139.0, 121.0), 1.0)?.spots == long
+}
+
 // Merges any two patches that touch, until none do.
 fn patches_slowly(spots: [Spot]) -> List<List<Spot>> {
   var patches = List<List<Spot>>()

@@ -12,7 +12,7 @@ import ../rules/flap { Flap }
 import ../rules/grid { Spot, board_height, board_width, cell_size }
 import ../rules/pose { Pose }
 import ../rules/progress
-import ../rules/specks { Speck }
+import ../rules/specks { Speck, ring_line_width }
 import ../rules/vector { Vector, at }
 import ./sponge { Sponge }
 import ./sprite { Sprite, Workbench }
@@ -94,10 +94,10 @@ fn Scene.draw_piece(edit self, pen: Pen, board: Board, piece: Size, pose: Pose) 
   }
 }
 
-// It's measured in pixels, so that it shows on a phone. The dark edge is for the pale pages.
+// The dark edge is for the pale pages.
 fn draw_ring(pen: Pen, speck: Speck, scale: F64) {
-  radius = max(speck.reach * scale + 4.0, 9.0)
-  for (color, width) in [("#04182b", 4.5), ("#3fdcff", 2.5)] {
+  radius = speck.ring_radius(scale)
+  for (color, width) in [("#04182b", ring_line_width), ("#3fdcff", 2.5)] {
     set_ink(pen, color, width / scale)
     stroke_circle(pen, speck.middle, radius / scale)
   }
