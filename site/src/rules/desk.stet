@@ -13,7 +13,7 @@ import ./pose { Pose }
 import ./remark { Remark }
 import ./roundel { Fate, Roundel }
 import ./scrap { SavedScrap, Scrap }
-import ./specks { Specks }
+import ./specks { Speck, Specks }
 import ./strip { Strip }
 import ./vector { Area, Vector, at, easing, ramp }
 
@@ -24,6 +24,9 @@ const yanking_speed = 1400.0
 // A finger may miss a thin piece, or the tip of a corner, by this many cells.
 const finger_reach = 7
 
+// A tap may stray this many pixels. The fraction allows for rounding on the way to desk units.
+const tap_leeway = 8.000001
+
 // The briefest touch of the sponge counts as this long.
 const dab_seconds = 0.15
 
@@ -32,7 +35,11 @@ const most_scraps = 60
 
 // What the hand is doing. The flap or scrap that it holds is the last in its list, on top of the
 // others. It's carrying a scrap that has just come free, and studying one that it has picked up.
-pub type Grasp = open | scraping(Nail) | pulling | carrying | studying | sponging
+pub type Grasp = open | tapping(Tap) | scraping(Nail) | pulling | carrying | studying | sponging
+
+// A press in a speck's ring. The hand stays where it pressed, while the pointer is within `leeway`
+// of that.
+pub type Tap { speck: Speck, leeway: F64 }
 
 pub type Tool = fingers | sponge
 
@@ -169,6 +176,7 @@ pub fn Desk.take_up(edit self, tool: Tool) {
 pub fn Desk.point_at(edit self, point: Vector) {
   @pointer = point
   if @grasp is :open { @hand = point }
+  if @grasp is :tapping(tap) and @hand.distance_to(point) > tap.leeway { @begin_drag() }
 }
 
 // Moves the pointer from where it is, but not out of view.
@@ -177,14 +185,24 @@ pub fn Desk.nudge(edit self, by: Vector) {
   @point_at(at(to.x.clamp(low.x, high.x), to.y.clamp(low.y, high.y)))
 }
 
-pub fn Desk.press(edit self) {
+// `scale` is the pixels in a desk unit, since rings and taps are measured in pixels.
+pub fn Desk.press(edit self, scale: F64 = 1.0) {
   if @grasp is not :open { return }
   if @tool == :fingers { @stubborn_spots.clear() }
-  touched = @piece_under_hand()
   if @tool == :sponge {
     @paste.damp.soak(@hand, dab_seconds)
     @grasp = :sponging
-  } else if @scraps.find_where(it => it.piece == touched) is some(index) {
+  } else if @specks.ringed_at(@hand, scale) is some(speck) {
+    @grasp = :tapping(Tap { speck, leeway: tap_leeway / scale })
+    @remark = :tapping
+  } else {
+    @begin_drag()
+  }
+}
+
+fn Desk.begin_drag(edit self) {
+  touched = @piece_under_hand()
+  if @scraps.find_where(it => it.piece == touched) is some(index) {
     var scrap = @scraps.remove(index)
     scrap.flatten()
     @scraps.push(scrap)
@@ -204,15 +222,21 @@ pub fn Desk.press(edit self) {
 
 // A flick can be over between two frames, so the hand finishes its stroke before it opens.
 pub fn Desk.release(edit self) {
-  while @hand.distance_to(@pointer) > 1.0 { @move_hand(0.016) }
+  if @grasp is :tapping(tap) {
+    @pick_off(tap.speck)
+  } else {
+    while @hand.distance_to(@pointer) > 1.0 { @move_hand(0.016) }
+  }
+
   @look_for_specks()
   @let_go()
 }
 
+// Opens the hand where it is, so a tap picks nothing.
 pub fn Desk.let_go(edit self) {
   if @grasp is :carrying | :studying { @scraps[@scraps.size - 1].put_down(@in_view) }
   if @remark == :pulling { @remark = :hanging }
-  if @remark == :studying { @remark = :ready }
+  if @remark is :studying | :tapping { @remark = :ready }
   @grasp = :open
   @hand = @pointer
   @speed = 0.0
@@ -221,7 +245,7 @@ pub fn Desk.let_go(edit self) {
 pub fn Desk.advance(edit self, seconds: F64) {
   if seconds <= 0.0 { return }
   @paste.damp.dry(seconds)
-  @move_hand(seconds)
+  if @grasp is not :tapping(_) { @move_hand(seconds) }
   @look_for_specks()
   held_flap = if @grasp is :pulling { @flaps.size - 1 } else { -1 }
   for index, edit flap in @flaps {
@@ -293,17 +317,39 @@ fn Desk.pull(edit self) {
 
   // The strip may also have cut loose a flap that was left hanging.
   flap_count = @flaps.size
-  for index in reverse 0..@flaps.size - 1 {
-    if @flaps[index].strip.is_free(@board) {
-      @tear_away(index, flap_count - @flaps.size)
-      @scraps[@scraps.size - 1].put_down(@in_view)
-    }
-  }
-
+  @drop_free_flaps(flap_count - 1)
   if @flaps[@flaps.size - 1].strip.is_free(@board) {
     @tear_away(@flaps.size - 1, flap_count - @flaps.size)
     @grasp = :carrying
     if @remark == :pulling { @remark = :freed }
+  }
+}
+
+// Takes off a speck and those that lie on it, from the top down. Stubborn paste still holds.
+fn Desk.pick_off(edit self, speck: Speck) {
+  for layer in 0..=speck.layer {
+    for spot in speck.spots {
+      if strip.pick(edit @board, @paste, layer, spot, speck) is some(lifted) {
+        @flaps.push(Flap(lifted, speck.middle))
+      } else if @board.is_exposed(layer, spot) {
+        @stubborn_spots.add(spot)
+      }
+    }
+  }
+
+  @drop_free_flaps(@flaps.size)
+  @remark = if @stubborn_spots.is_empty() { :freed } else { :stubborn }
+  @chronicle.catch_up(@board, @roundels)
+}
+
+// Of the first `count` flaps, each that nothing holds any more goes to rest on the desk.
+fn Desk.drop_free_flaps(edit self, count: Size) {
+  flap_count = @flaps.size
+  for index in reverse 0..count {
+    if @flaps[index].strip.is_free(@board) {
+      @tear_away(index, flap_count - @flaps.size)
+      @scraps[@scraps.size - 1].put_down(@in_view)
+    }
   }
 }
 

@@ -7,7 +7,8 @@ import ./board { Board, peeled_fairly }
 import ./fold { Fold }
 import ./grid { Layer, Spot }
 import ./paste { Haste, Paste, sheet_strength }
-import ./vector { Vector, ramp }
+import ./specks { Speck }
+import ./vector { Vector, at, ramp }
 
 const nail_half_width = 15.0
 
@@ -103,6 +104,22 @@ pub fn begin(edit board: Board, paste: Paste, spot: Spot, heading: Vector) -> St
   var strip = Strip { piece, layer, crease, front: Set.of(stuck_beside(board, layer, spot)) }
   strip.peel_to_crease(edit board, paste, 0)
   strip
+}
+
+// Lifts the cell at `spot`, and all that will come with it from the spots of a speck. Nothing is
+// left for the strip to hang by.
+pub fn pick(edit board: Board, paste: Paste, layer: Layer, spot: Spot, speck: Speck) -> Strip? {
+  if not board.is_exposed(layer, spot) or not paste.gives(layer, spot, 0) { return none }
+  piece = board.add_piece(layer)
+  _ = board.pull(piece, spot, paste, 0)
+  var joined = stuck_beside(board, layer, spot)
+  while joined.pop() is some(next) {
+    if speck.spots.has(next) and board.pull(piece, next, paste, 0) == :peeled {
+      joined.extend(stuck_beside(board, layer, next))
+    }
+  }
+
+  Strip { piece, layer, crease: Fold { middle: speck.middle, heading: at(1.0, 0.0) }, front: Set() }
 }
 
 fn stuck_beside(board: Board, layer: Layer, spot: Spot) -> List<Spot> {

@@ -129,3 +129,9 @@ test "every strip of every page of a worn board is in one piece" (any_seed: u32)
   set_time_limit(2m)
   expect play.worn_desk(any_seed, 10).board.pieces.all(piece => is_connected(piece.spots))
 }
+
+// A strip of the herbal that has been peeled rightward, as far as the first of these cells.
+pub fn strip_joined_to(piece: Size, front: [Spot]) -> Strip {
+  crease = Fold { middle: grid.center_of(front[0]) - rightward, heading: rightward }
+  Strip { piece, layer: 0, crease, front: Set.of(front) }
+}
