@@ -17,7 +17,7 @@ const empty_places: List<Text> = [
   "Geometry", "Geometry", "Labyrinth", "Labyrinth",
 ]
 
-fn saved_desk(tab: BrowserTab) -> Desk {
+pub fn saved_desk(tab: BrowserTab) -> Desk {
   text = tab.stored(:unsent, "board") else panic("a board is saved")
   save.desk_from(text, camera.fitted_to(1280.0, 780.0).in_view) else panic("it can be read")
 }

@@ -40,7 +40,10 @@ fn announce(news: News) {
     :rescued(creature) => show("You’ve rescued the {creature.title.lower_ascii()}.", kind: :success)
     :ringed(layer) => {
       title = Leaf.all[layer].title.lower_ascii()
-      show("Blue rings mark the last specks of the {title}. Scrape them up.", duration: 12s)
+      show(
+        "Blue rings mark the last specks of the {title}. Tap a ring to pick its speck off.",
+        duration: 12s,
+      )
     }
   }
 }

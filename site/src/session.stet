@@ -5,11 +5,11 @@ import storage
 import widgets/dialog
 import ./keeper
 import ./notices
-import ./rules/camera
+import ./rules/camera { Camera }
 import ./rules/desk { Desk, Tool }
 import ./rules/opening
 import ./rules/rustle
-import ./rules/vector { Area, Vector, at }
+import ./rules/vector { Vector, at }
 import ./scene/scene { Scene, draw_fingertip }
 import ./speaker
 
@@ -44,9 +44,9 @@ fn seed_in_address() -> u32? { u32.of(try (try router.query("board")).to_int()) 
 
 fn random_seed() -> u32 { u32(Random.below(1_000_000_000)) }
 
-fn in_view() -> Area {
+fn window_camera() -> Camera {
   (width, height) = Window.size()
-  camera.fitted_to(F64(width), F64(height)).in_view
+  camera.fitted_to(F64(width), F64(height))
 }
 
 task open_page {
@@ -95,7 +95,7 @@ fn begin(seed: u32) {
 
 // Says whether there was a newer desk to take up. Any pull that's under way is dropped for it.
 fn take_up_saved() -> ignorable Bool {
-  var newer = keeper.newer_desk(in_view()) else return false
+  var newer = keeper.newer_desk(window_camera().in_view) else return false
   newer.take_up(@desk.tool)
   newer.point_at(@desk.hand)
   lay(newer)
@@ -133,7 +133,7 @@ pub fn press(event: PointerEvent) {
   take_up_saved()
   follow(event)
   @holder = :pointer(event.id)
-  @desk.press()
+  @desk.press(scale: window_camera().scale)
   speaker.wake()
 }
 
@@ -180,10 +180,11 @@ pub fn toggle_grasp() {
   nudge(Vector {})
   if @desk.grasp is :open {
     take_up_saved()
-    @desk.press()
+    @desk.press(scale: window_camera().scale)
     @holder = :keys
     speaker.wake()
   } else {
+    if @desk.grasp is :tapping(_) { @desk.release() }
     let_go()
   }
 }

@@ -8,7 +8,7 @@ import ./helpers {
 
 with test_tabs
 
-fn open_touch_screen(width: Int, height: Int) -> BrowserTab {
+pub fn open_touch_screen(width: Int, height: Int) -> BrowserTab {
   tab = open_blank_tab()
   tab.add_touch_screen()
   tab.resize(width, height)

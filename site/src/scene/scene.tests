@@ -38,7 +38,7 @@ fn open_with(left: [List<Spot>], width: Int = 1280, height: Int = 780) -> Browse
 fn is_blue(color: TestColor) -> Bool { color.r < 110 and color.g > 180 and color.b > 220 }
 
 // Whether there's blue on all four sides of a point of the desk, from 6 to 22 pixels away.
-fn is_ringed(tab: BrowserTab, point: Vector) -> Bool {
+pub fn is_ringed(tab: BrowserTab, point: Vector) -> Bool {
   box = tab.bounding_box(canvas())
   fit = camera.fitted_to(box.width, box.height)
   [at(1.0, 0.0), at(-1.0, 0.0), at(0.0, 1.0), at(0.0, -1.0)].all(way => {
@@ -59,7 +59,8 @@ test "specks are ringed from 95% on until they're scraped up, and that's explain
   wait(100ms)
   expect tab.texts(css(".share"))[0] == "95% peeled"
   expect is_ringed(tab, lone) and is_ringed(tab, small) and not is_ringed(tab, middling)
-  expect notices(tab) == ["Blue rings mark the last specks of the herbal. Scrape them up."]
+  expect notices(tab)
+    == ["Blue rings mark the last specks of the herbal. Tap a ring to pick its speck off."]
   tab.screenshot("rings")
 
   tab.reload()
