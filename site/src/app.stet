@@ -30,6 +30,8 @@ view Page() {
       on.pointermove={session.hear_move(event)}
       on.pointerup={session.release(event)}
       on.pointercancel={session.cancel(event)}
+      // A long touch may open a menu, which would cut a tap short.
+      on.contextmenu={if session.desk.grasp is :tapping(_) { event.prevent_default() }}
       // The focus, and so the list of keys, is kept for those who come by the keyboard.
       on.mousedown={event.prevent_default()}
       on.keydown={keys.press(event)}
