@@ -5,7 +5,7 @@ import ./camera
 import ./chronicle { Chronicle }
 import ./creatures { Creature }
 import ./flap { Flap }
-import ./grid { Spot }
+import ./grid { Layer, Spot }
 import ./nail { Nail }
 import ./outline
 import ./paste { Haste, Paste }
@@ -174,6 +174,8 @@ pub fn Desk.take_up(edit self, tool: Tool) {
 }
 
 pub fn Desk.point_at(edit self, point: Vector) {
+  claim identical(@board, old @board)
+
   @pointer = point
   if @grasp is :open { @hand = point }
   if @grasp is :tapping(tap) and @hand.distance_to(point) > tap.leeway { @begin_drag() }
@@ -187,6 +189,8 @@ pub fn Desk.nudge(edit self, by: Vector) {
 
 // `scale` is the pixels in a desk unit, since rings and taps are measured in pixels.
 pub fn Desk.press(edit self, scale: F64 = 1.0) {
+  claim identical(@board, old @board)
+
   if @grasp is not :open { return }
   if @tool == :fingers { @stubborn_spots.clear() }
   if @tool == :sponge {
@@ -222,6 +226,15 @@ fn Desk.begin_drag(edit self) {
 
 // A flick can be over between two frames, so the hand finishes its stroke before it opens.
 pub fn Desk.release(edit self) {
+  // A tap lifts nothing else, and all of its speck that the paste lets go of.
+  claim if old @grasp is :tapping(tap) {
+    spared_all_but(tap.speck, old @board, @board)
+      and peeled_fairly(old @board, @board, old @paste, 0)
+      and every layer in 0..=tap.speck.layer {
+        is_picked_clean(@board, old @paste, layer, tap.speck.spots)
+      }
+  }
+
   if @grasp is :tapping(tap) {
     @pick_off(tap.speck)
   } else {
@@ -234,6 +247,8 @@ pub fn Desk.release(edit self) {
 
 // Opens the hand where it is, so a tap picks nothing.
 pub fn Desk.let_go(edit self) {
+  claim identical(@board, old @board) and @grasp is :open
+
   if @grasp is :carrying | :studying { @scraps[@scraps.size - 1].put_down(@in_view) }
   if @remark == :pulling { @remark = :hanging }
   if @remark is :studying | :tapping { @remark = :ready }
@@ -243,6 +258,11 @@ pub fn Desk.let_go(edit self) {
 }
 
 pub fn Desk.advance(edit self, seconds: F64) {
+  // A tap may last any time, and peels nothing meanwhile.
+  claim if old @grasp is :tapping(_) {
+    identical(@board, old @board) and identical(@grasp, old @grasp)
+  }
+
   if seconds <= 0.0 { return }
   @paste.damp.dry(seconds)
   if @grasp is not :tapping(_) { @move_hand(seconds) }
@@ -327,8 +347,17 @@ fn Desk.pull(edit self) {
 
 // Takes off a speck and those that lie on it, from the top down. Stubborn paste still holds.
 fn Desk.pick_off(edit self, speck: Speck) {
+  claim spared_all_but(speck, old @board, @board)
+    and peeled_fairly(old @board, @board, old @paste, 0)
+  claim every layer in 0..=speck.layer { is_picked_clean(@board, old @paste, layer, speck.spots) }
+
   for layer in 0..=speck.layer {
-    for spot in speck.spots {
+    invariant every done in 0..layer { is_picked_clean(@board, @paste, done, speck.spots) }
+
+    for index, spot in speck.spots {
+      invariant every done in 0..layer { is_picked_clean(@board, @paste, done, speck.spots) }
+      invariant is_picked_clean(@board, @paste, layer, speck.spots[..index])
+
       if strip.pick(edit @board, @paste, layer, spot, speck) is some(lifted) {
         @flaps.push(Flap(lifted, speck.middle))
       } else if @board.is_exposed(layer, spot) {
@@ -342,8 +371,27 @@ fn Desk.pick_off(edit self, speck: Speck) {
   @chronicle.catch_up(@board, @roundels)
 }
 
+// No cell has changed but the speck's own, and those that lay on it.
+spec fn spared_all_but(speck: Speck, before: Board, after: Board) -> Bool {
+  every layer: Layer {
+    every spot: Spot {
+      after.is_stuck(layer, spot) == before.is_stuck(layer, spot)
+        or (layer <= speck.layer and speck.spots.has(spot))
+    }
+  }
+}
+
+// Whatever is left uncovered at these spots of a page is held by stubborn paste.
+spec fn is_picked_clean(board: Board, paste: Paste, layer: Layer, spots: [Spot]) -> Bool {
+  every spot in spots {
+    not board.is_exposed(layer, spot) or not paste.gives(layer, spot, 0)
+  }
+}
+
 // Of the first `count` flaps, each that nothing holds any more goes to rest on the desk.
 fn Desk.drop_free_flaps(edit self, count: Size) {
+  claim identical(@board.holes, old @board.holes)
+
   flap_count = @flaps.size
   for index in reverse 0..count {
     if @flaps[index].strip.is_free(@board) {

@@ -109,11 +109,34 @@ pub fn begin(edit board: Board, paste: Paste, spot: Spot, heading: Vector) -> St
 // Lifts the cell at `spot`, and all that will come with it from the spots of a speck. Nothing is
 // left for the strip to hang by.
 pub fn pick(edit board: Board, paste: Paste, layer: Layer, spot: Spot, speck: Speck) -> Strip? {
+  proved require speck.spots.has(spot)
+  claim (result is none) == not (old board.is_exposed(layer, spot) and paste.gives(layer, spot, 0))
+  claim if result is some(strip) {
+    strip.hangs_from(board)
+      and strip.piece == old board.pieces.size
+      and board.pieces.size == strip.piece + 1
+      and not board.is_stuck(layer, spot)
+  } else {
+    identical(board, old board)
+  }
+
+  claim every number, piece in old board.pieces { identical(board.pieces[number], piece) }
+  claim peeled_fairly(old board, board, paste, 0)
+  claim every sheet: Layer {
+    every other: Spot {
+      board.is_stuck(sheet, other) == old board.is_stuck(sheet, other)
+        or (sheet == layer and speck.spots.has(other))
+    }
+  }
+
   if not board.is_exposed(layer, spot) or not paste.gives(layer, spot, 0) { return none }
   piece = board.add_piece(layer)
   _ = board.pull(piece, spot, paste, 0)
   var joined = stuck_beside(board, layer, spot)
   while joined.pop() is some(next) {
+    invariant piece < board.pieces.size and board.pieces[piece].layer == layer
+    invariant every other in joined { board.pieces[piece].borders(other) }
+
     if speck.spots.has(next) and board.pull(piece, next, paste, 0) == :peeled {
       joined.extend(stuck_beside(board, layer, next))
     }
