@@ -352,8 +352,6 @@ fn Desk.pick_off(edit self, speck: Speck) {
   claim every layer in 0..=speck.layer { is_picked_clean(@board, old @paste, layer, speck.spots) }
 
   for layer in 0..=speck.layer {
-    invariant every done in 0..layer { is_picked_clean(@board, @paste, done, speck.spots) }
-
     for index, spot in speck.spots {
       invariant every done in 0..layer { is_picked_clean(@board, @paste, done, speck.spots) }
       invariant is_picked_clean(@board, @paste, layer, speck.spots[..index])
