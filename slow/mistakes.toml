@@ -189,7 +189,7 @@ proof = "neighbors_of"
 file = "rules/desk.stet"
 right = "var scrap = @scraps.remove(index)"
 wrong = "var scrap = copy @scraps[index]"
-proof = "Desk.press"
+proof = "Desk.begin_drag"
 
 ["a hanging flap is forgotten when the tool changes"]
 file = "rules/desk.stet"
@@ -424,3 +424,51 @@ file = "session.stet"
 right = "on_contextrestored(_ => repaint())"
 wrong = "on_contextrestored(_ => let_go())"
 script = "emptied_canvas.mjs"
+
+["a tap digs through the page under its speck"]
+file = "rules/desk.stet"
+right = "  for layer in 0..=speck.layer {\n    for index"
+wrong = "  for layer in 0..=min(speck.layer + 1, 5) {\n    for index"
+proof = "Desk.pick_off"
+
+["a tap leaves the lowest of the specks that share a ring"]
+file = "rules/desk.stet"
+right = "  for layer in 0..=speck.layer {\n    for index"
+wrong = "  for layer in 0..max(speck.layer, 1) {\n    for index"
+proof = "Desk.pick_off"
+
+["a tap peels on past its speck"]
+file = "rules/strip.stet"
+right = "if speck.spots.has(next) and board"
+wrong = "if board"
+proof = "pick"
+
+["a tap's leeway is in desk units"]
+file = "rules/desk.stet"
+right = "tap_leeway / scale"
+wrong = "tap_leeway"
+test = "may stray 8 pixels"
+
+["a tap by the keys goes by a laptop's rings"]
+file = "session.stet"
+right = "press(scale: window_camera().scale)\n    @holder = :keys"
+wrong = "press()\n    @holder = :keys"
+test = "as far out as the ring is drawn"
+
+["a canceled touch is a tap"]
+file = "session.stet"
+right = "if @holder == some(:pointer(event.id)) { let_go() }"
+wrong = "release(event)"
+test = "a canceled touch picks nothing"
+
+["a tap that frees a creature isn't news"]
+file = "rules/desk.stet"
+right = "{ :stubborn }\n  @chronicle.catch_up(@board, @roundels)\n"
+wrong = "{ :stubborn }\n"
+test = "rescued by a tap"
+
+["a tap is lost to the browser's menu"]
+file = "app.stet"
+right = "grasp is :tapping(_)"
+wrong = "grasp is :sponging"
+script = "real_taps.mjs"
