@@ -1,7 +1,9 @@
 // Which board is begun, and gestures that are interrupted or that overlap.
 import test_tabs { BoundingBox, BrowserTab, TestColor, css, open_blank_tab, wait }
+import ./album_view { saved_desk }
 import ./rules/camera
 import ./rules/remark { Remark }
+import ./rules/twitch { furthest_lift }
 import ./helpers {
   canvas, color_at, difference, is_sea, open_desk, peel_band, point_at, pull, soak_band,
 }
@@ -38,6 +40,31 @@ test "a second finger can't move a flap or drop it, and a canceled touch lets go
   tab.finger_move(canvas(), 560.0, 377.0)
   wait(300ms)
   expect is_sea(color_at(tab, 120.0, 271.0))
+}
+
+test "a twitch of the mouse at a flap's fold peels only a little" {
+  set_time_limit(2m)
+  tab = open_desk()
+  before = saved_desk(tab)
+  tab.point_at(canvas(), 398.0, 121.0)
+  tab.pointer_down()
+  tab.point_at(canvas(), 398.0, 119.0)
+  wait(500ms)
+  tab.screenshot("twitch")
+  tab.pointer_up()
+  expect furthest_lift(before, saved_desk(tab)) <= 4.0
+  expect tab.has_text(css(".remark"), "still attached")
+}
+
+test "a slip of a finger at a flap's fold peels only a little" {
+  set_time_limit(2m)
+  tab = open_touch_screen(390, 800)
+  before = saved_desk(tab)
+  tab.finger_down(canvas(), 84.0, 271.0)
+  tab.finger_move(canvas(), 84.0, 267.0)
+  tab.finger_up()
+  expect furthest_lift(before, saved_desk(tab)) <= 8.0
+  expect tab.has_text(css(".remark"), "still attached")
 }
 
 test "changing tools in the middle of a pull drops the flap where it is" {
