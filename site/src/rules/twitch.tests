@@ -1,10 +1,12 @@
 // A small move of the hand peels only a little, wherever it holds a flap.
+import math { tau }
 import ./camera
 import ./desk { Desk }
+import ./dice { Dice }
 import ./grid { Spot, cell_size, center_of }
 import ./opening
 import ./play
-import ./vector { Vector, at }
+import ./vector { Vector, at, toward }
 
 // The distance from a point to the nearest part of the line between two others.
 fn distance_from(ends: [Vector; 2], point: Vector) -> F64 {
@@ -79,4 +81,106 @@ test "boards 0 to 99 open with just these cells up" {
   desks = List.filled_by(100, seed => opening.picked_at(u32(seed)).board.pieces)
   expect fingerprint(desks.flat_map(pieces => pieces.flat_map(it => it.spots)))
     == (1_395_259, 101_295_998_085)
+}
+
+fn expect_little_twitches(desk: Desk, point: Vector, ways: [F64]) -> Bool {
+  var held = copy desk
+  held.point_at(point)
+  held.press()
+  if held.grasp is not :pulling { return false }
+  for way in ways {
+    after = twitched(desk, point, toward(way) * 2.0)
+    expect furthest_lift(held, after) <= 4.0 and after.flaps.size == 1
+  }
+
+  true
+}
+
+test "no twitch lifts anything past 4 cells or frees the loose corner, wherever it's held" {
+  set_time_limit(5m)
+  desk = opening.picked_at(2)
+  crease = desk.flaps[0].strip.crease
+  var holds = 0
+  for ahead in [-28, -20, -16, -14, -13, -12, -11, -10, -8, -4, 0, 8, 30, 80] {
+    for aside in -140..=140 by 35 {
+      point = crease.middle + crease.heading * F64(ahead) + crease.heading.rightward() * F64(aside)
+      ways = List.filled_by(6, i => F64(i) * tau / 6.0 + F64(aside))
+      holds += Int(expect_little_twitches(desk, point, ways))
+    }
+  }
+
+  expect holds > 60
+}
+
+// Scrapes up a flap from somewhere on the left side, which may have been soaked, and holds on.
+fn desk_in_mid_pull(edit dice: Dice) -> Desk {
+  var desk = Desk(u32(dice.below(1_000_000)))
+  (start, heading) = (at(-2.0, dice.between(-2.0, 400.0)), toward(dice.between(0.0, 0.8)))
+  if dice.chance(0.4) {
+    desk.take_up(:sponge)
+    play.drag_through(edit desk, [start, start + heading * 300.0], 15.0)
+    desk.take_up(:fingers)
+  }
+
+  desk.point_at(start)
+  desk.press()
+  for along in 10..=20 + dice.below(300) by 10 {
+    desk.point_at(start + heading * F64(along))
+    desk.advance(0.05)
+  }
+
+  desk
+}
+
+// Lets go, and takes hold of the flap again if it can. That's mostly near its fold.
+fn take_hold_again(edit desk: Desk, edit dice: Dice) {
+  desk.release()
+  desk.advance(dice.between(0.0, 1.0))
+  strip = copy desk.flaps.last()?.strip else return
+  ahead = if dice.chance(0.7) { dice.between(-16.0, 4.0) } else { dice.between(0.0, strip.length) }
+  aside = strip.crease.heading.rightward() * strip.half_width * dice.between(-1.0, 1.0)
+  desk.point_at(strip.crease.middle + strip.crease.heading * ahead + aside)
+  desk.press()
+}
+
+test "nothing comes up further from a fold than the hand has traveled, plus 3 cells" (seed: u32) {
+  set_time_limit(5m)
+  var dice = Dice(seed, 0), holds = 0
+  while holds < 6 {
+    var desk = desk_in_mid_pull(edit dice)
+    take_hold_again(edit desk, edit dice)
+    if desk.grasp is not :pulling { continue }
+    holds += 1
+    before = copy desk
+    var traveled = 0.0
+    for longest in [2.0, 2.0, 5.0, 20.0, 60.0] {
+      stride = dice.between(0.0, longest)
+      desk.nudge(toward(dice.between(0.0, tau)) * stride)
+      traveled += stride
+      for _ in 0..3 { desk.advance(0.05) }
+      expect furthest_lift(before, desk) <= traveled / cell_size + 3.0
+    }
+  }
+}
+
+// A flap that's laid back goes slack, and is then drawn taut from the side. Its fold may lag behind
+// the hand and catch up, which is why this allows so much.
+test "nor does a small move in the middle of a pull make the fold leap" (seed: u32) {
+  set_time_limit(5m)
+  var dice = Dice(seed, 1), desk = desk_in_mid_pull(edit dice)
+  if dice.chance(0.5) { take_hold_again(edit desk, edit dice) }
+  flap = copy desk.flaps.last() else return
+  back = flap.strip.crease.heading * -2.0
+  sideways = back.turned(dice.between(1.2, 1.9) * if dice.chance(0.5) { 1.0 } else { -1.0 })
+  back_count = (flap.strip.length * dice.between(0.3, 1.2)).to_int_clamped(0, 200)
+  for stride in List.filled(back_count, back) + List.filled(100, sideways) {
+    if desk.grasp is not :pulling { break }
+    strip = copy desk.flaps[desk.flaps.size - 1].strip
+    had = desk.board.pieces[strip.piece].spots.size
+    desk.nudge(stride)
+    desk.advance(0.2)
+    for spot in desk.board.pieces[strip.piece].spots[had..] {
+      expect distance_from(strip.ends(), center_of(spot)) <= 8.0 * cell_size
+    }
+  }
 }
