@@ -7,6 +7,7 @@ import ./board { Board, peeled_fairly }
 import ./fold { Fold }
 import ./grid { Layer, Spot }
 import ./paste { Haste, Paste, sheet_strength }
+import ./reach { Reach }
 import ./specks { Speck }
 import ./vector { Vector, at, ramp }
 
@@ -102,7 +103,7 @@ pub fn begin(edit board: Board, paste: Paste, spot: Spot, heading: Vector) -> St
   piece = board.add_piece(layer)
   _ = board.pull(piece, spot, paste, 0)
   var strip = Strip { piece, layer, crease, front: Set.of(stuck_beside(board, layer, spot)) }
-  strip.peel_to_crease(edit board, paste, 0)
+  strip.peel_to_crease(edit board, paste, 0, none)
   strip
 }
 
@@ -158,11 +159,23 @@ pub fn Strip.is_free(self, board: Board) -> Bool {
 
 // The left end of the crease, and then the right.
 pub fn Strip.ends(self) -> [Vector; 2] {
-  reach = @crease.heading.rightward() * @half_width
-  [@crease.middle - reach, @crease.middle + reach]
+  half = @crease.heading.rightward() * @half_width
+  [@crease.middle - half, @crease.middle + half]
 }
 
-// Peels as far as it takes for the point that was at `grip` to reach `hand`.
+// No cell has changed that's out of reach.
+pub spec fn peeled_within(reach: Reach?, before: Board, after: Board) -> Bool {
+  every layer: Layer {
+    every spot: Spot {
+      after.is_stuck(layer, spot) == before.is_stuck(layer, spot) or is_within(reach, spot)
+    }
+  }
+}
+
+fn is_within(reach: Reach?, spot: Spot) -> Bool { reach?.has(spot) else true }
+
+// Peels as far as it takes for the point that was at `grip` to get to `hand`. It stops short at the
+// edge of `reach`, or once an end of the crease has run `longest_run`. Returns how far that ran.
 pub fn Strip.pull(
   edit self,
   edit board: Board,
@@ -170,20 +183,29 @@ pub fn Strip.pull(
   grip: Vector,
   hand: Vector,
   haste: Haste,
-) {
+  reach: Reach? = none,
+  longest_run: F64 = F64.infinity(),
+) -> ignorable F64 {
   proved require @hangs_from(board)
   claim @hangs_from(board) and @piece == old @piece and differ_only_in(@piece, old board, board)
   claim peeled_fairly(old board, board, paste, haste)
+  claim peeled_within(reach, old board, board)
 
   @snag = none
   @stubborn_spots.clear()
-  wanted = fold.between(grip, hand) else return
+  wanted = fold.between(grip, hand) else return 0.0
+  var run = 0.0
   while not @is_free(board) and @is_taut(grip, hand, wanted) {
+    if run >= longest_run or not @front.all(spot => is_within(reach, spot)) { break }
+    [left, right] = @ends()
     distance = @advance_crease(wanted)
     @steer_tears(distance, board, paste, haste)
-    @peel_to_crease(edit board, paste, haste)
+    run += max(left.distance_to(@ends()[0]), right.distance_to(@ends()[1]))
+    @peel_to_crease(edit board, paste, haste, reach)
     @draw_in_ends()
   }
+
+  run
 }
 
 // A strip that's laid back the way it came is slack, whichever side the hand strays to.
@@ -236,10 +258,11 @@ fn Strip.set_ends(edit self, left: F64, right: F64) {
 
 // Pulls at each joined cell that the crease has passed. One that peels joins its own neighbors to
 // the strip, so a strip is always in one piece, and goes round whatever won't come up.
-fn Strip.peel_to_crease(edit self, edit board: Board, paste: Paste, haste: Haste) {
+fn Strip.peel_to_crease(edit self, edit board: Board, paste: Paste, haste: Haste, reach: Reach?) {
   proved require @hangs_from(board)
   claim @hangs_from(board) and @piece == old @piece and differ_only_in(@piece, old board, board)
   claim peeled_fairly(old board, board, paste, haste)
+  claim peeled_within(reach, old board, board)
 
   var joined = List<Spot>()
   for spot in @front { joined.push(spot) }
@@ -247,7 +270,7 @@ fn Strip.peel_to_crease(edit self, edit board: Board, paste: Paste, haste: Haste
   while joined.pop() is some(spot) {
     center = grid.center_of(spot)
     ahead = @crease.ahead(center)
-    if ahead > 0.0 {
+    if ahead > 0.0 or not is_within(reach, spot) {
       @front.add(spot)
     } else if ahead > -crease_depth and @crease.aside(center).abs() <= @half_width {
       match board.pull(@piece, spot, paste, haste) {

@@ -102,7 +102,7 @@ test "no twitch lifts anything past 4 cells or frees the loose corner, wherever 
   crease = desk.flaps[0].strip.crease
   var holds = 0
   for ahead in [-28, -20, -16, -14, -13, -12, -11, -10, -8, -4, 0, 8, 30, 80] {
-    for aside in -140..=140 by 35 {
+    for aside in -70..=70 by 14 {
       point = crease.middle + crease.heading * F64(ahead) + crease.heading.rightward() * F64(aside)
       ways = List.filled_by(6, i => F64(i) * tau / 6.0 + F64(aside))
       holds += Int(expect_little_twitches(desk, point, ways))
@@ -163,8 +163,8 @@ test "nothing comes up further from a fold than the hand has traveled, plus 3 ce
   }
 }
 
-// A flap that's laid back goes slack, and is then drawn taut from the side. Its fold may lag behind
-// the hand and catch up, which is why this allows so much.
+// A flap that's laid back goes slack, and is then drawn taut from the side. The 8 cells are twice
+// the hand's move, the leeway, and a last step of the crease.
 test "nor does a small move in the middle of a pull make the fold leap" (seed: u32) {
   set_time_limit(5m)
   var dice = Dice(seed, 1), desk = desk_in_mid_pull(edit dice)
