@@ -79,13 +79,20 @@ export async function passFrames(count) {
   for (let frame = 0; frame < count; frame++) await read("new Promise(requestAnimationFrame)")
 }
 
-// Opens the page with whatever is saved.
-export async function visit(address) {
+// Sets off for an address, and doesn't wait for the page to open.
+export async function headFor(address) {
   const size = { width: 1280, height: 780, deviceScaleFactor: 1, mobile: false }
   await tab("Emulation.setDeviceMetricsOverride", size)
   await read("window.isOld = true")
   await tab("Page.navigate", { url: origin + address })
-  await until(`!window.isOld && document.querySelector("#desk")?.width === 1280`)
+}
+
+export const untilDrawn = () => until(`!window.isOld && document.querySelector("#desk")?.width === 1280`)
+
+// Opens the page with whatever is saved.
+export async function visit(address) {
+  await headFor(address)
+  await untilDrawn()
 }
 
 // Begins board 2. The old page is left first, since it saves as it goes.
