@@ -1,0 +1,87 @@
+#!/usr/bin/env node
+// A killed browser forgets what it last put in localStorage, and the page has that back from
+// IndexedDB. This acts that out on a disk that's as slow as it likes, and meanwhile does all that a
+// person could. slow/killed_browser.mjs has real crashes.
+import assert from "node:assert/strict"
+import { setTimeout as sleep } from "node:timers/promises"
+import {
+  headFor, openDesk, passFrames, read, runTests, tab, until, untilDrawn, visit,
+} from "./support/chromium.mjs"
+import { expectStillHas, flick, herbalShare, pressKey, savedWork, store } from "./support/work.mjs"
+
+// The herbal comes off whole, which rescues two creatures. Returns what localStorage had before.
+async function saveNewerWork() {
+  await openDesk()
+  await sleep(500)
+  const older = await read("({ ...localStorage })")
+  await store("board", {
+    seed: 2,
+    piece_layers: [0],
+    holes: [0, null, null, null, null, null].map(taker => [[taker, 380 * 270]]),
+    flaps: [],
+    scraps: [{ piece: 0, heading: { x: 1, y: 0 }, place: { is_before_board: false, along: 0.5, across: 0.5 } }],
+    ringed_layers: [],
+  })
+
+  await visit("/")
+  await passFrames(2)
+  await sleep(2000)
+  return older
+}
+
+// An upgrade that never ends keeps everyone else out of a database, until it's called off.
+async function openAfterCrash(address, left) {
+  const source = `localStorage.clear()
+    Object.assign(localStorage, ${JSON.stringify(left)})
+    for (const { name, version } of ${JSON.stringify(await read("indexedDB.databases()"))}) {
+      indexedDB.open(name, version + 1).onupgradeneeded = ({ target }) => {
+        const busy = target.result.createObjectStore("busy")
+        const spin = () => window.isDiskFree ? target.transaction.abort() : busy.count().onsuccess = spin
+        spin()
+      }
+    }`
+
+  await tab("Page.enable")
+  const { identifier } = await tab("Page.addScriptToEvaluateOnNewDocument", { source })
+  await headFor(address)
+  await until(`!window.isOld && document.querySelector("h1") !== null`)
+  await tab("Page.removeScriptToEvaluateOnNewDocument", { identifier })
+}
+
+async function doEverything() {
+  await flick([1020, 206], [260, 206])
+  for (const key of ["s", "f", "Tab", " ", "ArrowLeft", " ", "a", "Escape"]) await pressKey(key)
+  await flick([260, 377], [400, 377])
+  await read(`for (const type of ["visibilitychange", "blur", "resize"]) dispatchEvent(new Event(type))`)
+  await passFrames(2)
+}
+
+const withSaves = (stored, change) => Object.fromEntries(
+  Object.entries(stored).map(([key, text]) => [key, /(board|album)$/.test(key) ? change(text) : text]),
+)
+
+const crashes = {
+  "an older board": ["/", older => older],
+  "nothing, and the address asks for another board": ["/?board=7", () => ({})],
+  "a board and an album that can't be read": ["/", older => withSaves(older, () => "nonsense")],
+}
+
+await runTests(Object.fromEntries(Object.entries(crashes).map(([title, [address, leftOf]]) => [
+  `nothing that's done as the page opens loses work, when a crash has left ${title}`,
+  async () => {
+    const older = await saveNewerWork()
+    const work = await savedWork()
+    assert.equal(work.album.places.filter(Boolean).length, 2)
+    await openAfterCrash(address, leftOf(older))
+    await doEverything()
+    await read("window.isDiskFree = true")
+    await untilDrawn()
+    await sleep(500)
+    await expectStillHas(work)
+    assert.equal(await herbalShare(), 100)
+    assert.equal(await read(`document.querySelectorAll(".toast").length`), 0)
+    assert.equal(await read(`document.body.textContent.includes("Begin board 7?")`), address !== "/")
+    await visit("/")
+    await expectStillHas(work)
+  },
+])))
