@@ -490,3 +490,15 @@ file = "rules/flap.stet"
 right = "min(longest_run - run, leeway)"
 wrong = "max(longest_run - run, leeway)"
 test = "make the fold leap"
+
+["the page opens before a crash's losses are back"]
+file = "keeper.stet"
+right = "_ = await Storage.get_file(key)"
+wrong = "_ = await Window.next_frame()"
+script = "early_hand.mjs"
+
+["a save that's put back as the page opens is taken for an unreadable one"]
+file = "session.stet"
+right = "not @is_open or "
+wrong = ""
+script = "early_hand.mjs"

@@ -17,43 +17,55 @@ view Page() {
       aria-hidden="true"
       on.mount={wood.keep_painted(element)}
     ></canvas>
-    <canvas
-      id="desk"
-      role="application"
-      tabindex="0"
-      aria-label="The board of pasted pages"
-      aria-describedby="keys"
-      class.has-sponge={session.desk.tool == :sponge}
-      class.is-holding={session.desk.grasp is not :open}
-      on.mount={await session.animate(element)}
-      on.pointerdown={session.press(event)}
-      on.pointermove={session.hear_move(event)}
-      on.pointerup={session.release(event)}
-      on.pointercancel={session.cancel(event)}
-      // A long touch may open a menu, which would cut a tap short.
-      on.contextmenu={if session.desk.grasp is :tapping(_) { event.prevent_default() }}
-      // The focus, and so the list of keys, is kept for those who come by the keyboard.
-      on.mousedown={event.prevent_default()}
-      on.keydown={keys.press(event)}
-      on.keyup={keys.release(event)}
-      on.blur={keys.leave()}
-    ></canvas>
+    // Until the saved work is back, there's nothing that could change it.
+    if session.is_open { <DeskCanvas/> }
     <header>
       <h1>"Peel the Old Pages"</h1>
-      <Ledger/>
+      if session.is_open { <Ledger/> }
     </header>
-    <footer>
-      <p class="remark" role="status">{session.desk.remark.text}</p>
-      <controls.Sound/>
-      <controls.Tools/>
-      <div class="books">
-        <controls.AlbumButton/>
-        <controls.NewBoard/>
-      </div>
-    </footer>
-    <keys.Help/>
-    <album_view.AlbumDialog/>
+    if session.is_open {
+      <Footer/>
+      <keys.Help/>
+      <album_view.AlbumDialog/>
+    }
+
     <dialog.ConfirmDialog/>
     <Notices/>
   </main>
+}
+
+view DeskCanvas() {
+  <canvas
+    id="desk"
+    role="application"
+    tabindex="0"
+    aria-label="The board of pasted pages"
+    aria-describedby="keys"
+    class.has-sponge={session.desk.tool == :sponge}
+    class.is-holding={session.desk.grasp is not :open}
+    on.mount={await session.animate(element)}
+    on.pointerdown={session.press(event)}
+    on.pointermove={session.hear_move(event)}
+    on.pointerup={session.release(event)}
+    on.pointercancel={session.cancel(event)}
+    // A long touch may open a menu, which would cut a tap short.
+    on.contextmenu={if session.desk.grasp is :tapping(_) { event.prevent_default() }}
+    // The focus, and so the list of keys, is kept for those who come by the keyboard.
+    on.mousedown={event.prevent_default()}
+    on.keydown={keys.press(event)}
+    on.keyup={keys.release(event)}
+    on.blur={keys.leave()}
+  ></canvas>
+}
+
+view Footer() {
+  <footer>
+    <p class="remark" role="status">{session.desk.remark.text}</p>
+    <controls.Sound/>
+    <controls.Tools/>
+    <div class="books">
+      <controls.AlbumButton/>
+      <controls.NewBoard/>
+    </div>
+  </footer>
 }

@@ -21,6 +21,17 @@ var known_album: Text? = none
 // The keys that the browser has refused to save.
 var refused = Set<Text>()
 
+// After a crash, the area has older texts or none, until the latest are put back. One that's
+// written before then stays, and the latest is lost for good.
+var is_recovered = false
+
+// Nothing says when that's over, but it comes first in the queue of calls for files. So this asks
+// for one, and needs no answer. test/early_hand.mjs would notice if the order changed.
+pub fn wait_for_recovery() {
+  _ = await Storage.get_file(key)
+  @is_recovered = true
+}
+
 pub fn has_save() -> Bool { @known is not none }
 
 // The desk that has been saved since this tab last looked. It's none if that can't be read.
@@ -65,6 +76,7 @@ pub fn keep_album(desk: Desk) {
 
 // Once the board has been refused, there's no need to say so of the album too.
 fn write(name: Str, text: Str) -> Bool {
+  if not @is_recovered { panic("a write now could lose what a crash took") }
   if Storage.set(area, name, text) { return true }
   if not @refused.has(name) and not @refused.has(key) {
     notices.warn("This browser won’t save your {name}, but you can go on peeling.")

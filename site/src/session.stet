@@ -13,11 +13,12 @@ import ./rules/vector { Vector, at }
 import ./scene/scene { Scene, draw_fingertip }
 import ./speaker
 
-// This blank one is replaced before the first frame.
+// This blank one is replaced before anything is shown of it.
 pub var desk = Desk(0)
 
 // Counts each time that a desk is begun or brought back.
 pub var desks_laid = 0
+pub live is_open = @desks_laid > 0
 
 type Holder = pointer(id: Int) | keys
 
@@ -50,6 +51,7 @@ fn window_camera() -> Camera {
 }
 
 task open_page {
+  await keeper.wait_for_recovery()
   if not keeper.read_album() {
     notices.warn("Your album couldn’t be read, so it begins again from this board.")
   }
@@ -103,9 +105,10 @@ fn take_up_saved() -> ignorable Bool {
   true
 }
 
-// Reading a desk takes a while, which could hold up the tab that's being peeled.
+// Reading a desk takes a while, which could hold up the tab that's being peeled. The first
+// reading is left to open_page.
 fn take_up_if_visible() {
-  if not Window.is_visible() { return }
+  if not @is_open or not Window.is_visible() { return }
   take_up_saved()
   keeper.read_album()
 }
