@@ -156,6 +156,19 @@ test "with the storage full, peeling goes on, and it says once that it can't sav
 
 fn tear_by_flick(tab: BrowserTab, y: F64) { flick(tab, at(0.0, y), at(900.0, y)) }
 
+test "if one tab couldn't save and another then does, the saved board wins" {
+  set_time_limit(5m)
+  (tab, other) = (open_desk(), open_desk(browser: "another"))
+  tab.set_storage_full(true)
+  for y in [171.0, 271.0] { tear_by_flick(tab, y) }
+  tear_by_flick(other, 370.0)
+  expect ledger(tab) != ledger(other)
+  tab.set_storage_full(false)
+  tab.store(:unsent, "board", saved(other))
+  flick(tab, at(-200.0, 0.0), at(-200.0, 0.0))
+  expect ledger(tab) == ledger(other) and saved(tab) == saved(other)
+}
+
 test "a second tab takes up the first's work, and the first never puts its own back" {
   set_time_limit(5m)
   (first, second, alone) = (open_desk(), open_desk(), open_desk(browser: "another"))
