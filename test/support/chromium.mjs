@@ -87,7 +87,7 @@ export async function headFor(address) {
   await tab("Page.navigate", { url: origin + address })
 }
 
-export const untilDrawn = () => until(`!window.isOld && document.querySelector("#desk")?.width === 1280`)
+export const untilDrawn = () => until(`!window.isOld && document.querySelector("#desk")?.width > 1000`)
 
 // Opens the page with whatever is saved.
 export async function visit(address) {

@@ -1,0 +1,79 @@
+#!/usr/bin/env node
+// A page test can't zoom, so its window is always a whole number of CSS pixels.
+import assert from "node:assert/strict"
+import { openDesk, passFrames, read, runTests, tab, until, visit } from "./support/chromium.mjs"
+import { flick, herbalShare, store } from "./support/work.mjs"
+
+async function setZoom(zoom) {
+  await tab("Page.navigate", { url: "chrome://settings" })
+  await until("!!window.chrome?.settingsPrivate")
+  await read(`chrome.settingsPrivate.setDefaultZoom(${zoom})`)
+}
+
+// The herbal is all gone but for the cells (20, 20) and (360, 250).
+async function openWithTwoRings(zoom) {
+  await setZoom(zoom)
+  await openDesk()
+  const [first, second] = [20 * 380 + 20, 250 * 380 + 360]
+  const herbal = [[0, first], [null, 1], [0, second - first - 1], [null, 1], [0, 380 * 270 - second - 1]]
+  await store("board", {
+    seed: 2,
+    piece_layers: [0],
+    holes: [herbal, ...Array(5).fill([[null, 380 * 270]])],
+    flaps: [],
+    scraps: [{ piece: 0, heading: { x: 1, y: 0 }, place: { is_before_board: false, along: 0.5, across: 0.5 } }],
+    ringed_layers: [0],
+  })
+
+  await visit("/")
+}
+
+// The size is the one that the page would have at 100%.
+async function resize(width, height, ratio) {
+  await tab("Emulation.setDeviceMetricsOverride", { width, height, deviceScaleFactor: ratio, mobile: false })
+  await passFrames(3)
+}
+
+// Where the blue of each ring is seen, in CSS pixels. One is in each half of the canvas.
+function ringsAsDrawn() {
+  const canvas = document.querySelector("#desk"), box = canvas.getBoundingClientRect()
+  const { data, width, height } = canvas.getContext("2d").getImageData(0, 0, canvas.width, canvas.height)
+  const halves = [[], []]
+  for (let i = 0; i < width * height; i++) {
+    if (data[4 * i] > 110 || data[4 * i + 1] < 180 || data[4 * i + 2] < 220) continue
+    const [x, y] = [(i % width + 0.5) / width, (Math.floor(i / width) + 0.5) / height]
+    halves[Math.round(x)].push([x * box.width, y * box.height])
+  }
+
+  return halves.map(points => {
+    const mean = of => points.reduce((sum, point) => sum + of(...point), 0) / points.length
+    const [x, y] = [mean(x => x), mean((_, y) => y)]
+
+    // The points of a circle lie 2 / pi of its radius to each side of its middle, on average.
+    const [width, height] = [mean(across => Math.abs(across - x)), mean((_, down) => Math.abs(down - y))]
+    return { x, y, width: width * Math.PI, height: height * Math.PI }
+  })
+}
+
+async function roundRings() {
+  const rings = await read(`(${ringsAsDrawn})()`)
+  for (const { width, height } of rings) {
+    assert.ok(Math.abs(width - height) <= 1, `a ring is ${width} by ${height}`)
+  }
+
+  return rings
+}
+
+const tests = {}
+for (const [zoom, width, height, ratio] of [
+  [1.1, 1366, 550, 1], [2, 1920, 999, 1], [2, 1519, 1200, 1], [1, 5120, 1440, 2], [1, 4400, 1200, 2],
+]) {
+  tests[`clicks pick both specks at ${width} by ${height}, zoom ${zoom} and ratio ${ratio}`] = async () => {
+    await openWithTwoRings(zoom)
+    await resize(width, height, ratio)
+    for (const { x, y } of await roundRings()) await flick([x, y], [x, y])
+    assert.equal(await herbalShare(), 100)
+  }
+}
+
+await runTests(tests)
