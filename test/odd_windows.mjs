@@ -2,7 +2,7 @@
 // A page test can't zoom, so its window is always a whole number of CSS pixels.
 import assert from "node:assert/strict"
 import { openDesk, passFrames, read, runTests, tab, until, visit } from "./support/chromium.mjs"
-import { flick, herbalShare, store } from "./support/work.mjs"
+import { flick, herbalShare, mouse, store } from "./support/work.mjs"
 
 async function setZoom(zoom) {
   await tab("Page.navigate", { url: "chrome://settings" })
@@ -73,6 +73,53 @@ for (const [zoom, width, height, ratio] of [
     await resize(width, height, ratio)
     for (const { x, y } of await roundRings()) await flick([x, y], [x, y])
     assert.equal(await herbalShare(), 100)
+  }
+}
+
+// The press is cut short, so that it picks nothing.
+async function isInRing(x, y) {
+  await mouse("mousePressed", x, y)
+  const remark = await read(`document.querySelector(".remark").textContent`)
+  await read(`dispatchEvent(new Event("blur"))`)
+  await mouse("mouseReleased", x, y)
+  return remark.includes("pick the speck off")
+}
+
+// A tap counts as far as the outside of a ring's line, which is 4.5 pixels wide. One ring is tried
+// at its top and its left, and the other at its bottom and its right.
+async function expectPressesToLand() {
+  for (const [i, { x, y, width }] of (await roundRings()).entries()) {
+    for (const by of [-1, 1]) {
+      const away = (width / 2 + 2.25 + by) * (i === 0 ? -1 : 1)
+      assert.deepEqual([await isInRing(x + away, y), await isInRing(x, y + away)], [by < 0, by < 0])
+    }
+  }
+}
+
+let seed = 1
+function between(low, high) {
+  seed = seed * 48_271 % 0x7fff_ffff
+  return low + (high - low) * seed / 0x7fff_ffff
+}
+
+// These are in CSS pixels. The layout changes at the first three, and the last is larger than a
+// canvas can be.
+const drawnSizes = () => [
+  [between(800, 1400), between(499, 500)],
+  [between(759, 760), between(500, 900)],
+  [between(639, 640), between(360, 490)],
+  [between(330, 2000), between(400, 1200)],
+  seed % 2 === 0 ? [between(4200, 9000), between(400, 600)] : [between(400, 600), between(4200, 9000)],
+]
+
+for (const [zoom, ratio] of [[0.8, 2], [1.1, 1], [1.75, 2], [3, 1]]) {
+  tests[`presses land within a pixel of round rings, at zoom ${zoom} and ratio ${ratio}`] = async () => {
+    await openWithTwoRings(zoom)
+    for (const size of drawnSizes()) {
+      const [width, height] = size.map(length => Math.round(length * zoom))
+      await resize(width, height, ratio)
+      await expectPressesToLand().catch(error => assert.fail(`At ${width} by ${height}: ${error.message}`))
+    }
   }
 }
 

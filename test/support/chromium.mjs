@@ -87,7 +87,8 @@ export async function headFor(address) {
   await tab("Page.navigate", { url: origin + address })
 }
 
-export const untilDrawn = () => until(`!window.isOld && document.querySelector("#desk")?.width > 1000`)
+// A canvas is 300 wide until it's given a size.
+export const untilDrawn = () => until(`!window.isOld && document.querySelector("#desk")?.width > 300`)
 
 // Opens the page with whatever is saved.
 export async function visit(address) {
