@@ -259,8 +259,8 @@ test = "leaves no gaps"
 
 ["the pointer goes on pulling after a resize"]
 file = "session.stet"
-right = "if size != @pointed_size { let_go() }"
-wrong = "if size != @pointed_size { @is_stale = true }"
+right = "if fit.size != @pointed_size { let_go() }"
+wrong = "if fit.size != @pointed_size { @is_stale = true }"
 test = "after any resize"
 
 ["a resize puts every scrap down afresh"]
@@ -502,3 +502,9 @@ file = "session.stet"
 right = "not @is_open or "
 wrong = ""
 script = "early_hand.mjs"
+
+["the pointer goes by a window of whole pixels"]
+file = "session.stet"
+right = "@desk.point_at(fit.to_desk("
+wrong = "@desk.point_at(camera.fitted_to(fit.size.x.floor(), fit.size.y.floor()).to_desk("
+script = "odd_windows.mjs"

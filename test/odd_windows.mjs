@@ -1,7 +1,7 @@
 #!/usr/bin/env node
 // A page test can't zoom, so its window is always a whole number of CSS pixels.
 import assert from "node:assert/strict"
-import { openDesk, passFrames, read, runTests, tab, until, visit } from "./support/chromium.mjs"
+import { openDesk, read, runTests, tab, until, visit } from "./support/chromium.mjs"
 import { flick, herbalShare, mouse, store } from "./support/work.mjs"
 
 async function setZoom(zoom) {
@@ -11,8 +11,7 @@ async function setZoom(zoom) {
 }
 
 // The herbal is all gone but for the cells (20, 20) and (360, 250).
-async function openWithTwoRings(zoom) {
-  await setZoom(zoom)
+async function saveTwoRings() {
   await openDesk()
   const [first, second] = [20 * 380 + 20, 250 * 380 + 360]
   const herbal = [[0, first], [null, 1], [0, second - first - 1], [null, 1], [0, 380 * 270 - second - 1]]
@@ -24,14 +23,6 @@ async function openWithTwoRings(zoom) {
     scraps: [{ piece: 0, heading: { x: 1, y: 0 }, place: { is_before_board: false, along: 0.5, across: 0.5 } }],
     ringed_layers: [0],
   })
-
-  await visit("/")
-}
-
-// The size is the one that the page would have at 100%.
-async function resize(width, height, ratio) {
-  await tab("Emulation.setDeviceMetricsOverride", { width, height, deviceScaleFactor: ratio, mobile: false })
-  await passFrames(3)
 }
 
 // Where the blue of each ring is seen, in CSS pixels. One is in each half of the canvas.
@@ -69,8 +60,9 @@ for (const [zoom, width, height, ratio] of [
   [1.1, 1366, 550, 1], [2, 1920, 999, 1], [2, 1519, 1200, 1], [1, 5120, 1440, 2], [1, 4400, 1200, 2],
 ]) {
   tests[`clicks pick both specks at ${width} by ${height}, zoom ${zoom} and ratio ${ratio}`] = async () => {
-    await openWithTwoRings(zoom)
-    await resize(width, height, ratio)
+    await setZoom(zoom)
+    await saveTwoRings()
+    await visit("/", { width, height, ratio })
     for (const { x, y } of await roundRings()) await flick([x, y], [x, y])
     assert.equal(await herbalShare(), 100)
   }
@@ -114,10 +106,11 @@ const drawnSizes = () => [
 
 for (const [zoom, ratio] of [[0.8, 2], [1.1, 1], [1.75, 2], [3, 1]]) {
   tests[`presses land within a pixel of round rings, at zoom ${zoom} and ratio ${ratio}`] = async () => {
-    await openWithTwoRings(zoom)
+    await setZoom(zoom)
+    await saveTwoRings()
     for (const size of drawnSizes()) {
       const [width, height] = size.map(length => Math.round(length * zoom))
-      await resize(width, height, ratio)
+      await visit("/", { width, height, ratio })
       await expectPressesToLand().catch(error => assert.fail(`At ${width} by ${height}: ${error.message}`))
     }
   }

@@ -1,5 +1,6 @@
 // The page's state, and the loop that moves it and draws it.
 import browser
+import page
 import router
 import storage
 import widgets/dialog
@@ -45,9 +46,11 @@ fn seed_in_address() -> u32? { u32.of(try (try router.query("board")).to_int()) 
 
 fn random_seed() -> u32 { u32(Random.below(1_000_000_000)) }
 
+// Drawing and pointing both go by this. The browser has other measures of a zoomed window, but they
+// round in different ways, which can be enough to change the layout.
 fn window_camera() -> Camera {
-  (width, height) = Window.size()
-  camera.fitted_to(F64(width), F64(height))
+  box = page.rect("main") else panic("the page is always drawn")
+  camera.fitted_to(box.width, box.height)
 }
 
 task open_page {
@@ -150,10 +153,10 @@ pub fn hear_move(event: PointerEvent) {
 
 fn follow(event: PointerEvent) {
   if @holder is some(holder) and holder != :pointer(event.id) { return }
-  size = at(event.width, event.height)
-  if size != @pointed_size { let_go() }
-  @pointed_size = size
-  @desk.point_at(camera.fitted_to(size.x, size.y).to_desk(at(event.x, event.y)))
+  fit = window_camera()
+  if fit.size != @pointed_size { let_go() }
+  @pointed_size = fit.size
+  @desk.point_at(fit.to_desk(at(event.x, event.y)))
   @is_led_by_keys = false
   @is_stale = true
 }
@@ -266,12 +269,12 @@ pub fn animate(canvas: HTMLCanvasElement) {
 }
 
 fn draw(edit scene: Scene, pen: CanvasRenderingContext2D) {
-  fit = camera.fitted_to(F64(pen.canvas.client_width), F64(pen.canvas.client_height))
+  fit = window_camera()
   @desk.fit_to(fit.in_view)
   save_if_opened()
   if @is_wiped { scene = Scene(@desk) }
   @is_wiped = false
-  scene.draw(pen, @desk)
+  scene.draw(pen, @desk, fit)
   if @is_led_by_keys { draw_fingertip(pen, @desk) }
 }
 

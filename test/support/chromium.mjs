@@ -79,9 +79,10 @@ export async function passFrames(count) {
   for (let frame = 0; frame < count; frame++) await read("new Promise(requestAnimationFrame)")
 }
 
-// Sets off for an address, and doesn't wait for the page to open.
-export async function headFor(address) {
-  const size = { width: 1280, height: 780, deviceScaleFactor: 1, mobile: false }
+// Sets off for an address, and doesn't wait for the page to open. The size is the one that it would
+// have at a zoom of 100%.
+export async function headFor(address, { width = 1280, height = 780, ratio = 1 } = {}) {
+  const size = { width, height, deviceScaleFactor: ratio, mobile: false }
   await tab("Emulation.setDeviceMetricsOverride", size)
   await read("window.isOld = true")
   await tab("Page.navigate", { url: origin + address })
@@ -91,8 +92,8 @@ export async function headFor(address) {
 export const untilDrawn = () => until(`!window.isOld && document.querySelector("#desk")?.width > 300`)
 
 // Opens the page with whatever is saved.
-export async function visit(address) {
-  await headFor(address)
+export async function visit(address, screen) {
+  await headFor(address, screen)
   await untilDrawn()
 }
 

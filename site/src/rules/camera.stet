@@ -3,15 +3,16 @@
 import ./grid { board_height, board_middle, board_width }
 import ./vector { Area, Vector, at }
 
-// `scale` is the pixels in a desk unit, and `origin` is the pixel at the board's top left corner.
-// `in_view` is the part of the desk that the bars leave clear.
-pub data Camera { scale: F64, origin: Vector, in_view: Area }
+// `size` is the window's, which needn't be whole if it's zoomed. `scale` is the pixels in a desk
+// unit, and `origin` is the pixel at the board's top left corner. `in_view` is the part of the desk
+// that the bars leave clear.
+pub data Camera { size: Vector, scale: F64, origin: Vector, in_view: Area }
 
 pub fn fitted_to(width: F64, height: F64) -> Camera {
   // These heights go with the layouts in style.css.
-  (top_bar, bottom_bar) = if height < 500.0 {
-    if width < 640.0 { (60.0, 92.0) } else { (44.0, 52.0) }
-  } else if width < 760.0 {
+  (top_bar, bottom_bar) = if height < 499.5 {
+    if width < 639.5 { (60.0, 92.0) } else { (44.0, 52.0) }
+  } else if width < 759.5 {
     (108.0, 124.0)
   } else {
     (76.0, 104.0)
@@ -22,6 +23,7 @@ pub fn fitted_to(width: F64, height: F64) -> Camera {
   with_scraps_below = min(clear.x / (board_width + 70.0), clear.y / (board_height + 340.0))
   scale = max(with_scraps_beside, with_scraps_below)
   Camera {
+    size: at(width, height),
     scale,
     origin: at(0.0, top_bar) + clear / 2.0 - board_middle * scale,
     in_view: Area {

@@ -6,7 +6,7 @@ import ../art/pen {
   Pen, add_line, blank, cast_shadow, draw_sheet, set_ink, stroke_circle, stroke_line,
 }
 import ../rules/board { Board }
-import ../rules/camera
+import ../rules/camera { Camera }
 import ../rules/desk { Desk }
 import ../rules/flap { Flap }
 import ../rules/grid { Spot, board_height, board_width, cell_size }
@@ -39,8 +39,8 @@ pub fn Scene.new(desk: Desk) -> Scene {
   }
 }
 
-pub fn Scene.draw(edit self, pen: Pen, desk: Desk) {
-  scale = aim(pen)
+pub fn Scene.draw(edit self, pen: Pen, desk: Desk, fit: Camera) {
+  aim(pen, fit)
   @stack.catch_up(desk.board, @pages)
   pen.draw_image(@shadow.canvas, -100, -100, board_width + 200.0, board_height + 200.0)
   draw_sheet(pen, @stack.picture)
@@ -55,8 +55,8 @@ pub fn Scene.draw(edit self, pen: Pen, desk: Desk) {
   if is_pulling { @draw_scraps(pen, desk) }
   @draw_flaps(pen, desk.board, desk.flaps[hanging_count..])
   if desk.grasp is :studying and desk.held_scrap() is some(scrap) { @mark_hole(pen, scrap.piece) }
-  for speck in desk.specks.with_rings() { draw_ring(pen, speck, scale) }
-  mark_stubborn(pen, desk.stubborn_spots, scale)
+  for speck in desk.specks.with_rings() { draw_ring(pen, speck, fit.scale) }
+  mark_stubborn(pen, desk.stubborn_spots, fit.scale)
   if not is_pulling { @draw_scraps(pen, desk) }
   if desk.tool == :sponge { @sponge.draw(pen, desk.hand, desk.grasp is :sponging) }
   loose = desk.flaps.map(flap => flap.strip.piece) + desk.scraps.map(scrap => scrap.piece)
@@ -148,11 +148,10 @@ fn draw_scratch(pen: Pen, points: [Vector]) {
 }
 
 // Gives the canvas a pixel for each of the screen's, clears it, and has it measure in desk units.
-// Returns the pixels in one of those.
-fn aim(pen: Pen) -> F64 {
+fn aim(pen: Pen, fit: Camera) {
   canvas = pen.canvas
   ratio = min(window.device_pixel_ratio, 2.0)
-  (width, height) = (F64(canvas.client_width), F64(canvas.client_height))
+  (width, height) = (fit.size.x, fit.size.y)
   wanted = ((width * ratio).to_int_clamped(1, 8192), (height * ratio).to_int_clamped(1, 8192))
   if (canvas.width, canvas.height) != wanted {
     canvas.width = wanted.0
@@ -160,11 +159,9 @@ fn aim(pen: Pen) -> F64 {
   }
 
   pen.reset()
-  fit = camera.fitted_to(width, height)
   pen.scale(ratio, ratio)
   pen.translate(fit.origin.x, fit.origin.y)
   pen.scale(fit.scale, fit.scale)
-  fit.scale
 }
 
 // It's soft, so it can be painted at a quarter of its size.
