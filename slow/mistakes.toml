@@ -508,3 +508,9 @@ file = "session.stet"
 right = "@desk.point_at(fit.to_desk("
 wrong = "@desk.point_at(camera.fitted_to(fit.size.x.floor(), fit.size.y.floor()).to_desk("
 script = "odd_windows.mjs"
+
+["the canvas is taken to have all of the screen's pixels"]
+file = "scene/scene.stet"
+right = "F64(canvas.width) / fit.size.x"
+wrong = "window.device_pixel_ratio"
+script = "odd_windows.mjs"

@@ -12,7 +12,7 @@ async function setZoom(zoom) {
 
 // The herbal is all gone but for the cells (20, 20) and (360, 250).
 async function saveTwoRings() {
-  await openDesk()
+  if (await read("location.protocol") !== "http:") await openDesk()
   const [first, second] = [20 * 380 + 20, 250 * 380 + 360]
   const herbal = [[0, first], [null, 1], [0, second - first - 1], [null, 1], [0, 380 * 270 - second - 1]]
   await store("board", {
@@ -40,9 +40,12 @@ function ringsAsDrawn() {
     const mean = of => points.reduce((sum, point) => sum + of(...point), 0) / points.length
     const [x, y] = [mean(x => x), mean((_, y) => y)]
 
-    // The points of a circle lie 2 / pi of its radius to each side of its middle, on average.
-    const [width, height] = [mean(across => Math.abs(across - x)), mean((_, down) => Math.abs(down - y))]
-    return { x, y, width: width * Math.PI, height: height * Math.PI }
+    // This is the ellipse that fits best, by least squares.
+    const moment = (i, j) => mean((across, down) => (across - x) ** i * (down - y) ** j)
+    const shared = moment(4, 0) * moment(0, 4) - moment(2, 2) ** 2
+    const width = 2 * Math.sqrt(shared / (moment(2, 0) * moment(0, 4) - moment(0, 2) * moment(2, 2)))
+    const height = 2 * Math.sqrt(shared / (moment(0, 2) * moment(4, 0) - moment(2, 0) * moment(2, 2)))
+    return { x, y, width, height }
   })
 }
 
@@ -60,8 +63,8 @@ for (const [zoom, width, height, ratio] of [
   [1.1, 1366, 550, 1], [2, 1920, 999, 1], [2, 1519, 1200, 1], [1, 5120, 1440, 2], [1, 4400, 1200, 2],
 ]) {
   tests[`clicks pick both specks at ${width} by ${height}, zoom ${zoom} and ratio ${ratio}`] = async () => {
-    await setZoom(zoom)
     await saveTwoRings()
+    await setZoom(zoom)
     await visit("/", { width, height, ratio })
     for (const { x, y } of await roundRings()) await flick([x, y], [x, y])
     assert.equal(await herbalShare(), 100)
@@ -106,8 +109,8 @@ const drawnSizes = () => [
 
 for (const [zoom, ratio] of [[0.8, 2], [1.1, 1], [1.75, 2], [3, 1]]) {
   tests[`presses land within a pixel of round rings, at zoom ${zoom} and ratio ${ratio}`] = async () => {
-    await setZoom(zoom)
     await saveTwoRings()
+    await setZoom(zoom)
     for (const size of drawnSizes()) {
       const [width, height] = size.map(length => Math.round(length * zoom))
       await visit("/", { width, height, ratio })

@@ -147,22 +147,28 @@ fn draw_scratch(pen: Pen, points: [Vector]) {
   }
 }
 
-// Gives the canvas a pixel for each of the screen's, clears it, and has it measure in desk units.
+// A canvas has at most this many pixels each way.
+const longest_side = 8192
+
+// Gives the canvas a pixel for each of the screen's as far as it can, clears it, and has it measure
+// in desk units.
 fn aim(pen: Pen, fit: Camera) {
   canvas = pen.canvas
-  ratio = min(window.device_pixel_ratio, 2.0)
-  (width, height) = (fit.size.x, fit.size.y)
-  wanted = ((width * ratio).to_int_clamped(1, 8192), (height * ratio).to_int_clamped(1, 8192))
+  ratio = min(min(window.device_pixel_ratio, 2.0), F64(longest_side) / max(fit.size.x, fit.size.y))
+  wanted = (whole_pixels(fit.size.x * ratio), whole_pixels(fit.size.y * ratio))
   if (canvas.width, canvas.height) != wanted {
     canvas.width = wanted.0
     canvas.height = wanted.1
   }
 
+  // However many pixels it has, the browser stretches them over the window.
   pen.reset()
-  pen.scale(ratio, ratio)
+  pen.scale(F64(canvas.width) / fit.size.x, F64(canvas.height) / fit.size.y)
   pen.translate(fit.origin.x, fit.origin.y)
   pen.scale(fit.scale, fit.scale)
 }
+
+fn whole_pixels(length: F64) -> Int { length.round().to_int_clamped(1, longest_side) }
 
 // It's soft, so it can be painted at a quarter of its size.
 fn board_shadow() -> Pen {
