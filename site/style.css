@@ -142,7 +142,7 @@ footer button[aria-pressed="true"] { background: var(--cream); color: #3a2210 }
 
 dialog.album { width: min(860px, 100vw - 16px); max-width: none; padding: 16px }
 
-@media (max-width: 759px), (max-height: 499px) {
+@media (width < 759.5px), (height < 499.5px) {
   h1 { font-size: 22px }
   .remark { font-size: 15px }
   .tools button { padding: 0 14px }
@@ -151,19 +151,19 @@ dialog.album { width: min(860px, 100vw - 16px); max-width: none; padding: 16px }
   .word { position: absolute; width: 1px; height: 1px; overflow: hidden; clip-path: inset(50%) }
 }
 
-@media (max-width: 759px) and (min-height: 500px) {
+@media (width < 759.5px) and (height >= 499.5px) {
   main > header { flex-direction: column; justify-content: center; gap: 12px; height: 108px; padding: 0 }
   main > footer { gap: 8px; height: 124px; padding: 0 12px 18px }
   #keys { bottom: 132px }
   .toasts { --toasts-inset: auto 16px 132px auto }
 }
 
-@media (max-height: 499px) and (min-width: 640px) {
+@media (height < 499.5px) and (width >= 639.5px) {
   main > header { gap: 8px; height: 44px; padding: 0 12px }
   main > footer { grid-template: "sound tools hint books" 1fr / auto auto 1fr auto; height: 52px; padding: 0 12px }
 }
 
-@media (max-height: 499px) and (max-width: 639px) {
+@media (height < 499.5px) and (width < 639.5px) {
   h1 { font-size: 18px }
   main > header { flex-direction: column; justify-content: center; gap: 4px; height: 60px; padding: 0 }
   main > footer { gap: 4px 8px; height: 92px; padding: 0 12px 6px }

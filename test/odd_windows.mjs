@@ -119,4 +119,18 @@ for (const [zoom, ratio] of [[0.8, 2], [1.1, 1], [1.75, 2], [3, 1]]) {
   }
 }
 
+// The rings are 460 desk units apart, and halfway between them is 1 below the board's middle.
+tests["the board is midway between the bars, in a window that's between two layouts"] = async () => {
+  await saveTwoRings()
+  await setZoom(3)
+  for (const [width, height] of [[2700, 1498], [1200, 1499], [2278, 1800], [1918, 1200], [1919, 1200]]) {
+    await visit("/", { width, height })
+    const [first, second] = await roundRings()
+    const midway = await read(`(document.querySelector("header").getBoundingClientRect().bottom
+      + document.querySelector("footer").getBoundingClientRect().top) / 2`)
+    const off = (first.y + second.y) / 2 - (second.y - first.y) / 460 - midway
+    assert.ok(Math.abs(off) <= 1, `At ${width} by ${height} it's ${off} off.`)
+  }
+}
+
 await runTests(tests)

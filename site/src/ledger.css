@@ -50,7 +50,7 @@ li:not(.is-found) .creatures { grid-row: 1 / -1; flex-direction: column }
 }
 
 /* With less room, each leaf is just its swatch, its share and its creatures. */
-@media (max-width: 1179px), (max-height: 499px) {
+@media (max-width: 1179px), (height < 499.5px) {
   .title, .verb { position: absolute; width: 1px; height: 1px; overflow: hidden; clip-path: inset(50%) }
   .share { grid-row: 1 / 3; align-self: center }
   .creatures { gap: 1px; font-size: 14px }

@@ -9,7 +9,7 @@ import ./vector { Area, Vector, at }
 pub data Camera { size: Vector, scale: F64, origin: Vector, in_view: Area }
 
 pub fn fitted_to(width: F64, height: F64) -> Camera {
-  // These heights go with the layouts in style.css.
+  // These limits and heights go with the layouts in style.css.
   (top_bar, bottom_bar) = if height < 499.5 {
     if width < 639.5 { (60.0, 92.0) } else { (44.0, 52.0) }
   } else if width < 759.5 {
