@@ -1,6 +1,6 @@
 // What the browser keeps from one visit to the next.
 import test_tabs { BrowserTab, TestColor, css, wait }
-import ./album_view { lift_snail }
+import ./album_view { lift_snail, saved_desk }
 import ./helpers {
   color_at, fates, flick, is_marked, is_sea, notices, open_desk, places, point_at, pull,
 }
@@ -8,6 +8,8 @@ import ./rules/album { scrap_round }
 import ./rules/desk { bare_desk }
 import ./rules/roundel { Lifted, desk_with, roundel_of }
 import ./rules/save
+import ./rules/sweeping { desk_of_sixty }
+import ./rules/tap { scrap_sizes_on }
 import ./rules/vector { at }
 
 with test_tabs
@@ -296,6 +298,20 @@ fn rescue_bee(tab: BrowserTab) {
 fn open_on(tab: BrowserTab, desk: Desk) {
   tab.store(:unsent, "board", save.text_of(desk), is_heard: false)
   tab.visit("/")
+}
+
+test "a full desk keeps both scraps of one flick, after a reload too" {
+  set_time_limit(5m)
+  tab = open_desk()
+  open_on(tab, desk_of_sixty())
+  flick(tab, at(0.0, 60.0), at(40.0, 60.0))
+  flick(tab, at(20.0, -5.0), at(20.0, 670.0))
+  tab.reload()
+
+  // This has the page write what it holds.
+  tab.store(:unsent, "board", none)
+  flick(tab, at(200.0, 500.0), at(200.0, 500.0))
+  expect scrap_sizes_on(saved_desk(tab)) == [270] + List.filled(58, 720) + [1691]
 }
 
 test "the album keeps the neatest rescue from board to board" {
