@@ -16,14 +16,14 @@ test = "jump as it comes free"
 
 ["the oldest scrap is swept off a full desk"]
 file = "rules/desk.stet"
-right = "remove(first_smallest(@scraps[..older], @board))"
-wrong = "remove(first_smallest(@scraps[..min(older, 1)], @board))"
+right = "remove(first_to_go(@scraps, "
+wrong = "remove(first_to_go(@scraps[..1], "
 test = "the largest of the rest"
 
 ["a scrap that was cut loose is swept away by the strip that cut it"]
 file = "rules/desk.stet"
-right = "@tear_away(@flaps.size - 1, flap_count - @flaps.size)"
-wrong = "@tear_away(@flaps.size - 1, 0)"
+right = "    @tear_away(@flaps.size - 1)\n"
+wrong = "    @just_freed.clear()\n    @tear_away(@flaps.size - 1)\n"
 test = "don't sweep each other away"
 
 ["the right button presses too"]
@@ -514,3 +514,15 @@ file = "scene/scene.stet"
 right = "F64(canvas.width) / fit.size.x"
 wrong = "window.device_pixel_ratio"
 script = "odd_windows.mjs"
+
+["a tug forgets what it freed in an earlier frame"]
+file = "rules/desk.stet"
+right = "  haste = @haste()\n"
+wrong = "  haste = @haste()\n  @just_freed.clear()\n"
+test = "however many frames"
+
+["a scrap is spared by later tugs too"]
+file = "rules/desk.stet"
+right = "  @just_freed.clear()\n"
+wrong = ""
+test = "however many frames"

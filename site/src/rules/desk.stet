@@ -50,6 +50,8 @@ pub type Desk {
   pub readonly flaps: List<Flap> = [],
   // These are in the order that they were last torn off or handled.
   pub readonly scraps: List<Scrap> = [],
+  // The pieces that have come free since the hand closed.
+  just_freed: List<Size> = [],
   pub readonly specks: Specks = Specks(),
   // Where stubborn paste has held since the fingers last pressed.
   pub readonly stubborn_spots: Set<Spot> = Set(),
@@ -80,6 +82,9 @@ pub type Desk {
   }
   // None is missing unless the desk is full.
   claim @scraps.size == min(@board.pieces.size - @flaps.size, most_scraps)
+  // Whatever has just come free is still there, unless nothing else is.
+  claim @just_freed.all(piece => @scraps.any(scrap => scrap.piece == piece))
+    or @scraps.all(scrap => @just_freed.has(scrap.piece))
 
 pub fn Desk.new(seed: u32) -> Desk {
   Desk { paste: Paste { seed }, roundels: roundel.all_on(seed) }
@@ -253,6 +258,7 @@ pub fn Desk.let_go(edit self) {
   if @remark == :pulling { @remark = :hanging }
   if @remark is :studying | :tapping { @remark = :ready }
   @grasp = :open
+  @just_freed.clear()
   @hand = @pointer
   @speed = 0.0
 }
@@ -336,10 +342,9 @@ fn Desk.pull(edit self) {
   }
 
   // The strip may also have cut loose a flap that was left hanging.
-  flap_count = @flaps.size
-  @drop_free_flaps(flap_count - 1)
+  @drop_free_flaps(@flaps.size - 1)
   if @flaps[@flaps.size - 1].strip.is_free(@board) {
-    @tear_away(@flaps.size - 1, flap_count - @flaps.size)
+    @tear_away(@flaps.size - 1)
     @grasp = :carrying
     if @remark == :pulling { @remark = :freed }
   }
@@ -390,42 +395,51 @@ spec fn is_picked_clean(board: Board, paste: Paste, layer: Layer, spots: [Spot])
 fn Desk.drop_free_flaps(edit self, count: Size) {
   claim identical(@board.holes, old @board.holes)
 
-  flap_count = @flaps.size
   for index in reverse 0..count {
     if @flaps[index].strip.is_free(@board) {
-      @tear_away(index, flap_count - @flaps.size)
+      @tear_away(index)
       @scraps[@scraps.size - 1].put_down(@in_view)
     }
   }
 }
 
-// The last `just_freed` scraps came free with this one, so they're spared while there's any other.
-fn Desk.tear_away(edit self, index: Size, just_freed: Size) {
+fn Desk.tear_away(edit self, index: Size) {
+  claim @just_freed == old @just_freed + [old @flaps[index].strip.piece]
+
   // No scrap is swept away while a smaller one stays, other than those that have just come free.
   claim every gone in old @scraps {
-    @scraps.any(kept => kept.piece == gone.piece) or every place, other in old @scraps {
-      place + just_freed >= most_scraps or size_of(gone, @board) <= size_of(other, @board)
+    @scraps.any(kept => kept.piece == gone.piece) or every other in old @scraps {
+      size_of(gone, @board) <= size_of(other, @board)
+        or (old @just_freed.has(other.piece) and not old @just_freed.has(gone.piece))
     }
   }
 
   if @scraps.size == most_scraps {
-    older = if just_freed < most_scraps { most_scraps - just_freed } else { most_scraps }
-    _ = @scraps.remove(first_smallest(@scraps[..older], @board))
+    _ = @scraps.remove(first_to_go(@scraps, @just_freed, @board))
   }
 
   flap = @flaps.remove(index)
   @board.tear_away(flap.strip.piece)
   @scraps.push(Scrap(@board, flap))
+  @just_freed.push(flap.strip.piece)
 }
 
-fn first_smallest(scraps: [Scrap], board: Board) -> Size {
+// It's the smallest, and of equals the first. One that's `spared` only goes if they all are.
+fn first_to_go(scraps: [Scrap], spared: [Size], board: Board) -> Size {
   claim result < scraps.size
-  claim every other in scraps { size_of(scraps[result], board) <= size_of(other, board) }
-  claim every earlier in scraps[..result] {
-    size_of(scraps[result], board) < size_of(earlier, board)
+  claim every place, other in scraps {
+    (gone, is_spared) = (scraps[result], spared.has(other.piece))
+    if spared.has(gone.piece) != is_spared {
+      is_spared
+    } else if place < result {
+      size_of(gone, board) < size_of(other, board)
+    } else {
+      size_of(gone, board) <= size_of(other, board)
+    }
   }
 
-  scraps.find_min_by(scrap => board.pieces[scrap.piece].spots.size) else panic("there are scraps")
+  place = scraps.find_min_by(it => (spared.has(it.piece), board.pieces[it.piece].spots.size))
+  place else panic("there are scraps")
 }
 
 spec fn size_of(scrap: Scrap, board: Board) -> Int { board.pieces[scrap.piece].spots.size }
