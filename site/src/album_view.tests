@@ -1,11 +1,11 @@
 import test_tabs { BrowserTab, css, role, wait }
-import ./helpers { color_at, fates, flick, notices, open_desk, places, point_at, pull }
-import ./rules/album { scrap_round }
+import ./helpers/measures { encloses }
+import ./helpers/samples { Lifted, desk_with, roundel_of, scrap_round, whole_page }
+import ./helpers/tabs { color_at, fates, flick, notices, open_desk, places, point_at, pull }
 import ./rules/camera
 import ./rules/desk { Desk }
 import ./rules/grid
-import ./rules/outline { encloses }
-import ./rules/roundel { Lifted, desk_with, roundel_of, whole_page }
+import ./rules/outline
 import ./rules/save
 import ./rules/vector { Vector, at }
 import ./scene/sprite { brightness, correlation }

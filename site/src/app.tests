@@ -1,5 +1,5 @@
 import test_tabs { BrowserTab, TestColor, css, role, wait }
-import ./helpers { color_at, is_marked, is_sea, open_desk, point_at, pull }
+import ./helpers/tabs { color_at, is_marked, is_sea, open_desk, point_at, pull }
 
 with test_tabs
 

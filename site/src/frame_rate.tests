@@ -1,6 +1,6 @@
 // A slow device draws fewer frames, but what the hand does there should come out the same.
 import test_tabs { BrowserTab, css, wait }
-import ./helpers { color_at, is_sea, open_desk, point_at }
+import ./helpers/tabs { color_at, is_sea, open_desk, point_at }
 
 with test_tabs
 

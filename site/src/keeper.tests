@@ -1,15 +1,13 @@
 // What the browser keeps from one visit to the next.
 import test_tabs { BrowserTab, TestColor, css, wait }
 import ./album_view { lift_snail, saved_desk }
-import ./helpers {
+import ./helpers/measures { scrap_sizes_on }
+import ./helpers/play { bare_desk }
+import ./helpers/samples { Lifted, desk_of_sixty, desk_with, roundel_of, scrap_round }
+import ./helpers/tabs {
   color_at, fates, flick, is_marked, is_sea, notices, open_desk, places, point_at, pull,
 }
-import ./rules/album { scrap_round }
-import ./rules/desk { bare_desk }
-import ./rules/roundel { Lifted, desk_with, roundel_of }
 import ./rules/save
-import ./rules/sweeping { desk_of_sixty }
-import ./rules/tap { scrap_sizes_on }
 import ./rules/vector { at }
 
 with test_tabs

@@ -1,5 +1,5 @@
 import test_tabs { BrowserTab, css, wait }
-import ./helpers { canvas, color_at, is_sea, open_desk, point_at }
+import ./helpers/tabs { canvas, color_at, is_sea, open_desk, point_at }
 
 with test_tabs
 

@@ -1,6 +1,6 @@
 import test_tabs { becomes_true, css, role, wait }
-import ./helpers { color_at, fates, notices, open_desk, peel_band, point_at, soak_band }
-import ./rules/roundel { Lifted, desk_with, roundel_of }
+import ./helpers/samples { Lifted, desk_with, roundel_of }
+import ./helpers/tabs { color_at, fates, notices, open_desk, peel_band, point_at, soak_band }
 import ./rules/save
 
 with test_tabs

@@ -1,5 +1,5 @@
 import test_tabs { wait }
-import ./helpers { flick, notices, open_desk, peel_band, soak_band }
+import ./helpers/tabs { flick, notices, open_desk, peel_band, soak_band }
 import ./rules/vector { at }
 
 with test_tabs

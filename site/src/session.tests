@@ -1,12 +1,12 @@
 // Which board is begun, and gestures that are interrupted or that overlap.
 import test_tabs { BoundingBox, BrowserTab, TestColor, css, open_blank_tab, wait }
 import ./album_view { saved_desk }
-import ./rules/camera
-import ./rules/remark { Remark }
-import ./rules/twitch { furthest_lift }
-import ./helpers {
+import ./helpers/measures { furthest_lift }
+import ./helpers/tabs {
   canvas, color_at, difference, is_sea, open_desk, peel_band, point_at, pull, soak_band,
 }
+import ./rules/camera
+import ./rules/remark { Remark }
 
 with test_tabs
 

@@ -1,5 +1,5 @@
 import test_tabs
-import ./helpers { open_desk }
+import ./helpers/tabs { open_desk }
 
 test "the sound stays off after a reload" with test_tabs {
   set_time_limit(2m)

@@ -1,17 +1,16 @@
 // Tapping a ring with a mouse, a finger and the keys.
 import test_tabs { BrowserTab, css, wait }
 import ./album_view { saved_desk }
-import ./helpers { canvas, fates, flick, notices, open_desk, places, point_at }
+import ./helpers/measures { new_scraps, scrap_sizes_on }
+import ./helpers/samples {
+  block, desk_with_flap, desk_with_only, full_desk_with_speck, left_of_nine, middle_of_nine, nine,
+  roundel_of,
+}
+import ./helpers/tabs { canvas, fates, flick, notices, open_desk, places, point_at }
 import ./rules/camera
 import ./rules/desk { Desk }
 import ./rules/grid { center_of, columns, spot_count }
-import ./rules/roundel { roundel_of }
 import ./rules/save
-import ./rules/specks { block }
-import ./rules/tap {
-  desk_with_flap, desk_with_only, full_desk, left_of_nine, middle_of_nine, new_scraps, nine,
-  scrap_sizes_on,
-}
 import ./rules/vector { Vector, at }
 import ./scene/scene { is_ringed }
 import ./session { open_touch_screen }
@@ -57,7 +56,7 @@ test "a long press in a ring picks its speck as it lets go, and that's saved and
     after = saved_desk(tab)
     resting = after.scraps[1].lie.position
     expect new_scraps(before, after) == [(0, nine)] and grid.depth_inside(resting) < -24.0
-    expect helpers.color_at(tab, resting.x, resting.y).a == 255
+    expect tabs.color_at(tab, resting.x, resting.y).a == 255
   }
 }
 
@@ -134,7 +133,7 @@ test "a mouse, a finger and the keys tap as far out as the ring is drawn, in any
 
 test "the arrows and Space twice pick the last cell, and a full desk keeps its scrap" {
   set_time_limit(5m)
-  (tab, before) = (open_desk(), full_desk())
+  (tab, before) = (open_desk(), full_desk_with_speck())
   lay(tab, before)
   point_at(tab, 687.0, 467.0)
   tab.press("tab")

@@ -1,6 +1,6 @@
 import test_tabs { BrowserTab, TestColor, wait }
-import ../helpers { color_at, difference, open_desk }
-import ../rules/roundel { desk_with, roundel_of, whole_page }
+import ../helpers/samples { desk_with, roundel_of, whole_page }
+import ../helpers/tabs { color_at, difference, open_desk }
 import ../rules/save
 import ./figures { spoke }
 

@@ -1,31 +1,5 @@
-import ./play
-import ./roundel { Lifted, board_with, roundel_of }
-
-// A scrap of just this many cells, which has grown out from the roundels and a line between them.
-pub fn scrap_round(kinds: [Creature], seed: u32, cell_count: Int) -> Lifted {
-  roundels = kinds.map(creature => roundel_of(creature, seed: seed))
-  var taken = Set.of(roundels.flat_map(it => it.spots))
-  var spot = roundels[0].middle
-  end = roundels[roundels.size - 1].middle
-  while spot != end {
-    across = end % grid.columns - spot % grid.columns
-    spot += if across != 0 { across.clamp(-1, 1) } else { (end - spot).clamp(-1, 1) * grid.columns }
-    taken.add(spot)
-  }
-
-  var spots = List<Spot>(), done = 0
-  for first in taken { spots.push(first) }
-  while spots.size < cell_count {
-    for neighbor in grid.neighbors_of(spots[done]) {
-      if not taken.has(neighbor) { spots.push(neighbor) }
-      taken.add(neighbor)
-    }
-
-    done += 1
-  }
-
-  Lifted { spots: spots[..cell_count].list() }
-}
+import ../helpers/play
+import ../helpers/samples { Lifted, board_with, roundel_of, scrap_round }
 
 fn rescue(edit album: Album, kinds: [Creature], seed: u32, cell_count: Int) {
   board = board_with([scrap_round(kinds, seed, cell_count)])

@@ -1,4 +1,4 @@
-import ./roundel { Lifted, board_with, roundel_of }
+import ../helpers/samples { Lifted, board_with, roundel_of }
 
 fn news_of(edit chronicle: Chronicle, pieces: [Lifted]) -> List<News> {
   known = chronicle.entries.size

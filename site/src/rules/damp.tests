@@ -1,6 +1,6 @@
-fn dampness_at(damp: Damp, x: F64, y: F64) -> Dampness {
-  damp.of_spot(grid.spot_at(at(x, y)) else panic("the point is on the board"))
-}
+import ../helpers/samples { spot_of }
+
+fn dampness_at(damp: Damp, x: F64, y: F64) -> Dampness { damp.of_spot(spot_of(at(x, y))) }
 
 test "the sponge soaks what's under it, and nothing else" {
   var damp = Damp()

@@ -1,10 +1,21 @@
 import math
+import ../helpers/measures { encloses }
+import ../helpers/play { press_at }
+import ../helpers/samples { soaked_paste, spot_of }
 import ./board { State }
 import ./dice { Dice }
-import ./play
 
 // This board has no stubborn paste for 440 units to the right of (0, 271).
 const seed = 2
+
+// These two are here for helpers/play.tests, which can't set a desk's fields.
+pub fn soaked_desk(board_number: u32) -> Desk {
+  Desk { ..Desk(board_number), paste: soaked_paste(board_number) }
+}
+
+pub fn settle_scraps(edit desk: Desk) {
+  for edit scrap in desk.scraps { scrap.advance(30.0, false) }
+}
 
 // Moves the pointer in a straight line, at a speed in units a second.
 fn glide(edit desk: Desk, to: Vector, speed: F64) {
@@ -16,11 +27,6 @@ fn glide(edit desk: Desk, to: Vector, speed: F64) {
   }
 }
 
-fn press_at(edit desk: Desk, point: Vector) {
-  desk.point_at(point)
-  desk.press()
-}
-
 fn drag(edit desk: Desk, from: Vector, to: Vector, speed: F64 = 300.0) {
   press_at(edit desk, from)
   glide(edit desk, to, speed)
@@ -28,7 +34,7 @@ fn drag(edit desk: Desk, from: Vector, to: Vector, speed: F64 = 300.0) {
 }
 
 fn state_at(desk: Desk, layer: grid.Layer, x: F64, y: F64) -> State {
-  desk.board.state(layer, grid.spot_at(at(x, y)) else panic("the point is on the board"))
+  desk.board.state(layer, spot_of(at(x, y)))
 }
 
 test "dragging in from the desk, or from just inside the edge, lifts the edge" {
@@ -72,9 +78,7 @@ test "the nail takes the page whose edge it runs into" {
 
 test "a flick that's over between two frames still tears off a strip" {
   var desk = Desk(seed)
-  press_at(edit desk, at(0.0, 271.0))
-  desk.point_at(at(800.0, 271.0))
-  desk.release()
+  play.flick(edit desk, at(0.0, 271.0), at(800.0, 271.0))
   expect state_at(desk, 0, 20.0, 271.0) == :torn_away
 }
 
@@ -136,7 +140,7 @@ test "a press on a scrap picks that one up, though a later one lies right beside
 
 fn is_drawn_at(desk: Desk, piece: Size, pose: Pose, point: Vector) -> Bool {
   loops = outline.of_piece(desk.board, piece)
-  pose.origins_of(point).any(origin => outline.encloses(loops, origin))
+  pose.origins_of(point).any(origin => encloses(loops, origin))
 }
 
 // The pieces are drawn in this order, so the last is on top.
@@ -323,47 +327,9 @@ test "whatever the hand does, each piece is a flap or a scrap" (any_seed: u32, s
   expect desk.is_still() and desk.flaps.all(flap => not flap.strip.is_free(desk.board))
 }
 
-// The exposed cell that's highest in the stack.
-fn highest_cell(desk: Desk) -> Vector? {
-  for layer in 0..grid.layer_count {
-    if desk.board.peeled_count(layer) == grid.spot_count { continue }
-    for spot in 0..grid.spot_count {
-      if desk.board.is_stuck(layer, spot) { return grid.center_of(spot) }
-    }
-  }
-
-  none
-}
-
-fn soaked_desk() -> Desk {
-  var desk = Desk(seed)
-  for x in 0..=760 by 38 {
-    for y in 0..=540 by 36 { desk.paste.damp.soak(at(F64(x), F64(y)), 1.0) }
-  }
-
-  desk
-}
-
-pub fn bare_desk() -> Desk {
-  var desk = soaked_desk()
-
-  // These are flicks, so no time passes for the water to dry in.
-  var flicks = 0
-  while highest_cell(desk) is some(cell) {
-    flicks += 1
-    expect flicks < 1000
-    press_at(edit desk, cell - at(5.0, 0.0))
-    desk.point_at(cell + at(2000.0, 400.0))
-    desk.release()
-    for edit scrap in desk.scraps { scrap.advance(30.0, false) }
-  }
-
-  desk
-}
-
 test "with enough water, the whole board can be peeled bare by hand" {
   set_time_limit(5m)
-  desk = bare_desk()
+  desk = play.bare_desk()
   expect desk.flaps.is_empty() and desk.board.loose_count() == 6 * 380 * 270
   expect desk.specks.with_rings().is_empty() and desk.specks.ringed_layers.size == 6
 }
@@ -386,9 +352,7 @@ test "the desk keeps the newest scrap, and the largest of the rest" {
   var desk = Desk(seed)
   for turn in 0..90 {
     start = at(20.0 + 48.0 * F64(turn % 15), -5.0)
-    press_at(edit desk, start)
-    desk.point_at(start + at(0.0, 2000.0))
-    desk.release()
+    play.flick(edit desk, start, start + at(0.0, 2000.0))
     settle(edit desk)
   }
 
@@ -422,7 +386,7 @@ fn tear_off(edit desk: Desk, sizes: [Int]) {
 }
 
 fn desk_with_scraps(sizes: [Int]) -> Desk {
-  var desk = soaked_desk()
+  var desk = soaked_desk(seed)
   for cells in sizes { tear_off(edit desk, [cells]) }
   desk
 }

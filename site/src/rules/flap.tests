@@ -1,3 +1,4 @@
+import ../helpers/samples { spot_of }
 import ./grid
 import ./vector { at }
 
@@ -6,7 +7,7 @@ const start = at(1.0, 271.0)
 
 // A flap that's been pulled from the board's left side, and is held at (301, 271).
 fn pulled_flap(edit board: Board) -> Flap {
-  spot = grid.spot_at(start) else panic("the point is on the board")
+  spot = spot_of(start)
   begun = strip.begin(edit board, dry, spot, at(1.0, 0.0)) else panic("the rim lifts")
   var flap = Flap(begun, start)
   for x in 1..=301 by 10 { flap.pull(edit board, dry, at(F64(x), 271.0), 10) }
@@ -57,7 +58,7 @@ test "whichever way it's pulled, a flap lies mirrored" (seed: u32, bearing: u8) 
   (heading, middle) = (vector.toward(F64(bearing) * pi / 128.0), grid.board_middle)
   from = middle - heading * 100.0
   for part in 0..=8 { paste.damp.soak(from + heading * (25.0 * F64(part)), 1.0) }
-  spot = grid.spot_at(from) else panic("the point is on the board")
+  spot = spot_of(from)
   begun = strip.begin(edit board, paste, spot, heading) else panic("soaked paste gives")
   var flap = Flap(begun, from)
   for done in 1..=30 {

@@ -1,19 +1,8 @@
+import ../helpers/measures { encloses }
+import ../helpers/play
+import ../helpers/samples { spot_of }
 import ./paste { Paste }
-import ./play
 import ./strip
-
-pub fn encloses(loops: [Loop], point: Vector) -> Bool {
-  var crossings = 0
-  for points in loops {
-    for i, a in points {
-      b = points[(i + 1) % points.size]
-      if (a.y > point.y) == (b.y > point.y) { continue }
-      if point.x < a.x + (b.x - a.x) * (point.y - a.y) / (b.y - a.y) { crossings += 1 }
-    }
-  }
-
-  crossings % 2 == 1
-}
 
 // Each of the 16 bits stands for a block of four cells by four, so there are islands and holes.
 test "an outline goes round just the cells that were picked" (blocks: u16, layer: Layer) {
@@ -39,7 +28,7 @@ test "no cells have no outline" {
 test "a scrap is drawn with the very edge of its hole" {
   var board = Board()
   (paste, grip) = (Paste { seed: 2 }, at(101.0, 271.0))
-  spot = grid.spot_at(grip) else panic("the point is on the board")
+  spot = spot_of(grip)
   var flap = strip.begin(edit board, paste, spot, at(1.0, 0.0)) else panic("the paste gives")
   flap.pull(edit board, paste, grip, at(900.0, 271.0), 60)
 

@@ -1,3 +1,4 @@
+import ../helpers/samples { spot_of }
 import ./vector { at }
 
 expect hold(60, 0, 100) == 108
@@ -21,7 +22,7 @@ test "a few hundredths of a board are too stubborn to peel dry" {
 }
 
 test "the rim is never stubborn" (seed: u32, layer: Layer, x: u8) {
-  spot = grid.spot_at(at(F64(x) * 2.9, 9.0)) else panic("the point is on the board")
+  spot = spot_of(at(F64(x) * 2.9, 9.0))
   expect not is_stubborn(Paste { seed }, layer, spot)
 }
 

@@ -1,14 +1,8 @@
-import ./paste { Paste }
-import ./vector
+import ../helpers/samples { soaked_paste }
 
 // Peels the first `count` cells of a layer, with the whole board soaked.
 fn peel(edit board: Board, layer: grid.Layer, count: Int) {
-  var paste = Paste { seed: 1 }
-  for x in 0..=760 by 38 {
-    for y in 0..=540 by 36 { paste.damp.soak(vector.at(F64(x), F64(y)), 1.0) }
-  }
-
-  piece = board.add_piece(layer)
+  (piece, paste) = (board.add_piece(layer), soaked_paste(1))
   for spot in 0..count { _ = board.pull(piece, spot, paste, 0) }
 }
 

@@ -1,12 +1,12 @@
 // A careful hand, which has only the sponge and the fingers that a player has.
 import math { tau }
+import ../helpers/play { press_at }
+import ../helpers/samples { roundel_of }
 import ./creatures { Creature }
 import ./desk { Desk }
 import ./dice { Dice }
 import ./grid
 import ./opening
-import ./play
-import ./roundel { roundel_of }
 import ./vector { Vector, toward }
 
 // Soaks a wide band from `start` to past the creature, and pulls a strip off along it.
@@ -22,8 +22,7 @@ fn peel_toward(edit desk: Desk, start: Vector, middle: Vector) {
   desk.take_up(:fingers)
 
   // The pull is slow until the creature is on the flap, and only then hurries to free it.
-  desk.point_at(start)
-  desk.press()
+  press_at(edit desk, start)
   var hand = start
   while desk.grasp is not :carrying and hand.distance_to(start) < 2400.0 {
     hand += heading
@@ -66,9 +65,7 @@ fn clear(edit desk: Desk, layer: grid.Layer, edit dice: Dice) {
     expect strokes < 2000
     heading = toward(dice.between(0.0, 1.6))
     var tried = copy desk
-    tried.take_up(:sponge)
-    play.drag_through(edit tried, [cell, cell + heading * 200.0], 50.0)
-    tried.take_up(:fingers)
+    play.sponge_through(edit tried, [cell, cell + heading * 200.0], 50.0)
     play.flick(edit tried, cell - heading * 5.0, cell + heading * 2000.0)
     tried.advance(1.0)
     if not has_torn_any(tried) { desk = tried }

@@ -1,13 +1,7 @@
-import ./camera
-import ./desk { Desk }
-import ./grid { Layer, layer_count, spot_count }
+import ../helpers/play
+import ../helpers/samples { Lifted, board_with, hanging, roundel_of }
+import ./grid { layer_count }
 import ./opening
-import ./play
-import ./scrap { Place, SavedScrap }
-import ./specks { Specks }
-import ./vector { at }
-
-pub fn roundel_of(creature: Creature, seed: u32 = 2) -> Roundel { all_on(seed)[Int(creature)] }
 
 fn expect_fair_start(seed: u32) {
   (roundels, board) = (all_on(seed), opening.picked_at(seed).board)
@@ -37,37 +31,6 @@ test "board 2 keeps its places, and board 3 has others" {
     == [26943, 14619, 52660, 28630, 48012, 42992, 28325, 73277, 72801, 28754, 68538, 82190]
   expect Creature.all.all(it => roundel_of(it, seed: 3).middle != roundel_of(it).middle)
 }
-
-pub data Lifted { layer: Layer = 0, spots: List<Spot>, is_free: Bool = true }
-
-pub fn board_with(pieces: [Lifted]) -> Board {
-  var holes = List.filled(layer_count, List<Size?>.filled(spot_count, none))
-  for number, piece in pieces {
-    for spot in piece.spots { holes[piece.layer][spot] = number }
-  }
-
-  var board = Board.with_holes(holes, pieces.map(it => it.layer)) else panic("it keeps the rules")
-  for number, piece in pieces {
-    if piece.is_free { board.tear_away(number) }
-  }
-
-  board
-}
-
-// All of the pieces have to be free. If the desk can't hold them all, it has the last 60.
-pub fn desk_with(pieces: [Lifted], seed: u32 = 2) -> Desk {
-  place = Place { is_before_board: false, along: 0.5, across: 0.5 }
-  scraps = List.filled_by(pieces.size, piece => SavedScrap { piece, heading: at(1.0, 0.0), place })
-  in_view = camera.fitted_to(1280.0, 780.0).in_view
-  kept = scraps[max(scraps.size - 60, 0)..]
-  Desk.resumed(seed, board_with(pieces), [], kept, Specks(), in_view) else panic("it's a desk")
-}
-
-pub fn whole_page(layer: Layer) -> Lifted {
-  Lifted { layer, spots: List.filled_by(spot_count, i => i) }
-}
-
-fn hanging(take spots: List<Spot>) -> Lifted { Lifted { spots, is_free: false } }
 
 test "a creature that's wholly on a flap is in sight, and is rescued when that comes free" {
   snail = roundel_of(:snail)
@@ -101,7 +64,8 @@ test "a creature is hidden until one cell over it lifts, and a speck that's left
   expect whale.fate_on(board_with([Lifted { spots }, Lifted { layer: 1, spots }])) == :torn
 }
 
-// This follows the ticket's words, and goes by the pieces and not by the holes.
+// This follows the table of fates in README.md. It goes by the pieces, where `fate_on` goes by the
+// holes, so that one slip can't change both.
 fn modeled_fate(roundel: Roundel, board: Board) -> Fate {
   (layer, cells) = (roundel.creature.layer, Set.of(roundel.spots))
   takers = board.pieces

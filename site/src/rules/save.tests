@@ -1,11 +1,11 @@
-import ./camera
+import ../helpers/play
+import ../helpers/samples
 import ./dice { Dice }
 import ./opening
-import ./play
 import ./scrap { Scrap }
 import ./vector { at, toward }
 
-const laptop = camera.fitted_to(1280.0, 780.0).in_view
+const laptop = samples.laptop.in_view
 
 fn reloaded(desk: Desk, in_view: Area = laptop) -> Desk {
   desk_from(text_of(desk), in_view) else panic("a desk's own save can be read")
@@ -49,9 +49,7 @@ test "a board comes back as it was left, and peels on as that one does" (seed: u
 
 test "a board that's saved wet and still moving comes back as it would have settled" {
   var left = opening.picked_at(2)
-  left.take_up(:sponge)
-  play.drag_through(edit left, [at(0.0, 271.0), at(400.0, 271.0)], 20.0)
-  left.take_up(:fingers)
+  play.sponge_through(edit left, [at(0.0, 271.0), at(400.0, 271.0)], 20.0)
   play.drag_through(edit left, [at(0.0, 271.0), at(1500.0, 271.0)], 40.0)
   play.drag_through(edit left, [at(400.0, -5.0), at(400.0, 200.0), at(420.0, 80.0)], 20.0)
   expect not left.paste.damp.is_dry
@@ -62,7 +60,7 @@ test "a board that's saved wet and still moving comes back as it would have sett
 }
 
 test "in another window, the scraps come back where a resize would have put them" {
-  phone = camera.fitted_to(390.0, 800.0).in_view
+  phone = samples.phone.in_view
   var left = play.worn_desk(3, 10), back = reloaded(left, phone)
   for in_view in [phone, laptop] {
     left.fit_to(in_view)

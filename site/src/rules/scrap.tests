@@ -1,6 +1,7 @@
+import ../helpers/play { press_at }
+import ../helpers/samples { laptop }
 import ./camera
 import ./desk { Desk }
-import ./play
 
 // Where each point of a scrap's edge is drawn.
 fn drawn_edge(desk: Desk, scrap: Scrap) -> List<Vector> {
@@ -31,12 +32,10 @@ fn resize(edit desk: Desk, width: F64, height: F64) -> Area {
   in_view
 }
 
-const laptop = camera.fitted_to(1280.0, 780.0).in_view
-
 test "all of every scrap rests in view and off the board" (seed: u32, width: u8, height: u8) {
   set_time_limit(2m)
   var desk = play.worn_desk(seed, 22)
-  expect desk.is_still() and is_clear(desk, laptop)
+  expect desk.is_still() and is_clear(desk, laptop.in_view)
   for size in [at(360.0, 740.0), at(740.0, 360.0), at(F64(width), F64(height)) * 12.0] {
     in_view = resize(edit desk, size.x, size.y)
     expect desk.is_still() and is_clear(desk, in_view)
@@ -67,8 +66,7 @@ test "a scrap of most of a page shrivels to fit, and has its full size when it's
   middle = scrap.pose.anchor.middle + scrap.pose.anchor.heading.rightward() * 100.0
   seen = scrap.pose.landing_of(middle)
   expect scrap.pose.origins_of(seen).any(origin => origin.distance_to(middle) < 1e-6)
-  desk.point_at(seen)
-  desk.press()
+  press_at(edit desk, seen)
   desk.point_at(scrap.pose.anchor.middle)
   desk.advance(30.0)
   hole = outline.of_piece(desk.board, 0).flat_map(it => it)

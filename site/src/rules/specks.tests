@@ -1,23 +1,9 @@
+import ../helpers/samples { block, soaked_paste }
 import ./dice { Dice }
-import ./paste { Paste }
 import ./vector { at }
 
-fn soaked_paste() -> Paste {
-  var paste = Paste { seed: 1 }
-  for x in 0..=760 by 38 {
-    for y in 0..=540 by 36 { paste.damp.soak(at(F64(x), F64(y)), 1.0) }
-  }
-
-  paste
-}
-
-// `count` cells from a corner, in rows of `width`.
-pub fn block(column: Int, row: Int, width: Int, count: Int) -> List<Spot> {
-  List.filled_by(count, i => (row + i / width) * grid.columns + column + i % width)
-}
-
 fn peel_all_but(edit board: Board, layer: Layer, left: [Spot]) {
-  (piece, kept, soaked) = (board.add_piece(layer), Set.of(left), soaked_paste())
+  (piece, kept, soaked) = (board.add_piece(layer), Set.of(left), soaked_paste(1))
   for spot in 0..spot_count {
     if not kept.has(spot) { _ = board.pull(piece, spot, soaked, 0) }
   }
@@ -25,7 +11,7 @@ fn peel_all_but(edit board: Board, layer: Layer, left: [Spot]) {
 
 fn lift(edit board: Board, layer: Layer, spot: Spot) {
   piece = board.add_piece(layer)
-  expect board.pull(piece, spot, soaked_paste(), 0) == :peeled
+  expect board.pull(piece, spot, soaked_paste(1), 0) == :peeled
 }
 
 fn ringed_sizes(edit specks: Specks, board: Board) -> List<Int> {

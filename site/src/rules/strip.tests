@@ -1,4 +1,5 @@
-import ./play
+import ../helpers/play
+import ../helpers/samples { spot_of }
 import ./vector { at }
 
 const rightward = at(1.0, 0.0)
@@ -6,8 +7,6 @@ const rightward = at(1.0, 0.0)
 // This board has no stubborn paste for 440 units to the right of `start`.
 const seed = 2
 const start = at(1.0, 271.0)
-
-fn spot_of(point: Vector) -> Spot { grid.spot_at(point) else panic("the point is on the board") }
 
 // Starts a strip at `from`, and moves the hand through each of `stops` in small steps.
 fn peel(edit board: Board, paste: Paste, from: Vector, stops: [Vector], haste: Haste) -> Strip {
@@ -130,8 +129,11 @@ test "every strip of every page of a worn board is in one piece" (any_seed: u32)
   expect play.worn_desk(any_seed, 10).board.pieces.all(piece => is_connected(piece.spots))
 }
 
-// A strip of the herbal that has been peeled rightward, as far as the first of these cells.
-pub fn strip_joined_to(piece: Size, front: [Spot]) -> Strip {
+// A piece as a strip that has been peeled rightward, and hangs by all of the stuck cells beside it.
+// This is here for helpers/samples.tests, which can't set a strip's fields.
+pub fn strip_joined_to(board: Board, piece: Size) -> Strip {
+  (layer, spots) = (board.pieces[piece].layer, board.pieces[piece].spots)
+  front = spots.flat_map(spot => stuck_beside(board, layer, spot)).sorted()
   crease = Fold { middle: grid.center_of(front[0]) - rightward, heading: rightward }
-  Strip { piece, layer: 0, crease, front: Set.of(front) }
+  Strip { piece, layer, crease, front: Set.of(front) }
 }

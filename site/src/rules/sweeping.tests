@@ -1,16 +1,10 @@
 // What a tug sweeps off a full desk. These are on board 2, where a desk unit is a pixel.
+import ../helpers/measures { scrap_sizes_on }
+import ../helpers/play
+import ../helpers/samples { desk_of_sixty }
 import ./desk { Desk }
 import ./dice { Dice }
-import ./play
-import ./roundel { Lifted, desk_with }
-import ./specks { block }
-import ./tap { scrap_sizes_on }
 import ./vector { at }
-
-// Columns 200 to 379 of the herbal's first 240 rows are gone, as 60 scraps of 720 cells.
-pub fn desk_of_sixty() -> Desk {
-  desk_with(List.filled_by(60, i => Lifted { spots: block(200, 4 * i, 180, 720) }))
-}
 
 test "a flap that a flick cuts loose outlasts the strip that it goes on to free" {
   var desk = desk_of_sixty()

@@ -1,55 +1,23 @@
 // Picking specks off with a tap. These are on board 2, where a desk unit is a pixel.
-import ./camera
+import ../helpers/measures { new_scraps, scrap_sizes_on }
+import ../helpers/play { press_at, tap }
+import ../helpers/samples {
+  block, desk_with_flap, desk_with_only, full_desk_with_speck, left_of_nine, middle_of_nine, nine,
+  phone, roundel_of,
+}
 import ./chronicle { News }
 import ./desk { Desk }
 import ./dice { Dice }
 import ./grid { Layer, Spot, center_of, columns, spot_count }
-import ./play
-import ./roundel { Fate, Lifted, board_with, desk_with, roundel_of }
+import ./roundel { Fate }
 import ./save
-import ./scrap { Place, SavedScrap }
-import ./specks { Specks, block }
-import ./strip { strip_joined_to }
-import ./vector { Vector, at }
-
-fn page_without(layer: Layer, left: [Spot]) -> Lifted {
-  kept = Set.of(left)
-  Lifted { layer, spots: List<Spot>.filled_by(spot_count, i => i).filter(it => not kept.has(it)) }
-}
-
-// Each of the top pages has come off, apart from the cells that are `left` of it.
-pub fn desk_with_only(left: [List<Spot>]) -> Desk {
-  var pieces = List<Lifted>()
-  for layer, kept in left {
-    var is_seen = List.filled(spot_count, false)
-    for spot in kept { is_seen[spot] = true }
-    while is_seen.find(false) is some(first) {
-      pieces.push(Lifted { layer, spots: grid.patch_from(first, edit is_seen, _ => true) })
-    }
-  }
-
-  desk_with(pieces)
-}
-
-fn tap(edit desk: Desk, point: Vector) { play.flick(edit desk, point, point) }
-
-// The layer and the cells of each piece that has come up since `before`. All of them are scraps.
-pub fn new_scraps(before: Desk, after: Desk) -> List<(Layer, List<Spot>)> {
-  for number in before.board.pieces.size..after.board.pieces.size {
-    expect after.scraps.any(scrap => scrap.piece == number)
-  }
-
-  after.board.pieces[before.board.pieces.size..].map(piece => (piece.layer, piece.spots.sorted()))
-}
-
-pub const nine = block(100, 100, 3, 9)
-pub const middle_of_nine = at(203.0, 203.0)
+import ./specks
+import ./vector { at }
 
 test "a speck comes off as the tap lets go, and goes to rest off the board" {
   before = desk_with_only([nine])
   var desk = copy before
-  desk.point_at(middle_of_nine + at(5.0, -6.0))
-  desk.press()
+  press_at(edit desk, middle_of_nine + at(5.0, -6.0))
   desk.advance(2.0)
   expect desk.board == before.board
   desk.release()
@@ -104,12 +72,11 @@ test "a tap may stray 8 pixels in any window, and is a drag once it has been fur
 test "a press that's cut short picks nothing" {
   before = desk_with_only([nine])
   var desk = copy before
-  desk.point_at(middle_of_nine)
-  desk.press()
+  press_at(edit desk, middle_of_nine)
   match each("let go", "tool", "resize") {
     "let go" => desk.let_go()
     "tool" => desk.take_up(:sponge)
-    else => desk.fit_to(camera.fitted_to(390.0, 800.0).in_view)
+    else => desk.fit_to(phone.in_view)
   }
 
   desk.release()
@@ -126,37 +93,12 @@ test "a patch of 26 can't be tapped off, and the sponge picks nothing" {
   expect desk.board == before.board and desk.paste.damp.of_spot(nine[4]) > 0
 }
 
-// The last cell of the herbal is stuck, and the rest of it is in 60 scraps. The smallest has 7
-// cells.
-pub fn full_desk() -> Desk {
-  crumbs = List.filled_by(59, i => Lifted { spots: block(0, i, columns, 7 + (i + 30) % 59) })
-  desk_with([page_without(0, crumbs.flat_map(it => it.spots) + [spot_count - 1])] + crumbs)
-}
-
-pub fn scrap_sizes_on(desk: Desk) -> List<Int> {
-  desk.scraps.map(scrap => desk.board.pieces[scrap.piece].spots.size).sorted()
-}
-
 test "on a full desk the speck's scrap stays, and the smallest of the others is swept away" {
-  var desk = full_desk()
+  var desk = full_desk_with_speck()
   sizes = scrap_sizes_on(desk)
   tap(edit desk, center_of(spot_count - 1))
   expect sizes.size == 60 and scrap_sizes_on(desk) == [1] + sizes[1..]
 }
-
-// All that's left of the herbal is `stuck`, and a flap that hangs by the cells of it that it
-// touches.
-pub fn desk_with_flap(flap: [Spot], stuck: [Spot]) -> Desk {
-  board = board_with([page_without(0, flap + stuck), Lifted { spots: flap.list(), is_free: false }])
-  front = stuck.filter(spot => grid.neighbors_of(spot).any(it => flap.has(it)))
-  place = Place { is_before_board: false, along: 0.5, across: 0.5 }
-  scrap = SavedScrap { piece: 0, heading: at(1.0, 0.0), place }
-  in_view = camera.fitted_to(1280.0, 780.0).in_view
-  desk = Desk.resumed(2, board, [strip_joined_to(1, front)], [scrap], Specks(), in_view)
-  desk else panic("it's a desk")
-}
-
-pub const left_of_nine = block(60, 90, 40, 1000)
 
 test "a flap that hung by the speck alone comes free, and one with another hold stays" {
   other_hold = each(List<Spot>(), block(100, 110, 1, 1))
@@ -215,9 +157,7 @@ test "stubborn cells of a speck are marked and stay, until they've been sponged"
   expect new_scraps(before, desk) == if loose.is_empty() { [] } else { [(0, loose)] }
   expect desk.stubborn_spots == Set.of(stubborn) and desk.remark == :stubborn
 
-  desk.take_up(:sponge)
-  play.drag_through(edit desk, [point, point + at(10.0, 0.0)], 1.0)
-  desk.take_up(:fingers)
+  play.sponge_through(edit desk, [point, point + at(10.0, 0.0)], 1.0)
   tap(edit desk, point)
   expect new_scraps(before, desk).last() == (0, stubborn) and desk.stubborn_spots.is_empty()
 }
@@ -254,6 +194,6 @@ test "among scattered specks, each tap takes what a plain model says, and can be
   }
 
   expect picked_count > 20
-  back = save.desk_from(save.text_of(desk), camera.fitted_to(390.0, 800.0).in_view)
+  back = save.desk_from(save.text_of(desk), phone.in_view)
   expect back?.board.holes == desk.board.holes
 }

@@ -1,45 +1,20 @@
 // A small move of the hand peels only a little, wherever it holds a flap.
 import math { tau }
-import ./camera
+import ../helpers/measures { distance_from, furthest_lift, lifted_since }
+import ../helpers/play { press_at }
+import ../helpers/samples { phone }
 import ./desk { Desk }
 import ./dice { Dice }
 import ./grid { Spot, cell_size, center_of }
 import ./opening
-import ./play
 import ./vector { Vector, at, toward }
-
-// The distance from a point to the nearest part of the line between two others.
-fn distance_from(ends: [Vector; 2], point: Vector) -> F64 {
-  [left, right] = ends
-  if (point - left).dot(right - left) <= 0.0 { return point.distance_to(left) }
-  if (point - right).dot(left - right) <= 0.0 { return point.distance_to(right) }
-  (point - left).dot((right - left).rightward()).abs() / left.distance_to(right)
-}
-
-fn lifted_since(before: Desk, after: Desk) -> List<Spot> {
-  var spots = List<Spot>()
-  for number, piece in after.board.pieces {
-    had = Set.of(before.board.pieces.get(number).map(it => copy it.spots) else [])
-    spots.append(piece.spots.filter(spot => not had.has(spot)))
-  }
-
-  spots
-}
-
-// How far from the fold of the top flap, in cells, anything has come up since.
-pub fn furthest_lift(before: Desk, after: Desk) -> F64 {
-  ends = before.flaps[before.flaps.size - 1].strip.ends()
-  distances = lifted_since(before, after).map(spot => distance_from(ends, center_of(spot)))
-  (distances.max() else 0.0) / cell_size
-}
 
 // Board 2 opens with a loose corner. These are the top end of its fold, and its tip.
 const top_of_fold = at(138.0, 15.0)
 const tip = at(180.0, 125.0)
 
 fn twitched(take desk: Desk, from: Vector, by: Vector) -> Desk {
-  desk.point_at(from)
-  desk.press()
+  press_at(edit desk, from)
   desk.point_at(from + by)
   for _ in 0..10 { desk.advance(0.05) }
   desk.release()
@@ -53,7 +28,7 @@ test "a twitch of 2 pixels at the top of the loose corner's fold lifts nothing p
 }
 
 test "on a phone, a slide of 4 pixels there lifts nothing past 8 cells" {
-  (before, phone) = (opening.picked_at(2), camera.fitted_to(390.0, 800.0))
+  before = opening.picked_at(2)
   after = twitched(before, phone.to_desk(at(84.0, 271.0)), at(0.0, -4.0) / phone.scale)
   expect furthest_lift(before, after) <= 8.0
 }
@@ -85,8 +60,7 @@ test "boards 0 to 99 open with just these cells up" {
 
 fn expect_little_twitches(desk: Desk, point: Vector, ways: [F64]) -> Bool {
   var held = copy desk
-  held.point_at(point)
-  held.press()
+  press_at(edit held, point)
   if held.grasp is not :pulling { return false }
   for way in ways {
     after = twitched(desk, point, toward(way) * 2.0)
@@ -117,13 +91,10 @@ fn desk_in_mid_pull(edit dice: Dice) -> Desk {
   var desk = Desk(u32(dice.below(1_000_000)))
   (start, heading) = (at(-2.0, dice.between(-2.0, 400.0)), toward(dice.between(0.0, 0.8)))
   if dice.chance(0.4) {
-    desk.take_up(:sponge)
-    play.drag_through(edit desk, [start, start + heading * 300.0], 15.0)
-    desk.take_up(:fingers)
+    play.sponge_through(edit desk, [start, start + heading * 300.0], 15.0)
   }
 
-  desk.point_at(start)
-  desk.press()
+  press_at(edit desk, start)
   for along in 10..=20 + dice.below(300) by 10 {
     desk.point_at(start + heading * F64(along))
     desk.advance(0.05)
@@ -139,8 +110,7 @@ fn take_hold_again(edit desk: Desk, edit dice: Dice) {
   strip = copy desk.flaps.last()?.strip else return
   ahead = if dice.chance(0.7) { dice.between(-16.0, 4.0) } else { dice.between(0.0, strip.length) }
   aside = strip.crease.heading.rightward() * strip.half_width * dice.between(-1.0, 1.0)
-  desk.point_at(strip.crease.middle + strip.crease.heading * ahead + aside)
-  desk.press()
+  press_at(edit desk, strip.crease.middle + strip.crease.heading * ahead + aside)
 }
 
 test "nothing comes up further from a fold than the hand has traveled, plus 3 cells" (seed: u32) {

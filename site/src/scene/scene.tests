@@ -1,36 +1,18 @@
 // The marks on the board. The tests of the rings begin from a saved board that's nearly peeled.
 import test_tabs { BrowserTab, TestColor, css, wait }
-import ../helpers { canvas, color_at, flick, notices, open_desk, point_at, pull }
-import ../rules/board { Board }
+import ../helpers/samples { block, desk_with_only }
+import ../helpers/tabs { canvas, color_at, flick, notices, open_desk, point_at, pull }
 import ../rules/camera
-import ../rules/desk { Desk }
-import ../rules/grid { Spot, layer_count, spot_count }
+import ../rules/grid { Spot, layer_count }
 import ../rules/save
-import ../rules/scrap { Place, SavedScrap }
-import ../rules/specks { Specks, block }
 import ../rules/vector { Vector, at }
 
 with test_tabs
 
-// Each of the top pages has come off in one piece, apart from the cells that are `left` of it.
-fn save_with(left: [List<Spot>]) -> Text {
-  var holes = List.filled(layer_count, List<Size?>.filled(spot_count, none))
-  for layer, spots in left {
-    holes[layer].fill(layer)
-    for spot in spots { holes[layer][spot] = none }
-  }
-
-  board = Board.with_holes(holes, List.filled_by(left.size, i => i)) else panic("it's a board")
-  place = Place { is_before_board: false, along: 0.5, across: 0.5 }
-  scraps = List.filled_by(left.size, piece => SavedScrap { piece, heading: at(1.0, 0.0), place })
-  in_view = camera.fitted_to(1280.0, 780.0).in_view
-  save.text_of(Desk.resumed(2, board, [], scraps, Specks(), in_view) else panic("it's a desk"))
-}
-
 fn open_with(left: [List<Spot>], width: Int = 1280, height: Int = 780) -> BrowserTab {
   tab = open_desk()
   tab.resize(width, height)
-  tab.store(:unsent, "board", save_with(left))
+  tab.store(:unsent, "board", save.text_of(desk_with_only(left)))
   wait(100ms)
   tab
 }

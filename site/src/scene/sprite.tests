@@ -1,10 +1,10 @@
 import test_tabs { BrowserTab, TestColor, css, wait }
-import ../helpers { canvas, color_at, flick, open_desk, pull }
+import ../helpers/measures { encloses }
+import ../helpers/play
+import ../helpers/tabs { canvas, color_at, flick, open_desk, pull }
 import ../rules/desk { Desk }
 import ../rules/grid
 import ../rules/opening
-import ../rules/outline { encloses }
-import ../rules/play
 
 with test_tabs
 

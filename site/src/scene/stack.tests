@@ -1,5 +1,5 @@
 import test_tabs { BrowserTab, TestColor, wait }
-import ../helpers { canvas, color_at, difference, open_desk, peel_band, pull, soak_band }
+import ../helpers/tabs { canvas, color_at, difference, open_desk, peel_band, pull, soak_band }
 import ../rules/leaves { Leaf }
 
 with test_tabs

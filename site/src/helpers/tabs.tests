@@ -1,6 +1,6 @@
 // Page tests work in desk units, which are pixels in a window of this size.
 import test_tabs { BrowserTab, TestColor, css, open_blank_tab, wait }
-import ./rules/vector { Vector, at }
+import ../rules/vector { Vector, at }
 
 pub fn canvas() -> Text { css("#desk") }
 
