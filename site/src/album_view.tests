@@ -1,14 +1,13 @@
 import test_tabs { BrowserTab, css, role, wait }
+import ./helpers/colors { brightness, color_at, correlation }
 import ./helpers/measures { encloses }
 import ./helpers/samples { Lifted, desk_with, roundel_of, scrap_round, whole_page }
-import ./helpers/tabs { color_at, fates, flick, notices, open_desk, places, point_at, pull }
-import ./rules/camera
-import ./rules/desk { Desk }
+import ./helpers/tabs {
+  fates, flick, lay, lift_snail, notices, open_desk, places, point_at, pull, saved_desk, shares,
+}
 import ./rules/grid
 import ./rules/outline
-import ./rules/save
 import ./rules/vector { Vector, at }
-import ./scene/sprite { brightness, correlation }
 
 with test_tabs
 
@@ -17,16 +16,11 @@ const empty_places: List<Text> = [
   "Geometry", "Geometry", "Labyrinth", "Labyrinth",
 ]
 
-pub fn saved_desk(tab: BrowserTab) -> Desk {
-  text = tab.stored(:unsent, "board") else panic("a board is saved")
-  save.desk_from(text, camera.fitted_to(1280.0, 780.0).in_view) else panic("it can be read")
-}
-
 test "A opens twelve empty places and lets go of the flap, and Escape closes them" {
   set_time_limit(2m)
   tab = open_desk()
-  pull(tab, (0.0, 271.0), (150.0, 271.0), 3)
-  shares = tab.texts(css(".share"))
+  pull(tab, at(0.0, 271.0), at(150.0, 271.0), 3)
+  before = shares(tab)
   tab.press("a")
   expect tab.texts(css(".place")) == empty_places and tab.is_visible("You’re peeling board 2.")
   expect tab.count(css(".is-holding")) == 0 and saved_desk(tab).flaps.size == 2
@@ -34,21 +28,9 @@ test "A opens twelve empty places and lets go of the flap, and Escape closes the
   tab.pointer_up()
   expect tab.is_visible(role(:dialog, "Album"))
   tab.press("escape")
-  point_at(tab, 600.0, 271.0)
+  point_at(tab, at(600.0, 271.0))
   wait(200ms)
-  expect not tab.is_visible(role(:dialog, "Album")) and tab.texts(css(".share")) == shares
-}
-
-// Soaks board 2's snail, and folds it back on a flap that's still in the hand.
-pub fn lift_snail(tab: BrowserTab) {
-  tab.press("s")
-  for y in [110.0, 172.0] {
-    pull(tab, (750.0, y), (630.0, y), 6)
-    tab.pointer_up()
-  }
-
-  tab.press("f")
-  pull(tab, (765.0, 141.0), (490.0, 141.0), 18)
+  expect not tab.is_visible(role(:dialog, "Album")) and shares(tab) == before
 }
 
 test "a creature is mirrored on its flap, and is rescued once that comes free" {
@@ -56,7 +38,7 @@ test "a creature is mirrored on its flap, and is rescued once that comes free" {
   tab = open_desk()
   middle = grid.center_of(roundel_of(:snail).middle)
   points = List.filled_by(144, i => middle + at(F64(i % 12) - 5.5, F64(i / 12) - 5.5) * 4.0)
-  face = points.map(point => brightness(color_at(tab, point.x, point.y)))
+  face = points.map(point => brightness(color_at(tab, point)))
   lift_snail(tab)
   tab.pointer_up()
   wait(1s)
@@ -66,7 +48,7 @@ test "a creature is mirrored on its flap, and is rescued once that comes free" {
   expect roundel_of(:snail).spots.all(spot => lifted.board.taker(0, spot) == flap.strip.piece)
   landings = points.map(point => flap.pose().landing_of(point))
   expect landings[0].x > landings[11].x
-  expect correlation(face, landings.map(it => brightness(color_at(tab, it.x, it.y)))) > 0.6
+  expect correlation(face, landings.map(it => brightness(color_at(tab, it)))) > 0.6
   expect fates(tab)[0] == "Snail: in sight" and places(tab) == empty_places
   expect notices(tab).is_empty()
 
@@ -94,7 +76,7 @@ test "a tearing is announced once, and adds nothing to the album" {
 }
 
 // Where a point of the board is in the first place's picture, which has a border of 20 in 480.
-fn pixel_of(tab: BrowserTab, edge: [Vector], point: Vector) -> Vector {
+fn plate_pixel_of(tab: BrowserTab, edge: [Vector], point: Vector) -> Vector {
   (area, box) = (vector.bounds(edge, 0.0), tab.bounding_box(css(".place canvas")))
   size = area.high - area.low
   scale = min(440.0 / size.x, 320.0 / size.y) * box.width / 480.0
@@ -115,9 +97,9 @@ test "a scrap that was swept off an earlier board keeps its shape and that board
 
   // These are the middles of some pixels of the board, where there's only writing.
   writing = points.filter(it => 116.0 < it.y < 146.0 and 320.0 < it.x < 372.0).map(it => it + 0.5)
-  face = writing.map(point => brightness(color_at(tab, point.x, point.y)))
+  face = writing.map(point => brightness(color_at(tab, point)))
   crumbs = List.filled_by(60, i => Lifted { spots: [250 * grid.columns + 2 * i] })
-  tab.store(:unsent, "board", save.text_of(desk_with([Lifted { spots }] + crumbs)))
+  lay(tab, desk_with([Lifted { spots }] + crumbs))
   expect fates(tab)[1] == "Bee: rescued" and saved_desk(tab).scraps.all(scrap => scrap.piece > 0)
 
   tab.click("New board")
@@ -129,8 +111,8 @@ test "a scrap that was swept off an earlier board keeps its shape and that board
   expect tab.texts(css(".place"))[1] == "Bee {spots.size.with_commas()} cells Board 2"
   expect not tab.is_visible("You’re peeling board 2.")
   outer = edge.flat_map(it => it)
-  origin = pixel_of(tab, outer, Vector {})
-  scale = pixel_of(tab, outer, at(1.0, 0.0)).x - origin.x
+  origin = plate_pixel_of(tab, outer, Vector {})
+  scale = plate_pixel_of(tab, outer, at(1.0, 0.0)).x - origin.x
   for point in points {
     if outer.any(near => near.distance_to(point) < 2.0) { continue }
     pixel = origin + point * scale
@@ -149,8 +131,8 @@ test "every place of a full album can be reached, in a small window too" {
   (width, height) = each((320, 320), (390, 800), (1280, 780))
   tab = open_desk()
   tab.resize(width, height)
-  tab.store(:unsent, "board", save.text_of(desk_with(List.filled_by(6, i => whole_page(i)))))
-  tab.store(:unsent, "board", save.text_of(desk_with([scrap_round([:snail], 3, 1500)], seed: 3)))
+  lay(tab, desk_with(List.filled_by(6, i => whole_page(i))))
+  lay(tab, desk_with([scrap_round([:snail], 3, 1500)], seed: 3))
   tab.click("Album")
   wait(1s)
   tab.screenshot("album-{width}")

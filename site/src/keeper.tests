@@ -1,18 +1,17 @@
 // What the browser keeps from one visit to the next.
 import test_tabs { BrowserTab, TestColor, css, wait }
-import ./album_view { lift_snail, saved_desk }
+import ./helpers/colors { color_at, is_marked, is_sea }
 import ./helpers/measures { scrap_sizes_on }
 import ./helpers/play { bare_desk }
 import ./helpers/samples { Lifted, desk_of_sixty, desk_with, roundel_of, scrap_round }
 import ./helpers/tabs {
-  color_at, fates, flick, is_marked, is_sea, notices, open_desk, places, point_at, pull,
+  fates, flick, lay, lift_snail, notices, open_desk, places, point_at, pull, saved, saved_desk,
+  shares,
 }
 import ./rules/save
 import ./rules/vector { at }
 
 with test_tabs
-
-fn saved(tab: BrowserTab) -> Text { tab.stored(:unsent, "board") else panic("a board is saved") }
 
 fn ledger(tab: BrowserTab) -> List<Text> { tab.texts(css("header li")) }
 
@@ -20,23 +19,23 @@ fn is_asking(tab: BrowserTab) -> Bool { tab.is_visible("Keep peeling") }
 
 // Tears a strip from the left side, and drops it to the right of the board.
 fn tear_strip(tab: BrowserTab, y: F64) {
-  pull(tab, (0.0, y), (900.0, y), 8)
+  pull(tab, at(0.0, y), at(900.0, y), 8)
   tab.pointer_up()
 }
 
 // Some points of the board and of the desk to each side of it.
 fn picture(tab: BrowserTab) -> List<TestColor> {
-  List.filled_by(150, i => color_at(tab, F64(i % 15) * 76.0 - 160.0, F64(i / 15) * 54.0 + 20.0))
+  List.filled_by(150, i => color_at(tab, at(F64(i % 15) * 76.0 - 160.0, F64(i / 15) * 54.0 + 20.0)))
 }
 
 fn half_peeled_desk(browser: Str) -> BrowserTab {
   tab = open_desk(browser: browser)
   tear_strip(tab, 271.0)
   tear_strip(tab, 370.0)
-  pull(tab, (760.0, 100.0), (560.0, 100.0), 8)
+  pull(tab, at(760.0, 100.0), at(560.0, 100.0), 8)
   tab.pointer_up()
   wait(1s)
-  pull(tab, (900.0, 271.0), (-130.0, 200.0), 4)
+  pull(tab, at(900.0, 271.0), at(-130.0, 200.0), 4)
   tab.pointer_up()
   wait(2s)
   tab
@@ -51,7 +50,7 @@ test "the plain address brings the board back, and it peels on as it would have"
   expect picture(tab) == picture(unbroken)
 
   for each_tab in [tab, unbroken] {
-    pull(each_tab, (-130.0, 200.0), (-130.0, 200.0), 1)
+    pull(each_tab, at(-130.0, 200.0), at(-130.0, 200.0), 1)
     expect is_marked(each_tab, 80.0, 204.0)
     each_tab.pointer_up()
     before = ledger(each_tab)
@@ -66,7 +65,7 @@ test "nothing is written during a pull, and it's saved however the hand comes to
   set_time_limit(5m)
   tab = open_desk()
   before = saved(tab)
-  pull(tab, (0.0, 271.0), (200.0, 271.0), 4)
+  pull(tab, at(0.0, 271.0), at(200.0, 271.0), 4)
   expect saved(tab) == before
   peeled = ledger(tab)
   match each("release", "tool", "resize", "hide", "leave") {
@@ -95,14 +94,14 @@ test "an address for another board asks first, and a new board outlasts the addr
   expect tab.is_visible("Begin board 7?")
   tab.click("Keep peeling")
   wait(100ms)
-  expect is_sea(color_at(tab, 60.0, 271.0)) and saved(tab) == board_2
+  expect is_sea(color_at(tab, at(60.0, 271.0))) and saved(tab) == board_2
   tab.reload()
   expect not is_asking(tab)
 
   tab.visit("/?board=7")
   tab.click("Begin")
   board_7 = saved(open_desk(address: "/?board=7", browser: "another"))
-  expect saved(tab) == board_7 and not is_sea(color_at(tab, 60.0, 271.0))
+  expect saved(tab) == board_7 and not is_sea(color_at(tab, at(60.0, 271.0)))
 
   tab.click("New board")
   tab.click("Begin")
@@ -137,9 +136,9 @@ test "with the storage full, peeling goes on, and it says once that it can't sav
   tab.set_storage_full(true)
   before = saved(tab)
   for y in [171.0, 271.0, 371.0] {
-    shares = ledger(tab)
+    earlier = ledger(tab)
     tear_strip(tab, y)
-    expect ledger(tab)[0] != shares[0]
+    expect ledger(tab)[0] != earlier[0]
     if y == 171.0 {
       expect notices(tab) == ["This browser won’t save your board, but you can go on peeling."]
       tab.click(css(".toast button"))
@@ -178,7 +177,7 @@ test "a second tab takes up the first's work, and the first never puts its own b
   first.hide()
   second.show()
   wait(100ms)
-  expect ledger(second) == ledger(alone) and is_sea(color_at(second, 20.0, 271.0))
+  expect ledger(second) == ledger(alone) and is_sea(color_at(second, at(20.0, 271.0)))
   for tab in [second, alone] { tear_by_flick(tab, 370.0) }
   wait(2s)
   second.close()
@@ -193,9 +192,9 @@ test "of two tabs that are peeled at once, the first to let go wins whole" {
   tear_by_flick(other, 370.0)
 
   // The other's save arrives in the middle of a pull, and a browser may be slow to say so.
-  pull(tab, (0.0, 171.0), (200.0, 171.0), 4)
+  pull(tab, at(0.0, 171.0), at(200.0, 171.0), 4)
   tab.store(:unsent, "board", saved(other), is_heard: each(true, false))
-  point_at(tab, 300.0, 171.0)
+  point_at(tab, at(300.0, 171.0))
   wait(200ms)
   tab.pointer_up()
   wait(2s)
@@ -206,8 +205,8 @@ test "of two tabs that are peeled at once, the first to let go wins whole" {
 test "two tabs that are both in sight end up alike, with a new board too" {
   set_time_limit(5m)
   (first, second) = (open_desk(), open_desk())
-  pull(first, (0.0, 171.0), (200.0, 171.0), 4)
-  pull(second, (0.0, 371.0), (400.0, 371.0), 4)
+  pull(first, at(0.0, 171.0), at(200.0, 171.0), 4)
+  pull(second, at(0.0, 371.0), at(400.0, 371.0), 4)
   winner = ledger(second)
   second.pointer_up()
   first.pointer_up()
@@ -244,14 +243,14 @@ test "a board that was peeled bare comes back with its scraps, and nothing is an
   desk = bare_desk()
   expect desk.board.pieces.size > 200 and desk.scraps.size == 60
   tab = open_desk()
-  tab.store(:unsent, "board", save.text_of(desk))
+  lay(tab, desk)
   expect notices(tab).is_empty()
   tab.reload()
-  point_at(tab, 380.0, 0.0)
+  point_at(tab, at(380.0, 0.0))
   wait(100ms)
   tab.screenshot("bare")
-  expect tab.texts(css(".share")).map(share => Text(share[..4])) == List.filled(7, "100%")
-  eye = color_at(tab, 355.0, 256.0)
+  expect shares(tab).map(share => Text(share[..4])) == List.filled(7, "100%")
+  eye = color_at(tab, at(355.0, 256.0))
   expect eye.b > eye.r and notices(tab).is_empty()
 
   // This has the page write what it holds.
@@ -268,7 +267,7 @@ fn kept(tab: BrowserTab) -> List<Text> {
 // The snail's scrap is still in the hand.
 fn carry_snail(tab: BrowserTab) {
   lift_snail(tab)
-  point_at(tab, -250.0, 400.0)
+  point_at(tab, at(-250.0, 400.0))
   wait(300ms)
   expect fates(tab)[0] == "Snail: rescued"
 }
@@ -281,27 +280,22 @@ fn rescue_snail(tab: BrowserTab) {
 fn rescue_bee(tab: BrowserTab) {
   tab.press("s")
   for x in [328.0, 390.0] {
-    pull(tab, (x, 10.0), (x, 130.0), 6)
+    pull(tab, at(x, 10.0), at(x, 130.0), 6)
     tab.pointer_up()
   }
 
   tab.press("f")
-  pull(tab, (359.0, -30.0), (359.0, 260.0), 14)
-  point_at(tab, 1000.0, 670.0)
+  pull(tab, at(359.0, -30.0), at(359.0, 260.0), 14)
+  point_at(tab, at(1000.0, 670.0))
   tab.pointer_up()
   expect fates(tab)[1] == "Bee: rescued"
-}
-
-// Opens the page on a board that was saved with no word of the album, as an older page did.
-fn open_on(tab: BrowserTab, desk: Desk) {
-  tab.store(:unsent, "board", save.text_of(desk), is_heard: false)
-  tab.visit("/")
 }
 
 test "a full desk keeps both scraps of one flick, after a reload too" {
   set_time_limit(5m)
   tab = open_desk()
-  open_on(tab, desk_of_sixty())
+  lay(tab, desk_of_sixty(), is_heard: false)
+  tab.visit("/")
   flick(tab, at(0.0, 60.0), at(40.0, 60.0))
   flick(tab, at(20.0, -5.0), at(20.0, 670.0))
   tab.reload()
@@ -321,11 +315,14 @@ test "the album keeps the neatest rescue from board to board" {
     (4, 6000, "Snail 5,000 cells Board 2"),
     (5, 4999, "Snail 4,999 cells Board 5"),
   ] {
-    open_on(tab, desk_with([scrap_round([:snail], u32(seed), cell_count)], seed: u32(seed)))
+    desk = desk_with([scrap_round([:snail], u32(seed), cell_count)], seed: u32(seed))
+    lay(tab, desk, is_heard: false)
+    tab.visit("/")
     expect fates(tab)[0] == "Snail: rescued" and places(tab)[..2] == [shown, "Herbal"]
   }
 
-  open_on(tab, desk_with([scrap_round([:snail, :bee], 6, 20_000)], seed: 6))
+  lay(tab, desk_with([scrap_round([:snail, :bee], 6, 20_000)], seed: 6), is_heard: false)
+  tab.visit("/")
   expect places(tab)[..2] == ["Snail 4,999 cells Board 5", "Bee 20,000 cells Board 6"]
 }
 
@@ -408,7 +405,8 @@ test "a board from before the creatures comes back, and its rescues are kept una
   halves = [bee[..486], bee[486..]].map(half => Lifted { spots: half.list() })
   old_desk = desk_with([scrap_round([:snail], 2, 3000)] + halves)
   tab.store(:unsent, "album", none, is_heard: false)
-  open_on(tab, old_desk)
+  lay(tab, old_desk, is_heard: false)
+  tab.visit("/")
   wait(100ms)
   expect fates(tab)[..2] == ["Snail: rescued", "Bee: torn"] and notices(tab).is_empty()
   expect places(tab)[..2] == ["Snail 3,000 cells Board 2", "Herbal"]

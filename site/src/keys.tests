@@ -1,14 +1,8 @@
-import test_tabs { BrowserTab, css, wait }
-import ./helpers/tabs { canvas, color_at, is_sea, open_desk, point_at }
+import test_tabs { css }
+import ./helpers/colors { color_at, is_sea }
+import ./helpers/tabs { canvas, hold_key, open_desk, point_at }
 
 with test_tabs
-
-fn hold(tab: BrowserTab, key: Str, time: Duration) {
-  tab.key_down(key)
-  wait(time)
-  tab.key_up(key)
-  wait(100ms)
-}
 
 test "the hand starts on the loose corner, and the keys alone can pull it" {
   set_time_limit(2m)
@@ -16,15 +10,15 @@ test "the hand starts on the loose corner, and the keys alone can pull it" {
   expect not tab.is_visible(css("#keys"))
   tab.press("tab")
   expect tab.is_focused(canvas()) and tab.is_visible(css("#keys"))
-  expect not is_sea(color_at(tab, 228.0, 89.0))
+  expect not is_sea(color_at(tab, at(228.0, 89.0)))
   tab.press("space")
   expect tab.has_text(css(".remark"), "Pull slowly")
 
   // A mouse that's knocked meanwhile doesn't snatch the flap.
-  point_at(tab, 700.0, 500.0)
-  hold(tab, "right", 1200ms)
+  point_at(tab, at(700.0, 500.0))
+  hold_key(tab, "right", 1200ms)
   tab.press("space")
-  expect is_sea(color_at(tab, 228.0, 89.0)) and tab.has_text(css(".remark"), "still attached")
+  expect is_sea(color_at(tab, at(228.0, 89.0))) and tab.has_text(css(".remark"), "still attached")
 }
 
 test "leaving the board lets go, and S and F change the tool" {

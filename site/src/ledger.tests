@@ -1,7 +1,8 @@
 import test_tabs { becomes_true, css, role, wait }
+import ./helpers/colors { color_at }
 import ./helpers/samples { Lifted, desk_with, roundel_of }
-import ./helpers/tabs { color_at, fates, notices, open_desk, peel_band, point_at, soak_band }
-import ./rules/save
+import ./helpers/tabs { fates, lay, notices, open_desk, peel_band, point_at, soak_band }
+import ./rules/vector { at }
 
 with test_tabs
 
@@ -11,13 +12,13 @@ test "digging to the bottom finds every leaf and wakes the sun, and a new board 
   expect tab.count(css(".toast")) == 0
   soak_band(tab)
   for _ in 0..6 { peel_band(tab) }
-  point_at(tab, 380.0, 0.0)
+  point_at(tab, at(380.0, 0.0))
   wait(100ms)
   expect tab.count(role(:img, "Not found yet")) == 0
   expect tab.texts(css(".title"))[3..] == ["Star atlas", "Geometry", "Labyrinth", "Gilded board"]
   expect becomes_true(10s, () => tab.is_visible("You’ve found the gilded board."))
   expect becomes_true(10s, () => tab.is_visible("After all those centuries, the sun is awake."))
-  eye = color_at(tab, 355.0, 256.0)
+  eye = color_at(tab, at(355.0, 256.0))
   expect eye.b > eye.r
 
   tab.reload()
@@ -39,8 +40,7 @@ test "each creature's fate stands beside its page, with a picture of its own" {
 
   (snail, bee, crab) = (roundel_of(:snail), roundel_of(:bee), roundel_of(:crab))
   pieces = [snail.spots, [bee.middle], [crab.middle]].map(spots => Lifted { spots })
-  tab.store(:unsent, "board", save.text_of(desk_with(pieces)))
-  wait(100ms)
+  lay(tab, desk_with(pieces))
   expect fates(tab)[..4] == ["Snail: rescued", "Bee: torn", "Creature: hidden", "Crab: in sight"]
   expect tab.attribute(css(".mark:has(.fate-torn)"), "title") == "Bee: torn"
   expect notices(tab).is_empty()

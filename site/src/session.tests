@@ -1,24 +1,15 @@
 // Which board is begun, and gestures that are interrupted or that overlap.
 import test_tabs { BoundingBox, BrowserTab, TestColor, css, open_blank_tab, wait }
-import ./album_view { saved_desk }
+import ./helpers/colors { color_at, difference, is_sea }
 import ./helpers/measures { furthest_lift }
 import ./helpers/tabs {
-  canvas, color_at, difference, is_sea, open_desk, peel_band, point_at, pull, soak_band,
+  canvas, open_desk, open_touch_screen, peel_band, point_at, press_at, pull, saved_desk, shares,
+  soak_band,
 }
 import ./rules/camera
 import ./rules/remark { Remark }
 
 with test_tabs
-
-pub fn open_touch_screen(width: Int, height: Int) -> BrowserTab {
-  tab = open_blank_tab()
-  tab.add_touch_screen()
-  tab.resize(width, height)
-  tab.set_frame_rate(20)
-  tab.visit("/?board=2")
-  wait(100ms)
-  tab
-}
 
 // The board's left side is at 260 pixels, and its middle is 377 down.
 test "a second finger can't move a flap or drop it, and a canceled touch lets go" {
@@ -31,7 +22,7 @@ test "a second finger can't move a flap or drop it, and a canceled touch lets go
   tab.finger_move(canvas(), 900.0, 377.0, finger: 2)
   tab.finger_up(finger: 2)
   wait(300ms)
-  expect is_sea(color_at(tab, 35.0, 271.0)) and not is_sea(color_at(tab, 120.0, 271.0))
+  expect is_sea(color_at(tab, at(35.0, 271.0))) and not is_sea(color_at(tab, at(120.0, 271.0)))
   expect tab.count(css(".is-holding")) == 1
 
   tab.cancel_touch()
@@ -39,7 +30,7 @@ test "a second finger can't move a flap or drop it, and a canceled touch lets go
   tab.finger_down(canvas(), 340.0, 377.0)
   tab.finger_move(canvas(), 560.0, 377.0)
   wait(300ms)
-  expect is_sea(color_at(tab, 120.0, 271.0))
+  expect is_sea(color_at(tab, at(120.0, 271.0)))
 }
 
 test "a twitch of the mouse at a flap's fold peels only a little" {
@@ -70,37 +61,37 @@ test "a slip of a finger at a flap's fold peels only a little" {
 test "changing tools in the middle of a pull drops the flap where it is" {
   set_time_limit(2m)
   tab = open_desk()
-  pull(tab, (0.0, 271.0), (150.0, 271.0), 5)
-  shares = tab.texts(css(".share"))
+  pull(tab, at(0.0, 271.0), at(150.0, 271.0), 5)
+  before = shares(tab)
   tab.press("s")
-  point_at(tab, 600.0, 271.0)
+  point_at(tab, at(600.0, 271.0))
   wait(200ms)
   tab.pointer_up()
-  expect tab.texts(css(".share")) == shares and tab.count(css(".is-holding")) == 0
+  expect shares(tab) == before and tab.count(css(".is-holding")) == 0
 }
 
 test "resizing the window in the middle of a pull doesn't yank the flap" {
   set_time_limit(2m)
   tab = open_desk()
-  pull(tab, (0.0, 271.0), (150.0, 271.0), 5)
-  shares = tab.texts(css(".share"))
+  pull(tab, at(0.0, 271.0), at(150.0, 271.0), 5)
+  before = shares(tab)
   tab.resize(800, 600)
   wait(100ms)
   tab.point_at(canvas(), 700.0, 300.0)
   wait(200ms)
-  expect tab.texts(css(".share")) == shares and tab.count(css(".is-holding")) == 0
+  expect shares(tab) == before and tab.count(css(".is-holding")) == 0
 }
 
 // This leaves the same part of the desk in view, at three quarters of the size.
 test "a resize that keeps the desk's shape doesn't yank the flap" {
   set_time_limit(2m)
   tab = open_desk()
-  pull(tab, (0.0, 271.0), (150.0, 271.0), 5)
-  shares = tab.texts(css(".share"))
+  pull(tab, at(0.0, 271.0), at(150.0, 271.0), 5)
+  before = shares(tab)
   tab.resize(960, 630)
-  point_at(tab, 151.0, 271.0)
+  point_at(tab, at(151.0, 271.0))
   wait(200ms)
-  expect tab.texts(css(".share")) == shares
+  expect shares(tab) == before
 }
 
 // The second of these keeps the desk's scale, and the last two keep its shape.
@@ -108,13 +99,13 @@ test "after any resize the pointer peels nothing until it's pressed again" {
   set_time_limit(2m)
   (width, height) = each((700, 900), (1200, 780), (960, 630), (1600, 930))
   tab = open_desk()
-  pull(tab, (0.0, 271.0), (150.0, 271.0), 3)
-  shares = tab.texts(css(".share"))
+  pull(tab, at(0.0, 271.0), at(150.0, 271.0), 3)
+  before = shares(tab)
   tab.resize(width, height)
   tab.point_at(canvas(), F64(width) - 10.0, 377.0)
   tab.pointer_up()
   wait(200ms)
-  expect tab.texts(css(".share")) == shares and tab.count(css(".is-holding")) == 0
+  expect shares(tab) == before and tab.count(css(".is-holding")) == 0
 }
 
 test "a resize that opens the keys' hand gives it back to the mouse" {
@@ -158,11 +149,10 @@ test "everything fits in its bar in any window, with a full ledger and the longe
   tab = open_desk()
   soak_band(tab)
   for _ in 0..6 { peel_band(tab) }
-  point_at(tab, -100.0, 0.0)
-  tab.pointer_down()
+  press_at(tab, at(-100.0, 0.0))
   tab.pointer_up()
   longest = Remark.all.max_by(remark => remark.text.char_count()) else panic("there are remarks")
-  expect tab.texts(css(".share")).size == 7 and tab.has_text(css(".remark"), longest.text)
+  expect shares(tab).size == 7 and tab.has_text(css(".remark"), longest.text)
   for width in [320, 359, 360, 419, 420, 439, 440, 639, 640, 759, 760, 959, 960, 1179, 1180] {
     for height in [320, 499, 500] {
       tab.resize(width, height)
@@ -199,18 +189,18 @@ test "an address with a nonsense board number still gives a board" {
 test "the right button does nothing" {
   set_time_limit(2m)
   tab = open_desk()
-  dry = color_at(tab, 380.0, 284.0)
+  dry = color_at(tab, at(380.0, 284.0))
   tab.press("s")
   tab.right_click(canvas())
   tab.press("f")
   wait(100ms)
-  expect color_at(tab, 380.0, 284.0) == dry
+  expect color_at(tab, at(380.0, 284.0)) == dry
 }
 
 test "going to another tab lets go" {
   set_time_limit(2m)
   tab = open_desk()
-  pull(tab, (0.0, 271.0), (100.0, 271.0), 2)
+  pull(tab, at(0.0, 271.0), at(100.0, 271.0), 2)
   expect tab.count(css(".is-holding")) == 1
   tab.hide()
   tab.show()
@@ -219,7 +209,7 @@ test "going to another tab lets go" {
 
 // The colors along a line of the herbal's writing.
 fn writing_on(tab: BrowserTab) -> List<TestColor> {
-  List.filled_by(200, i => color_at(tab, 100.0 + F64(i), 274.0))
+  List.filled_by(200, i => color_at(tab, at(100.0 + F64(i), 274.0)))
 }
 
 // The parchment's grain varies too, but only ink makes this much difference.
@@ -230,14 +220,14 @@ fn is_other_writing(first: [TestColor], second: [TestColor]) -> Bool {
 test "an address repeats its board, and another board has other writing and tears otherwise" {
   set_time_limit(2m)
   tab = open_desk()
-  (writing, shares) = (writing_on(tab), tab.texts(css(".share")))
+  (writing, before) = (writing_on(tab), shares(tab))
   elsewhere = open_desk(browser: "another")
-  expect writing_on(elsewhere) == writing and elsewhere.texts(css(".share")) == shares
+  expect writing_on(elsewhere) == writing and shares(elsewhere) == before
 
   tab.visit("/?board=3")
   tab.click("Begin")
   wait(200ms)
-  expect is_other_writing(writing_on(tab), writing) and tab.texts(css(".share")) != shares
+  expect is_other_writing(writing_on(tab), writing) and shares(tab) != before
 }
 
 test "a first visit and the button each begin a board that wasn't seen before" {

@@ -1,44 +1,28 @@
 // Tapping a ring with a mouse, a finger and the keys.
-import test_tabs { BrowserTab, css, wait }
-import ./album_view { saved_desk }
+import test_tabs { css, wait }
+import ./helpers/colors { color_at, is_ringed }
 import ./helpers/measures { new_scraps, scrap_sizes_on }
 import ./helpers/samples {
   block, desk_with_flap, desk_with_only, full_desk_with_speck, left_of_nine, middle_of_nine, nine,
   roundel_of,
 }
-import ./helpers/tabs { canvas, fates, flick, notices, open_desk, places, point_at }
-import ./rules/camera
-import ./rules/desk { Desk }
+import ./helpers/tabs {
+  canvas, fates, flick, hold_key, lay, notices, open_desk, open_touch_screen, pixel_of, places,
+  point_at, press_at, saved_desk, shares,
+}
 import ./rules/grid { center_of, columns, spot_count }
-import ./rules/save
-import ./rules/vector { Vector, at }
-import ./scene/scene { is_ringed }
-import ./session { open_touch_screen }
+import ./rules/vector { at }
 
 with test_tabs
-
-fn lay(tab: BrowserTab, desk: Desk) {
-  tab.store(:unsent, "board", save.text_of(desk))
-  wait(100ms)
-}
-
-fn pixel_of(tab: BrowserTab, point: Vector) -> Vector {
-  box = tab.bounding_box(canvas())
-  fit = camera.fitted_to(box.width, box.height)
-  fit.origin + point * fit.scale
-}
-
-fn shares(tab: BrowserTab) -> List<Text> { tab.texts(css(".share"))[..2].list() }
 
 test "a long press in a ring picks its speck as it lets go, and that's saved and shared" {
   set_time_limit(5m)
   (tab, second, before) = (open_desk(), open_desk(), desk_with_only([nine]))
   lay(tab, before)
-  point_at(tab, 207.0, 200.0)
-  tab.pointer_down()
+  press_at(tab, at(207.0, 200.0))
   wait(2s)
   tab.screenshot("tap-held")
-  expect shares(tab) == ["99% peeled", "0% peeled"] and is_ringed(tab, middle_of_nine)
+  expect shares(tab)[..2] == ["99% peeled", "0% peeled"] and is_ringed(tab, middle_of_nine)
   expect saved_desk(tab).board == before.board
   tab.pointer_up()
   wait(150ms)
@@ -49,14 +33,14 @@ test "a long press in a ring picks its speck as it lets go, and that's saved and
     if is_reloaded { tab.reload() }
     wait(100ms)
     for each_tab in [tab, second] {
-      expect shares(each_tab) == ["100% peeled", "0% peeled"]
+      expect shares(each_tab)[..2] == ["100% peeled", "0% peeled"]
       expect not is_ringed(each_tab, middle_of_nine)
     }
 
     after = saved_desk(tab)
     resting = after.scraps[1].lie.position
     expect new_scraps(before, after) == [(0, nine)] and grid.depth_inside(resting) < -24.0
-    expect tabs.color_at(tab, resting.x, resting.y).a == 255
+    expect color_at(tab, resting).a == 255
   }
 }
 
@@ -135,15 +119,9 @@ test "the arrows and Space twice pick the last cell, and a full desk keeps its s
   set_time_limit(5m)
   (tab, before) = (open_desk(), full_desk_with_speck())
   lay(tab, before)
-  point_at(tab, 687.0, 467.0)
+  point_at(tab, at(687.0, 467.0))
   tab.press("tab")
-  for key in ["right", "down"] {
-    tab.key_down(key)
-    wait(300ms)
-    tab.key_up(key)
-    wait(100ms)
-  }
-
+  for key in ["right", "down"] { hold_key(tab, key, 300ms) }
   tab.press("space")
   wait(100ms)
   tab.screenshot("tap-keys")
@@ -159,7 +137,7 @@ test "a press in a ring picks nothing if the tool, the album, a resize or anothe
   (tab, before) = (open_desk(), desk_with_only([nine]))
   lay(tab, before)
   for ending in ["tool", "album", "hide", "leave the keys", "resize"] {
-    point_at(tab, 203.0, 203.0)
+    point_at(tab, at(203.0, 203.0))
     if ending == "leave the keys" { tab.press_in(canvas(), "space") } else { tab.pointer_down() }
     expect tab.has_text(css(".remark"), "pick the speck off")
     match ending {
@@ -201,10 +179,7 @@ test "of two tabs that tap at once, the first to let go wins" {
   set_time_limit(5m)
   (first, second, before) = (open_desk(), open_desk(), desk_with_only([nine + square]))
   lay(first, before)
-  for (tab, point) in [(first, middle_of_nine), (second, middle_of_square)] {
-    point_at(tab, point.x, point.y)
-    tab.pointer_down()
-  }
+  for (tab, point) in [(first, middle_of_nine), (second, middle_of_square)] { press_at(tab, point) }
 
   second.pointer_up()
   first.pointer_up()

@@ -1,52 +1,92 @@
-// Page tests work in desk units, which are pixels in a window of this size.
-import test_tabs { BrowserTab, TestColor, css, open_blank_tab, wait }
+// Opens the page, works at it, and reads back its words and its save. Points are in desk units,
+// and the pointer takes the window to be the one that `open_desk` gives.
+import test_tabs { BrowserTab, css, open_blank_tab, wait }
+import ../rules/camera
+import ../rules/desk { Desk }
+import ../rules/save
 import ../rules/vector { Vector, at }
+import ./samples { laptop }
 
 pub fn canvas() -> Text { css("#desk") }
 
 pub fn open_desk(address: Str = "/?board=2", browser: Str = "tab") -> BrowserTab {
   tab = open_blank_tab(browser: browser)
-  tab.resize(1280, 780)
-  tab.set_frame_rate(20)
-  tab.visit(address)
-  wait(100ms)
+  open_in(tab, address, 1280, 780)
   tab
 }
 
-pub fn point_at(tab: BrowserTab, x: F64, y: F64) { tab.point_at(canvas(), x + 260.0, y + 106.0) }
+pub fn open_touch_screen(width: Int, height: Int) -> BrowserTab {
+  tab = open_blank_tab()
+  tab.add_touch_screen()
+  open_in(tab, "/?board=2", width, height)
+  tab
+}
 
-pub fn color_at(tab: BrowserTab, x: F64, y: F64) -> TestColor {
-  tab.color_at(canvas(), x + 260.0, y + 106.0)
+fn open_in(tab: BrowserTab, address: Str, width: Int, height: Int) {
+  tab.resize(width, height)
+  tab.set_frame_rate(20)
+  tab.visit(address)
+  wait(100ms)
+}
+
+// Saves a desk as another tab would. If this one doesn't hear of that, it finds it when it next
+// opens.
+pub fn lay(tab: BrowserTab, desk: Desk, is_heard: Bool = true) {
+  tab.store(:unsent, "board", save.text_of(desk), is_heard: is_heard)
+  wait(100ms)
+}
+
+pub fn saved(tab: BrowserTab) -> Text {
+  tab.stored(:unsent, "board") else panic("a board is saved")
+}
+
+pub fn saved_desk(tab: BrowserTab) -> Desk {
+  save.desk_from(saved(tab), laptop.in_view) else panic("it can be read")
+}
+
+// This doesn't ask the camera, so that the tests would notice if the board moved.
+pub fn laptop_pixel_of(point: Vector) -> Vector { point + at(260.0, 106.0) }
+
+// Where a point is seen in a window of any size.
+pub fn pixel_of(tab: BrowserTab, point: Vector) -> Vector {
+  box = tab.bounding_box(canvas())
+  fit = camera.fitted_to(box.width, box.height)
+  fit.origin + point * fit.scale
+}
+
+pub fn point_at(tab: BrowserTab, point: Vector) {
+  pixel = laptop_pixel_of(point)
+  tab.point_at(canvas(), pixel.x, pixel.y)
+}
+
+pub fn press_at(tab: BrowserTab, point: Vector) {
+  point_at(tab, point)
+  tab.pointer_down()
 }
 
 // Presses at one point and moves to another, a frame at a time, without letting go.
-pub fn pull(tab: BrowserTab, from: (F64, F64), to: (F64, F64), frames: Int) {
-  point_at(tab, from.0, from.1)
-  tab.pointer_down()
+pub fn pull(tab: BrowserTab, from: Vector, to: Vector, frames: Int) {
+  press_at(tab, from)
   for frame in 1..=frames {
-    share = F64(frame) / F64(frames)
-    point_at(tab, from.0 + (to.0 - from.0) * share, from.1 + (to.1 - from.1) * share)
+    point_at(tab, from + (to - from) * (F64(frame) / F64(frames)))
     wait(50ms)
   }
 
   wait(150ms)
 }
 
-// The herbal is cream or brown, and the sea under it is green.
-pub fn is_sea(color: TestColor) -> Bool { color.a == 255 and color.g > color.r }
-
-// The greatest difference in any one of red, green, blue and opacity.
-pub fn difference(first: TestColor, second: TestColor) -> Int {
-  gaps = [first.r - second.r, first.g - second.g, first.b - second.b, first.a - second.a]
-  gaps.map(gap => gap.abs()).max() else 0
-}
-
 // Presses, moves and lets go between two frames, so that no time passes.
 pub fn flick(tab: BrowserTab, from: Vector, to: Vector) {
-  point_at(tab, from.x, from.y)
-  tab.pointer_down()
-  point_at(tab, to.x, to.y)
+  press_at(tab, from)
+  point_at(tab, to)
   tab.pointer_up()
+}
+
+pub fn hold_key(tab: BrowserTab, key: Str, time: Duration) {
+  tab.key_down(key)
+  wait(time)
+  tab.key_up(key)
+  wait(100ms)
 }
 
 // Soaks a wide band from the left side to past the sun.
@@ -54,10 +94,9 @@ pub fn soak_band(tab: BrowserTab) {
   tab.click("Sponge")
   tab.set_frame_rate(10)
   for y in [180.0, 360.0, 240.0, 300.0] {
-    point_at(tab, 70.0, y)
-    tab.pointer_down()
+    press_at(tab, at(70.0, y))
     for x in 70..=490 by 60 {
-      point_at(tab, F64(x), y)
+      point_at(tab, at(F64(x), y))
       wait(200ms)
     }
 
@@ -70,12 +109,20 @@ pub fn soak_band(tab: BrowserTab) {
 // Folds back a strip of the next page along that band.
 pub fn peel_band(tab: BrowserTab) { flick(tab, at(-10.0, 270.0), at(1010.0, 270.0)) }
 
-fn is_gold(color: TestColor) -> Bool { color.r > 240 and color.g > 200 and color.b < 130 }
+// Soaks board 2's snail, and folds it back on a flap that's still in the hand.
+pub fn lift_snail(tab: BrowserTab) {
+  tab.press("s")
+  for y in [110.0, 172.0] {
+    pull(tab, at(750.0, y), at(630.0, y), 6)
+    tab.pointer_up()
+  }
 
-// Whether the gold line round a hole crosses a short stretch of the column at `x`.
-pub fn is_marked(tab: BrowserTab, x: F64, top: F64) -> Bool {
-  List.filled_by(12, i => color_at(tab, x, top + 2.0 * F64(i))).any(is_gold)
+  tab.press("f")
+  pull(tab, at(765.0, 141.0), at(490.0, 141.0), 18)
 }
+
+// The percentage of each page that has been found, as the ledger words it.
+pub fn shares(tab: BrowserTab) -> List<Text> { tab.texts(css(".share")) }
 
 // Opens the album, reads its twelve places, and closes it.
 pub fn places(tab: BrowserTab) -> List<Text> {

@@ -1,7 +1,8 @@
 import test_tabs { BrowserTab, TestColor, css, wait }
+import ../helpers/colors { brightness, color_at, correlation }
 import ../helpers/measures { encloses }
 import ../helpers/play
-import ../helpers/tabs { canvas, color_at, flick, open_desk, pull }
+import ../helpers/tabs { canvas, flick, open_desk, pull }
 import ../rules/desk { Desk }
 import ../rules/grid
 import ../rules/opening
@@ -12,8 +13,6 @@ fn flick_both(tab: BrowserTab, edit twin: Desk, from: Vector, to: Vector) {
   flick(tab, from, to)
   play.flick(edit twin, from, to)
 }
-
-fn color_of(tab: BrowserTab, point: Vector) -> TestColor { color_at(tab, point.x, point.y) }
 
 // The middles of pixels, `spacing` apart, all over the rectangle round some points.
 fn pixels_over(points: [Vector], spacing: Int) -> List<Vector> {
@@ -52,7 +51,7 @@ test "a scrap that's held flat over the desk has the shape of its hole" {
   // It's held this far from its hole, where the desk is bare.
   shift = at(-180.0, -120.0)
   hand = scrap.pose.anchor.middle + shift
-  pull(tab, (scrap.lie.position.x, scrap.lie.position.y), (hand.x, hand.y), 1)
+  pull(tab, scrap.lie.position, hand, 1)
   wait(2s)
 
   // Only parchment is opaque. The pixels that an edge passes through could go either way.
@@ -68,7 +67,7 @@ test "a scrap that's held flat over the desk has the shape of its hole" {
   var inside = 0, in_neighbor = 0
   for pixel in pixels.filter(pixel => edge.all(point => point.distance_to(pixel) > 1.5)) {
     is_inside = encloses(hole, pixel)
-    expect (color_of(tab, pixel + shift).a > 240) == is_inside
+    expect (color_at(tab, pixel + shift).a > 240) == is_inside
     if is_inside {
       inside += 1
     } else if grid.spot_at(pixel) is some(spot) and not twin.board.is_stuck(2, spot) {
@@ -77,24 +76,6 @@ test "a scrap that's held flat over the desk has the shape of its hole" {
   }
 
   expect inside > 100 and in_neighbor > 20
-}
-
-pub fn brightness(color: TestColor) -> F64 { F64(color.r + color.g + color.b) }
-
-// This is 1 for two series that rise and fall together, and near 0 for two that are unrelated.
-pub fn correlation(first: [F64], second: [F64]) -> F64 {
-  covariance(first, second) / (covariance(first, first) * covariance(second, second)).sqrt()
-}
-
-fn covariance(first: [F64], second: [F64]) -> F64 {
-  var products = 0.0, first_sum = 0.0, second_sum = 0.0
-  for i, value in first {
-    products += value * second[i]
-    first_sum += value
-    second_sum += second[i]
-  }
-
-  products - first_sum * second_sum / F64(first.size)
 }
 
 // Pulls up a flap in two goes, and compares its underside with the face that it had.
@@ -119,11 +100,11 @@ fn mirrored_likeness(tab: BrowserTab, edit twin: Desk, from: Vector, by: Vector)
 
   expect pairs.size > 100
   sample = List.filled_by(100, i => pairs[i * pairs.size / 100])
-  face = sample.map(((_, origin)) => brightness(color_of(tab, origin)))
+  face = sample.map(((_, origin)) => brightness(color_at(tab, origin)))
   for i in 0..2 { flick_both(tab, edit twin, stops[i], stops[i + 1]) }
   wait(1s)
   twin.advance(30.0)
-  correlation(face, sample.map(((pixel, _)) => brightness(color_of(tab, pixel))))
+  correlation(face, sample.map(((pixel, _)) => brightness(color_at(tab, pixel))))
 }
 
 test "the ink is mirrored on a flap that's pulled up, down or at a slant" {
@@ -144,7 +125,7 @@ test "the ink is mirrored on a flap that's pulled up, down or at a slant" {
 fn frame_of(tab: BrowserTab) -> List<TestColor> {
   List
     .filled_by(90, i => F64(i) * 6.0)
-    .flat_map(y => { [color_at(tab, -17.5, y), color_at(tab, 777.5, y)] })
+    .flat_map(y => { [color_at(tab, at(-17.5, y)), color_at(tab, at(777.5, y))] })
 }
 
 test "after many pulls, no scrap lies under the bars or on the frame" {
@@ -194,7 +175,7 @@ test "a curled scrap is drawn where its pose puts it" {
       )
 
       if 0 < covered < 5 { continue }
-      expect (color_of(tab, pixel).a > 240) == (covered == 5)
+      expect (color_at(tab, pixel).a > 240) == (covered == 5)
     }
   }
 }

@@ -1,13 +1,16 @@
 import test_tabs { BrowserTab, TestColor, wait }
-import ../helpers/tabs { canvas, color_at, difference, open_desk, peel_band, pull, soak_band }
+import ../helpers/colors { color_at, difference }
+import ../helpers/tabs { canvas, open_desk, peel_band, pull, soak_band }
 import ../rules/leaves { Leaf }
+import ../rules/vector { at }
 
 with test_tabs
 
 // Every pixel of two rows and two columns, which cross the holes and the board's rim.
 fn cross_sections(tab: BrowserTab) -> List<TestColor> {
-  rows = [262.0, 150.0].flat_map(y => List.filled_by(480, i => color_at(tab, F64(i) - 24.0, y)))
-  columns = [70.0, 330.0].flat_map(x => List.filled_by(400, i => color_at(tab, x, F64(i) - 24.0)))
+  rows = [262.0, 150.0].flat_map(y => List.filled_by(480, i => color_at(tab, at(F64(i) - 24.0, y))))
+  columns =
+    [70.0, 330.0].flat_map(x => List.filled_by(400, i => color_at(tab, at(x, F64(i) - 24.0))))
   rows + columns
 }
 
@@ -15,9 +18,9 @@ test "a picture that's been patched at every frame is the same as one that's pai
   set_time_limit(5m)
   tab = open_desk()
   for (from, to, frames) in [
-    ((0.0, 271.0), (900.0, 271.0), 18),
-    ((-10.0, 271.0), (260.0, 290.0), 8),
-    ((330.0, -10.0), (300.0, 420.0), 12),
+    (at(0.0, 271.0), at(900.0, 271.0), 18),
+    (at(-10.0, 271.0), at(260.0, 290.0), 8),
+    (at(330.0, -10.0), at(300.0, 420.0), 12),
   ] {
     pull(tab, from, to, frames)
     tab.pointer_up()
@@ -73,7 +76,7 @@ fn landmarks_of(leaf: Leaf) -> [Landmark; 2] {
 // Whether any of five pixels round a point has a color, since a thin line may cross some of them.
 fn has_color(tab: BrowserTab, x: F64, y: F64, r: F64, g: F64, b: F64) -> Bool {
   [(0.0, 0.0), (3.0, 2.0), (-3.0, -2.0), (2.0, -3.0), (-2.0, 3.0)].any(((across, down)) => {
-    color = color_at(tab, x + across, y + down)
+    color = color_at(tab, at(x + across, y + down))
     [F64(color.r) - r, F64(color.g) - g, F64(color.b) - b].all(gap => gap.abs() < 12.0)
   })
 }
