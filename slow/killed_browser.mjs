@@ -6,9 +6,8 @@ import { setTimeout as sleep } from "node:timers/promises"
 import {
   headFor, killAndRestart, openDesk, read, runTests, tab, untilDrawn, visit,
 } from "../test/support/chromium.mjs"
-import {
-  click, expectStillHas, flick, herbalShare, mouse, pressKey, savedWork,
-} from "../test/support/work.mjs"
+import { expectStillHas, savedWork } from "../test/support/saves.mjs"
+import { click, flick, herbalShare, mouse, pressKey } from "../test/support/work.mjs"
 
 async function tearFiveStrips() {
   for (const y of [306, 346, 386, 426, 466]) await flick([260, y], [1160, y])

@@ -7,22 +7,17 @@ import { setTimeout as sleep } from "node:timers/promises"
 import {
   headFor, openDesk, passFrames, read, runTests, tab, until, untilDrawn, visit,
 } from "./support/chromium.mjs"
-import { expectStillHas, flick, herbalShare, pressKey, savedWork, store } from "./support/work.mjs"
+import {
+  boardWithoutHerbal, expectStillHas, keyOf, rescueCount, savedWork, store,
+} from "./support/saves.mjs"
+import { flick, herbalShare, pressKey } from "./support/work.mjs"
 
-// The herbal comes off whole, which rescues two creatures. Returns what localStorage had before.
+// Returns what localStorage had before.
 async function saveNewerWork() {
   await openDesk()
   await sleep(500)
   const older = await read("({ ...localStorage })")
-  await store("board", {
-    seed: 2,
-    piece_layers: [0],
-    holes: [0, null, null, null, null, null].map(taker => [[taker, 380 * 270]]),
-    flaps: [],
-    scraps: [{ piece: 0, heading: { x: 1, y: 0 }, place: { is_before_board: false, along: 0.5, across: 0.5 } }],
-    ringed_layers: [],
-  })
-
+  await store("board", boardWithoutHerbal)
   await visit("/")
   await passFrames(2)
   await sleep(2000)
@@ -56,14 +51,14 @@ async function doEverything() {
   await passFrames(2)
 }
 
-const withSaves = (stored, change) => Object.fromEntries(
-  Object.entries(stored).map(([key, text]) => [key, /(board|album)$/.test(key) ? change(text) : text]),
-)
+async function withUnreadableSaves(stored) {
+  return { ...stored, [await keyOf("board")]: "nonsense", [await keyOf("album")]: "nonsense" }
+}
 
 const crashes = {
   "an older board": ["/", older => older],
   "nothing, and the address asks for another board": ["/?board=7", () => ({})],
-  "a board and an album that can't be read": ["/", older => withSaves(older, () => "nonsense")],
+  "a board and an album that can't be read": ["/", withUnreadableSaves],
 }
 
 await runTests(Object.fromEntries(Object.entries(crashes).map(([title, [address, leftOf]]) => [
@@ -71,8 +66,8 @@ await runTests(Object.fromEntries(Object.entries(crashes).map(([title, [address,
   async () => {
     const older = await saveNewerWork()
     const work = await savedWork()
-    assert.equal(work.album.places.filter(Boolean).length, 2)
-    await openAfterCrash(address, leftOf(older))
+    assert.equal(rescueCount(work.album), 2)
+    await openAfterCrash(address, await leftOf(older))
     await doEverything()
     await read("window.isDiskFree = true")
     await untilDrawn()

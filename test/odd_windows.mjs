@@ -2,7 +2,8 @@
 // A page test can't zoom, so its window is always a whole number of CSS pixels.
 import assert from "node:assert/strict"
 import { openDesk, read, runTests, tab, until, visit } from "./support/chromium.mjs"
-import { flick, herbalShare, mouse, store } from "./support/work.mjs"
+import { boardWith, columns, pageWithout, store } from "./support/saves.mjs"
+import { flick, herbalShare, mouse } from "./support/work.mjs"
 
 async function setZoom(zoom) {
   await tab("Page.navigate", { url: "chrome://settings" })
@@ -13,16 +14,8 @@ async function setZoom(zoom) {
 // The herbal is all gone but for the cells (20, 20) and (360, 250).
 async function saveTwoRings() {
   if (await read("location.protocol") !== "http:") await openDesk()
-  const [first, second] = [20 * 380 + 20, 250 * 380 + 360]
-  const herbal = [[0, first], [null, 1], [0, second - first - 1], [null, 1], [0, 380 * 270 - second - 1]]
-  await store("board", {
-    seed: 2,
-    piece_layers: [0],
-    holes: [herbal, ...Array(5).fill([[null, 380 * 270]])],
-    flaps: [],
-    scraps: [{ piece: 0, heading: { x: 1, y: 0 }, place: { is_before_board: false, along: 0.5, across: 0.5 } }],
-    ringed_layers: [0],
-  })
+  const herbal = pageWithout(0, [20 * columns + 20, 250 * columns + 360])
+  await store("board", boardWith([herbal], { ringed_layers: [0] }))
 }
 
 // Where the blue of each ring is seen, in CSS pixels. One is in each half of the canvas.

@@ -2,25 +2,11 @@
 // A page test has no real clock, and can't kill the browser.
 import assert from "node:assert/strict"
 import { setTimeout as sleep } from "node:timers/promises"
+import { killAndRestart, openDesk, passFrames, read, runTests, until, visit } from "./support/chromium.mjs"
 import {
-  killAndRestart, openDesk, passFrames, read, runTests, tab, until, visit,
-} from "./support/chromium.mjs"
-
-const shares = () => read(`[...document.querySelectorAll(".share")].map(share => parseInt(share.textContent))`)
-const storedKey = `Object.keys(localStorage).find(key => key.endsWith("board"))`
-const albumKey = `Object.keys(localStorage).find(key => key.endsWith("album"))`
-const rescues = `JSON.parse(localStorage.getItem(${albumKey})).places.filter(Boolean).length`
-
-function mouse(type, x, y) {
-  const buttons = type === "mouseReleased" ? 0 : 1
-  return tab("Input.dispatchMouseEvent", { type, x: x + 260, y: y + 106, button: "left", buttons })
-}
-
-async function flick(from, to) {
-  await mouse("mousePressed", ...from)
-  await mouse("mouseMoved", ...to)
-  await mouse("mouseReleased", ...to)
-}
+  boardWith, boardWithoutHerbal, columns, rescueCount, store, storeText, stored, storedText,
+} from "./support/saves.mjs"
+import { flick, herbalShare, shares } from "./support/work.mjs"
 
 // Every page is torn into 76 wavy strips from top to bottom, which is far more edge than a hand
 // leaves.
@@ -39,22 +25,22 @@ function shreddedSave() {
   }))
 
   const piece_layers = Array.from({ length: 6 * strips }, (_, i) => Math.floor(i / strips))
-  return JSON.stringify({ seed: 2, piece_layers, holes, flaps: [], scraps, ringed_layers: [] })
+  return boardWith(holes, { piece_layers, scraps })
 }
 
 // Each place has nearly a whole page, from a board of its own, with a comb for its top edge.
 function largestAlbum() {
-  const teeth = Array.from({ length: 12 * 380 }, (_, i) => [i % 2 === 0, 1])
-  const shape = [...teeth, [true, 258 * 380]]
-  const places = Array.from({ length: 12 }, (_, i) => ({ seed: 100 + i, cell_count: 264 * 380, shape }))
-  return JSON.stringify({ places })
+  const teeth = Array.from({ length: 12 * columns }, (_, i) => [i % 2 === 0, 1])
+  const shape = [...teeth, [true, 258 * columns]]
+  const places = Array.from({ length: 12 }, (_, i) => ({ seed: 100 + i, cell_count: 264 * columns, shape }))
+  return { places }
 }
 
 await runTests({
   // The limits are loose, since other tests run beside this one. It prints what it measured.
   async "a board of 456 pieces comes back soon, and is saved again without a long wait"() {
     await openDesk()
-    await read(`localStorage.setItem(${storedKey}, ${JSON.stringify(shreddedSave())})`)
+    await store("board", shreddedSave())
     await visit("/")
     await passFrames(2)
     const opening = await read("performance.now()")
@@ -62,23 +48,23 @@ await runTests({
 
     await read(`addEventListener("pointerup", () => window.began = performance.now(), true)
       addEventListener("pointerup", () => window.saving = performance.now() - began)`)
-    const before = await read(`localStorage.getItem(${storedKey})`)
-    await flick([-146, 270], [900, 270])
+    const before = await storedText("board")
+    await flick([114, 376], [1160, 376])
     const saving = await read("saving")
-    assert.ok(before !== await read(`localStorage.getItem(${storedKey})`))
+    assert.ok(before !== await storedText("board"))
     console.log(`It opened in ${Math.round(opening)} ms, and saved in ${Math.round(saving)} ms.`)
     assert.ok(opening < 30_000 && saving < 1000)
   },
 
   async "the largest album comes back soon, is painted, and doesn't hold up a save"() {
     await openDesk()
-    await read(`localStorage.setItem(${albumKey}, ${JSON.stringify(largestAlbum())})`)
+    await store("album", largestAlbum())
     await visit("/")
     await passFrames(2)
     const opening = await read("performance.now()")
     await read(`addEventListener("pointerup", () => window.began = performance.now(), true)
       addEventListener("pointerup", () => window.saving = performance.now() - began)`)
-    await flick([0, 271], [900, 271])
+    await flick([260, 377], [1160, 377])
     const saving = await read("saving")
 
     const clicked = await read(`document.querySelector(".open-album").click(), performance.now()`)
@@ -92,31 +78,24 @@ await runTests({
 
   async "a rescue outlasts its board and a killed browser"() {
     await openDesk()
-    const place = { is_before_board: false, along: 0.5, across: 0.5 }
-    await read(`localStorage.setItem(${storedKey}, ${JSON.stringify(JSON.stringify({
-      seed: 2,
-      piece_layers: [0],
-      holes: [0, null, null, null, null, null].map(taker => [[taker, 380 * 270]]),
-      flaps: [],
-      scraps: [{ piece: 0, heading: { x: 1, y: 0 }, place }],
-      ringed_layers: [],
-    }))})`)
+    await store("board", boardWithoutHerbal)
     await visit("/")
-    await read(`localStorage.setItem(${storedKey}, "nonsense")`)
+    await storeText("board", "nonsense")
     await visit("/")
-    assert.equal(await read(rescues), 2)
+    assert.equal(rescueCount(await stored("album")), 2)
     await sleep(2000)
     await killAndRestart()
     await visit("/")
     await read(`document.querySelector(".open-album").click()`)
-    await until(`document.querySelectorAll(".place canvas").length === 2 && ${rescues} === 2`)
+    await until(`document.querySelectorAll(".place canvas").length === 2`)
+    assert.equal(rescueCount(await stored("album")), 2)
   },
 
   async "what was let go of two seconds ago outlasts a killed browser"() {
     await openDesk()
-    const [fresh] = await shares()
-    await flick([0, 271], [900, 271])
-    const [peeled] = await shares()
+    const fresh = await herbalShare()
+    await flick([260, 377], [1160, 377])
+    const peeled = await herbalShare()
     assert.ok(peeled > fresh)
     await sleep(2000)
     await killAndRestart()

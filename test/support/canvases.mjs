@@ -1,6 +1,7 @@
 // The check that's shared by the quick script and the slow one, which lose the canvases differently.
 import assert from "node:assert/strict"
 import { openDesk, passFrames, read, until } from "./chromium.mjs"
+import { cellCount, store } from "./saves.mjs"
 
 // The channels of each canvas's picture, shrunk to 16 by 10.
 function thumbnails() {
@@ -13,10 +14,9 @@ function thumbnails() {
 
 // The page reads the saved album whenever it comes back into sight.
 async function openAlbumWithScrap() {
-  const scrap = { seed: 3, cell_count: 380 * 270, shape: [[true, 380 * 270]] }
-  const album = JSON.stringify({ places: [scrap, ...Array(11).fill(null)] })
-  await read(`localStorage.setItem(Object.keys(localStorage).find(key => key.endsWith("album")), '${album}')
-    document.dispatchEvent(new Event("visibilitychange", { bubbles: true }))
+  const scrap = { seed: 3, cell_count: cellCount, shape: [[true, cellCount]] }
+  await store("album", { places: [scrap, ...Array(11).fill(null)] })
+  await read(`document.dispatchEvent(new Event("visibilitychange", { bubbles: true }))
     document.querySelector(".open-album").click()`)
   await until(`document.querySelector(".place canvas")?.getContext("2d").getImageData(240, 180, 1, 1).data[3] === 255`)
 }

@@ -1,10 +1,11 @@
-// Does some work on the page, and reads back what has been saved of it. Points are in CSS pixels.
-import assert from "node:assert/strict"
+// Does some work on the page, and reads back what it says. Points are in CSS pixels, and in the
+// window that `openDesk` gives, the board runs from (260, 106) to (1020, 646).
 import { read, tab, until } from "./chromium.mjs"
 
-export function mouse(type, x, y) {
-  const buttons = type === "mouseReleased" ? 0 : 1
-  return tab("Input.dispatchMouseEvent", { type, x, y, button: "left", buttons, clickCount: 1 })
+// `button` is the one that the event is about. `buttons` adds up those that are down: 1 for the left,
+// 2 for the right and 4 for the middle.
+export function mouse(type, x, y, button = "left", buttons = type === "mouseReleased" ? 0 : 1) {
+  return tab("Input.dispatchMouseEvent", { type, x, y, button, buttons, clickCount: 1 })
 }
 
 export async function flick(from, to) {
@@ -24,27 +25,5 @@ export async function click(label) {
   await read(`${button(label)}.click()`)
 }
 
-export const herbalShare = () => read(`parseInt(document.querySelector(".share").textContent)`)
-
-const keyOf = name => `Object.keys(localStorage).find(key => key.endsWith("${name}"))`
-
-export const store = (name, value) =>
-  read(`localStorage.setItem(${keyOf(name)}, ${JSON.stringify(JSON.stringify(value))})`)
-
-export async function savedWork() {
-  const [board, album] = await Promise.all(["board", "album"].map(name => read(`localStorage[${keyOf(name)}]`)))
-  return { board: JSON.parse(board), album: JSON.parse(album) }
-}
-
-const takers = board => board.holes.flat().flatMap(([piece, count]) => Array(count).fill(piece))
-
-// More may have been peeled since.
-export async function expectStillHas({ board, album }) {
-  const now = await savedWork()
-  const takersNow = takers(now.board)
-  const stuckAgain = takers(board).filter((piece, cell) => piece !== null && takersNow[cell] !== piece)
-  assert.equal(now.board.seed, board.seed)
-  assert.equal(stuckAgain.length, 0, `${stuckAgain.length} cells are stuck again`)
-  assert.ok(board.scraps.every(scrap => now.board.scraps.some(it => it.piece === scrap.piece)))
-  assert.deepEqual(now.album, album)
-}
+export const shares = () => read(`[...document.querySelectorAll(".share")].map(it => parseInt(it.textContent))`)
+export const herbalShare = async () => (await shares())[0]
