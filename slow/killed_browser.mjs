@@ -7,12 +7,7 @@ import {
   headFor, killAndRestart, openDesk, read, runTests, tab, untilDrawn, visit,
 } from "../test/support/chromium.mjs"
 import { expectStillHas, savedWork } from "../test/support/saves.mjs"
-import { click, flick, herbalShare, mouse, pressKey } from "../test/support/work.mjs"
-
-async function tearFiveStrips() {
-  for (const y of [306, 346, 386, 426, 466]) await flick([260, y], [1160, y])
-  assert.equal(await herbalShare(), 16)
-}
+import { click, flick, herbalShare, mouse, pressKey, tearFiveStrips } from "../test/support/work.mjs"
 
 async function pullSlowly(y, from, to) {
   await mouse("mousePressed", from, y)

@@ -5,12 +5,12 @@
 import assert from "node:assert/strict"
 import { setTimeout as sleep } from "node:timers/promises"
 import {
-  headFor, openDesk, passFrames, read, runTests, tab, until, untilDrawn, visit,
+  headFor, openDesk, passFrames, read, runTests, until, untilDrawn, visit, withPagesPreparedBy,
 } from "./support/chromium.mjs"
 import {
   boardWithoutHerbal, expectStillHas, keyOf, rescueCount, savedWork, store,
 } from "./support/saves.mjs"
-import { flick, herbalShare, pressKey } from "./support/work.mjs"
+import { flick, herbalShare, notices, pressKey } from "./support/work.mjs"
 
 // Returns what localStorage had before.
 async function saveNewerWork() {
@@ -36,11 +36,10 @@ async function openAfterCrash(address, left) {
       }
     }`
 
-  await tab("Page.enable")
-  const { identifier } = await tab("Page.addScriptToEvaluateOnNewDocument", { source })
-  await headFor(address)
-  await until(`!window.isOld && document.querySelector("h1") !== null`)
-  await tab("Page.removeScriptToEvaluateOnNewDocument", { identifier })
+  await withPagesPreparedBy(source, async () => {
+    await headFor(address)
+    await until(`!window.isOld && document.querySelector("h1") !== null`)
+  })
 }
 
 async function doEverything() {
@@ -74,7 +73,7 @@ await runTests(Object.fromEntries(Object.entries(crashes).map(([title, [address,
     await sleep(500)
     await expectStillHas(work)
     assert.equal(await herbalShare(), 100)
-    assert.equal(await read(`document.querySelectorAll(".toast").length`), 0)
+    assert.deepEqual(await notices(), [])
     assert.equal(await read(`document.body.textContent.includes("Begin board 7?")`), address !== "/")
     await visit("/")
     await expectStillHas(work)

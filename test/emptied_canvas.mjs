@@ -3,7 +3,7 @@
 // browser that has lost its canvases does. slow/lost_canvas.mjs waits for a real loss.
 import assert from "node:assert/strict"
 import { expectAllBackAfter } from "./support/canvases.mjs"
-import { read, runTests, tab } from "./support/chromium.mjs"
+import { read, runTests, withPagesPreparedBy } from "./support/chromium.mjs"
 
 // The pictures that are kept off the screen are lost too, so each is noted as it's made.
 const notePens = `{
@@ -29,8 +29,6 @@ async function emptyCanvases() {
 
 await runTests({
   async "the wood, the desk and the album come back after every canvas is emptied"() {
-    await tab("Page.enable")
-    await tab("Page.addScriptToEvaluateOnNewDocument", { source: notePens })
-    await expectAllBackAfter(emptyCanvases)
+    await withPagesPreparedBy(notePens, () => expectAllBackAfter(emptyCanvases))
   },
 })

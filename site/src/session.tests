@@ -3,8 +3,8 @@ import test_tabs { BoundingBox, BrowserTab, TestColor, css, open_blank_tab, wait
 import ./helpers/colors { color_at, difference, is_sea }
 import ./helpers/measures { furthest_lift }
 import ./helpers/tabs {
-  canvas, open_desk, open_touch_screen, peel_band, point_at, press_at, pull, saved_desk, shares,
-  soak_band,
+  canvas, notices, open_desk, open_touch_screen, peel_band, point_at, press_at, pull, saved_desk,
+  shares, soak_band,
 }
 import ./rules/camera
 import ./rules/remark { Remark }
@@ -184,6 +184,21 @@ test "an address with a nonsense board number still gives a board" {
   tab = open_blank_tab()
   tab.visit("/?board=-3")
   expect tab.texts(css(".title")).size == 3
+}
+
+test "an address begins the lowest board, or the highest" {
+  set_time_limit(2m)
+  seed = each(u32(0), 4_294_967_295)
+  tab = open_desk(address: "/?board={seed}")
+  expect saved_desk(tab).paste.seed == seed and notices(tab).is_empty()
+}
+
+test "an address past the highest board, or with a fraction, begins one at random" {
+  set_time_limit(2m)
+  address = "/?board={each("4294967296", "7.5")}"
+  (tab, other) = (open_desk(address: address), open_desk(address: address, browser: "another"))
+  expect saved_desk(tab).paste.seed != saved_desk(other).paste.seed
+  expect notices(tab).is_empty() and notices(other).is_empty()
 }
 
 test "the right button does nothing" {

@@ -104,6 +104,17 @@ export async function openDesk() {
   await visit("/?board=2")
 }
 
+// Does some steps, and meanwhile runs `source` in each page before the page's own code.
+export async function withPagesPreparedBy(source, steps) {
+  await tab("Page.enable")
+  const { identifier } = await tab("Page.addScriptToEvaluateOnNewDocument", { source })
+  try {
+    await steps()
+  } finally {
+    await tab("Page.removeScriptToEvaluateOnNewDocument", { identifier })
+  }
+}
+
 export async function runTests(tests, flags = []) {
   await start(flags)
   for (const [title, test] of Object.entries(tests)) {

@@ -1,5 +1,6 @@
 // Does some work on the page, and reads back what it says. Points are in CSS pixels, and in the
 // window that `openDesk` gives, the board runs from (260, 106) to (1020, 646).
+import assert from "node:assert/strict"
 import { read, tab, until } from "./chromium.mjs"
 
 // `button` is the one that the event is about. `buttons` adds up those that are down: 1 for the left,
@@ -27,3 +28,11 @@ export async function click(label) {
 
 export const shares = () => read(`[...document.querySelectorAll(".share")].map(it => parseInt(it.textContent))`)
 export const herbalShare = async () => (await shares())[0]
+
+export const notices = () => read(`[...document.querySelectorAll(".toast")].map(it => it.textContent.replace("×", "").trim())`)
+
+// This takes the herbal of a new board 2 from 9% to 16%.
+export async function tearFiveStrips() {
+  for (const y of [306, 346, 386, 426, 466]) await flick([260, y], [1160, y])
+  assert.equal(await herbalShare(), 16)
+}

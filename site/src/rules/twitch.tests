@@ -33,6 +33,22 @@ test "on a phone, a slide of 4 pixels there lifts nothing past 8 cells" {
   expect furthest_lift(before, after) <= 8.0
 }
 
+test "trembling at the top of that fold peels nothing after the first move" {
+  before = opening.picked_at(2)
+  var desk = copy before
+  press_at(edit desk, top_of_fold)
+  for _ in 0..50 {
+    for point in [top_of_fold - at(0.0, 2.0), top_of_fold] {
+      desk.point_at(point)
+      for _ in 0..4 { desk.advance(0.05) }
+      expect desk.board.loose_count() == before.board.loose_count() + 171
+    }
+  }
+
+  desk.release()
+  expect lifted_since(before, desk).size == 171 and desk.flaps.size == 1
+}
+
 test "the loose corner can be peeled by its fold" {
   before = opening.picked_at(2)
   var desk = copy before
@@ -49,6 +65,17 @@ test "a straight pull from the loose corner's tip peels just these cells" {
   var desk = copy before
   play.drag_through(edit desk, [tip, tip + at(80.0, 60.0)], 5.0)
   expect fingerprint(lifted_since(before, desk)) == (1353, 23_735_335)
+}
+
+test "a new flap that's laid back, and drawn taut from the side, peels just 7,344 cells" {
+  before = opening.picked_at(2)
+  var desk = copy before
+  play.drag_through(
+    edit desk,
+    [at(0.0, 271.0), at(300.0, 271.0), at(0.0, 271.0), at(0.0, 71.0)],
+    5.0,
+  )
+  expect lifted_since(before, desk).size == 7344 and desk.flaps.size == 2
 }
 
 test "boards 0 to 99 open with just these cells up" {
