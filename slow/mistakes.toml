@@ -15,7 +15,7 @@ wrong = "(flap.landing_of(anchor.middle + heading) - position).angle()"
 test = "jump as it comes free"
 
 ["the oldest scrap is swept off a full desk"]
-file = "rules/desk.stet"
+file = "rules/desk/sweep.stet"
 right = "remove(first_to_go(@scraps, "
 wrong = "remove(first_to_go(@scraps[..1], "
 test = "the largest of the rest"
@@ -222,9 +222,9 @@ wrong = "min(Int(leaf), layer_count - 2)"
 proof = "percent_of"
 
 ["a near miss wins over the piece that's pressed"]
-file = "rules/desk.stet"
-right = "=> @is_under_hand(piece, pose))"
-wrong = "=> @is_under_hand(piece, pose) or @is_near_hand(piece, pose))"
+file = "rules/touch.stet"
+right = "=> is_seen_at(point, board, piece, pose))"
+wrong = "=> is_seen_at(point, board, piece, pose) or is_near(point, board, piece, pose))"
 test = "seen there"
 
 ["a press goes through the rim of a scrap"]
@@ -276,7 +276,7 @@ wrong = "    if not @is_stuck(layer, spot) { return false }\n"
 proof = "lift_again"
 
 ["a saved scrap may be a flap's piece"]
-file = "rules/desk.stet"
+file = "rules/desk/resume.stet"
 right = "not piece.is_torn_away or not scrap.heading"
 wrong = "piece.spots.is_empty() or not scrap.heading"
 proof = "resumed"
@@ -426,13 +426,13 @@ wrong = "on_contextrestored(_ => let_go())"
 script = "emptied_canvas.mjs"
 
 ["a tap digs through the page under its speck"]
-file = "rules/desk.stet"
+file = "rules/desk/tap.stet"
 right = "  for layer in 0..=speck.layer {\n    for index"
 wrong = "  for layer in 0..=min(speck.layer + 1, 5) {\n    for index"
 proof = "Desk.pick_off"
 
 ["a tap leaves the lowest of the specks that share a ring"]
-file = "rules/desk.stet"
+file = "rules/desk/tap.stet"
 right = "  for layer in 0..=speck.layer {\n    for index"
 wrong = "  for layer in 0..max(speck.layer, 1) {\n    for index"
 proof = "Desk.pick_off"
@@ -462,7 +462,7 @@ wrong = "release(event)"
 test = "a canceled touch picks nothing"
 
 ["a tap that frees a creature isn't news"]
-file = "rules/desk.stet"
+file = "rules/desk/tap.stet"
 right = "{ :stubborn }\n  @chronicle.catch_up(@board, @roundels)\n"
 wrong = "{ :stubborn }\n"
 test = "rescued by a tap"

@@ -7,39 +7,28 @@ import ./creatures { Creature }
 import ./flap { Flap }
 import ./grid { Layer, Spot }
 import ./nail { Nail }
-import ./outline
 import ./paste { Haste, Paste }
-import ./pose { Pose }
 import ./remark { Remark }
 import ./roundel { Fate, Roundel }
 import ./scrap { SavedScrap, Scrap }
 import ./specks { Speck, Specks }
 import ./strip { Strip }
+import ./touch
 import ./vector { Area, Vector, at, easing, ramp }
+
+// These have the other jobs that change a desk's own fields.
+part desk/resume, desk/sweep, desk/tap
 
 // The hand's speeds, in units a second, for no haste and for the most.
 const creeping_speed = 80.0
 const yanking_speed = 1400.0
 
-// A finger may miss a thin piece, or the tip of a corner, by this many cells.
-const finger_reach = 7
-
-// A tap may stray this many pixels. The fraction allows for rounding on the way to desk units.
-const tap_leeway = 8.000001
-
 // The briefest touch of the sponge counts as this long.
 const dab_seconds = 0.15
-
-// Past this many, the smallest scrap is swept off the desk.
-const most_scraps = 60
 
 // What the hand is doing. The flap or scrap that it holds is the last in its list, on top of the
 // others. It's carrying a scrap that has just come free, and studying one that it has picked up.
 pub type Grasp = open | tapping(Tap) | scraping(Nail) | pulling | carrying | studying | sponging
-
-// A press in a speck's ring. The hand stays where it pressed, while the pointer is within `leeway`
-// of that.
-pub type Tap { speck: Speck, leeway: F64 }
 
 pub type Tool = fingers | sponge
 
@@ -88,63 +77,6 @@ pub type Desk {
 
 pub fn Desk.new(seed: u32) -> Desk {
   Desk { paste: Paste { seed }, roundels: roundel.all_on(seed) }
-}
-
-// The desk as it was left, but dry and with the hand open. Each piece that isn't one of the strips
-// has been torn away. It's none if the strips and the scraps don't go with the board.
-pub fn Desk.resumed(
-  seed: u32,
-  take board: Board,
-  strips: [Strip],
-  scraps: [SavedScrap],
-  take specks: Specks,
-  in_view: Area,
-) -> Desk? {
-  for number in 0..board.pieces.size {
-    invariant every done in 0..number {
-      board.pieces[done].is_torn_away or strips.any(it => it.piece == done)
-    }
-
-    if not strips.any(it => it.piece == number) { board.tear_away(number) }
-  }
-
-  if scraps.size != min(board.pieces.size - strips.size, most_scraps) { return none }
-  if has_repeats(strips.map(it => it.piece)) or has_repeats(scraps.map(it => it.piece)) {
-    return none
-  }
-
-  if not strips.all(it => it.could_hang_from(board)) { return none }
-  for scrap in scraps {
-    piece = try board.pieces.get(scrap.piece)
-    if not piece.is_torn_away or not scrap.heading.is_direction() { return none }
-  }
-
-  var desk = Desk {
-    paste: Paste { seed },
-    roundels: roundel.all_on(seed),
-    flaps: strips.map(it => Flap(it, it.crease.middle)),
-    scraps: scraps.map(it => Scrap.resumed(board, it, in_view)),
-    board,
-    specks,
-    remark: :ready,
-    in_view,
-  }
-
-  desk.chronicle.catch_up(desk.board, desk.roundels)
-  desk.look_for_specks()
-  desk
-}
-
-fn has_repeats(pieces: [Size]) -> Bool {
-  claim result == any later in 0..pieces.size {
-    any earlier in 0..later { pieces[earlier] == pieces[later] }
-  }
-
-  for later in 0..pieces.size {
-    if pieces[..later].has(pieces[later]) { return true }
-  }
-
-  false
 }
 
 pub fn Desk.welcome(edit self) {
@@ -210,7 +142,7 @@ pub fn Desk.press(edit self, scale: F64 = 1.0) {
 }
 
 fn Desk.begin_drag(edit self) {
-  touched = @piece_under_hand()
+  touched = touch.piece_at(@hand, @board, @flaps, @scraps)
   if @scraps.find_where(it => it.piece == touched) is some(index) {
     var scrap = @scraps.remove(index)
     scrap.flatten()
@@ -348,123 +280,4 @@ fn Desk.pull(edit self) {
     @grasp = :carrying
     if @remark == :pulling { @remark = :freed }
   }
-}
-
-// Takes off a speck and those that lie on it, from the top down. Stubborn paste still holds.
-fn Desk.pick_off(edit self, speck: Speck) {
-  claim spared_all_but(speck, old @board, @board)
-    and peeled_fairly(old @board, @board, old @paste, 0)
-  claim every layer in 0..=speck.layer { is_picked_clean(@board, old @paste, layer, speck.spots) }
-
-  for layer in 0..=speck.layer {
-    for index, spot in speck.spots {
-      invariant every done in 0..layer { is_picked_clean(@board, @paste, done, speck.spots) }
-      invariant is_picked_clean(@board, @paste, layer, speck.spots[..index])
-
-      if strip.pick(edit @board, @paste, layer, spot, speck) is some(lifted) {
-        @flaps.push(Flap(lifted, speck.middle))
-      } else if @board.is_exposed(layer, spot) {
-        @stubborn_spots.add(spot)
-      }
-    }
-  }
-
-  @drop_free_flaps(@flaps.size)
-  @remark = if @stubborn_spots.is_empty() { :freed } else { :stubborn }
-  @chronicle.catch_up(@board, @roundels)
-}
-
-// No cell has changed but the speck's own, and those that lay on it.
-spec fn spared_all_but(speck: Speck, before: Board, after: Board) -> Bool {
-  every layer: Layer {
-    every spot: Spot {
-      after.is_stuck(layer, spot) == before.is_stuck(layer, spot)
-        or (layer <= speck.layer and speck.spots.has(spot))
-    }
-  }
-}
-
-// Whatever is left uncovered at these spots of a page is held by stubborn paste.
-spec fn is_picked_clean(board: Board, paste: Paste, layer: Layer, spots: [Spot]) -> Bool {
-  every spot in spots {
-    not board.is_exposed(layer, spot) or not paste.gives(layer, spot, 0)
-  }
-}
-
-// Of the first `count` flaps, each that nothing holds any more goes to rest on the desk.
-fn Desk.drop_free_flaps(edit self, count: Size) {
-  claim identical(@board.holes, old @board.holes)
-
-  for index in reverse 0..count {
-    if @flaps[index].strip.is_free(@board) {
-      @tear_away(index)
-      @scraps[@scraps.size - 1].put_down(@in_view)
-    }
-  }
-}
-
-fn Desk.tear_away(edit self, index: Size) {
-  claim @just_freed == old @just_freed + [old @flaps[index].strip.piece]
-
-  // No scrap is swept away while a smaller one stays, other than those that have just come free.
-  claim every gone in old @scraps {
-    @scraps.any(kept => kept.piece == gone.piece) or every other in old @scraps {
-      size_of(gone, @board) <= size_of(other, @board)
-        or (old @just_freed.has(other.piece) and not old @just_freed.has(gone.piece))
-    }
-  }
-
-  if @scraps.size == most_scraps {
-    _ = @scraps.remove(first_to_go(@scraps, @just_freed, @board))
-  }
-
-  flap = @flaps.remove(index)
-  @board.tear_away(flap.strip.piece)
-  @scraps.push(Scrap(@board, flap))
-  @just_freed.push(flap.strip.piece)
-}
-
-// It's the smallest, and of equals the first. One that's `spared` only goes if they all are.
-fn first_to_go(scraps: [Scrap], spared: [Size], board: Board) -> Size {
-  claim result < scraps.size
-  claim every place, other in scraps {
-    (gone, is_spared) = (scraps[result], spared.has(other.piece))
-    if spared.has(gone.piece) != is_spared {
-      is_spared
-    } else if place < result {
-      size_of(gone, board) < size_of(other, board)
-    } else {
-      size_of(gone, board) <= size_of(other, board)
-    }
-  }
-
-  place = scraps.find_min_by(it => (spared.has(it.piece), board.pieces[it.piece].spots.size))
-  place else panic("there are scraps")
-}
-
-spec fn size_of(scrap: Scrap, board: Board) -> Int { board.pieces[scrap.piece].spots.size }
-
-// The piece that's seen under the hand, or else the topmost one that it has only just missed.
-fn Desk.piece_under_hand(self) -> Size? {
-  loose = @flaps.map(flap => (flap.strip.piece, flap.pose()))
-    + @scraps.map(scrap => (scrap.piece, scrap.pose))
-  if loose.last_where(((piece, pose)) => @is_under_hand(piece, pose)) is some(seen) {
-    return seen.0
-  }
-
-  loose.last_where(((piece, pose)) => @is_near_hand(piece, pose))?.0
-}
-
-fn Desk.is_under_hand(self, piece: Size, pose: Pose) -> Bool {
-  layer = @board.pieces[piece].layer
-  pose.origins_of(@hand).any(origin => {
-    outline.spot_drawn_at(origin, layer) is some(spot) and @board.taker(layer, spot) == piece
-  })
-}
-
-fn Desk.is_near_hand(self, piece: Size, pose: Pose) -> Bool {
-  layer = @board.pieces[piece].layer
-  pose.origins_of(@hand).any(origin => {
-    grid.spots_around(origin, finger_reach).any(spot => @board.taker(layer, spot) == piece)
-  })
 }

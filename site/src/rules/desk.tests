@@ -4,6 +4,8 @@ import ../helpers/play { press_at }
 import ../helpers/samples { soaked_paste, spot_of }
 import ./board { State }
 import ./dice { Dice }
+import ./outline
+import ./pose { Pose }
 
 // This board has no stubborn paste for 440 units to the right of (0, 271).
 const seed = 2
@@ -344,82 +346,4 @@ test "a strip doesn't jump as it comes free" {
     origin = as_scrap.origins_of(point)[0]
     expect flap.pose().origins_of(point).any(other => other.distance_to(origin) < 8.0)
   }
-}
-
-fn cells_in(desk: Desk, piece: Size) -> Int { desk.board.pieces[piece].spots.size }
-
-test "the desk keeps the newest scrap, and the largest of the rest" {
-  var desk = Desk(seed)
-  for turn in 0..90 {
-    start = at(20.0 + 48.0 * F64(turn % 15), -5.0)
-    play.flick(edit desk, start, start + at(0.0, 2000.0))
-    settle(edit desk)
-  }
-
-  count = desk.board.pieces.size
-  expect count > 60 and desk.flaps.is_empty()
-  largest =
-    List.filled_by(count - 1, i => i).sorted_by(i => cells_in(desk, i))[count - 60..].sorted()
-  expect desk.scraps.map(scrap => scrap.piece) == largest + [count - 1]
-}
-
-// Hangs a flap of just this many cells on the desk, with nothing left to hold it. Each has rows of
-// its own, and the rest of those is cleared away first.
-fn cut_loose(edit desk: Desk, cells: Int) {
-  start = desk.board.peeled_count(0)
-  end = start + (cells / grid.columns + 2) * grid.columns
-  surround = desk.board.add_piece(0)
-  for spot in start + cells..end { _ = desk.board.pull(surround, spot, desk.paste, 0) }
-  desk.board.tear_away(surround)
-  lifted = strip.begin(edit desk.board, desk.paste, start, at(1.0, 0.0)) else panic("it's soaked")
-  for spot in start..start + cells { _ = desk.board.pull(lifted.piece, spot, desk.paste, 0) }
-  desk.flaps.push(Flap(lifted, desk.hand))
-}
-
-// Frees scraps of these sizes with one tug. The last is the one in the hand.
-fn tear_off(edit desk: Desk, sizes: [Int]) {
-  for cells in sizes { cut_loose(edit desk, cells) }
-  desk.grasp = :pulling
-  desk.pull()
-  expect desk.held_scrap().map(scrap => cells_in(desk, scrap.piece)) == sizes.last()
-  desk.let_go()
-}
-
-fn desk_with_scraps(sizes: [Int]) -> Desk {
-  var desk = soaked_desk(seed)
-  for cells in sizes { tear_off(edit desk, [cells]) }
-  desk
-}
-
-fn scrap_sizes(desk: Desk) -> List<Int> { desk.scraps.map(scrap => cells_in(desk, scrap.piece)) }
-
-test "the smallest scrap is swept away, and of equals the one that was handled longest ago" {
-  others = List.filled_by(57, i => 41 + i)
-  var desk = desk_with_scraps([9000, 40, 40] + others)
-  older = desk.scraps[1].piece
-
-  // It's moved clear of the heap, so that a press takes it.
-  desk.scraps[1].carry(at(380.0, 400.0))
-  desk.scraps[1].advance(30.0, false)
-  press_at(edit desk, desk.scraps[1].lie.position)
-  expect desk.held_scrap()?.piece == older
-  desk.release()
-
-  tear_off(edit desk, [3])
-  expect scrap_sizes(desk) == [9000] + others + [40, 3] and desk.scraps[58].piece == older
-  tear_off(edit desk, [2])
-  expect scrap_sizes(desk) == [9000] + others + [40, 2]
-}
-
-test "crumbs that come free together don't sweep each other away" {
-  sizes = List.filled_by(59, i => 100 - i)
-  var desk = desk_with_scraps(sizes)
-  tear_off(edit desk, [2, 1, 3])
-  expect scrap_sizes(desk) == sizes[..57] + [1, 2, 3]
-}
-
-test "if more come free together than the desk holds, it keeps the largest and the one in the hand" {
-  var desk = desk_with_scraps([500])
-  tear_off(edit desk, List.filled_by(61, i => 100 - i) + [1])
-  expect scrap_sizes(desk) == List.filled_by(59, i => 42 + i) + [1]
 }

@@ -1,18 +1,13 @@
 // Picking specks off with a tap. These are on board 2, where a desk unit is a pixel.
-import ../helpers/measures { new_scraps, scrap_sizes_on }
-import ../helpers/play { press_at, tap }
-import ../helpers/samples {
-  block, desk_with_flap, desk_with_only, full_desk_with_speck, left_of_nine, middle_of_nine, nine,
-  phone, roundel_of,
+import ../../helpers/measures { new_scraps, scrap_sizes_on }
+import ../../helpers/play { press_at, tap }
+import ../../helpers/samples {
+  block, desk_with_flap, desk_with_only, left_of_nine, middle_of_nine, nine, phone, roundel_of,
 }
-import ./chronicle { News }
-import ./desk { Desk }
-import ./dice { Dice }
-import ./grid { Layer, Spot, center_of, columns, spot_count }
-import ./roundel { Fate }
-import ./save
-import ./specks
-import ./vector { at }
+import ../chronicle { News }
+import ../dice { Dice }
+import ../grid { center_of, columns }
+import ../save
 
 test "a speck comes off as the tap lets go, and goes to rest off the board" {
   before = desk_with_only([nine])
@@ -93,13 +88,6 @@ test "a patch of 26 can't be tapped off, and the sponge picks nothing" {
   expect desk.board == before.board and desk.paste.damp.of_spot(nine[4]) > 0
 }
 
-test "on a full desk the speck's scrap stays, and the smallest of the others is swept away" {
-  var desk = full_desk_with_speck()
-  sizes = scrap_sizes_on(desk)
-  tap(edit desk, center_of(spot_count - 1))
-  expect sizes.size == 60 and scrap_sizes_on(desk) == [1] + sizes[1..]
-}
-
 test "a flap that hung by the speck alone comes free, and one with another hold stays" {
   other_hold = each(List<Spot>(), block(100, 110, 1, 1))
   var desk = desk_with_flap(left_of_nine, nine + other_hold)
@@ -163,7 +151,7 @@ test "stubborn cells of a speck are marked and stay, until they've been sponged"
 }
 
 // A cell goes if its paste gives, and so does that of each cell that's stuck over it.
-fn modeled_picking(desk: Desk, speck: specks.Speck) -> List<(Layer, Spot)> {
+fn modeled_picking(desk: Desk, speck: Speck) -> List<(Layer, Spot)> {
   var cells = List<(Layer, Spot)>()
   for spot in speck.spots {
     for layer in 0..=speck.layer {
