@@ -95,6 +95,9 @@ pub fn Desk.held_scrap(self) -> read Scrap? {
   if @grasp is :carrying | :studying { @scraps.last() } else { none }
 }
 
+// How many flaps hang by themselves. They come before the one that's in the hand, if any is.
+pub fn Desk.hanging_count(self) -> Size { @flaps.size - Int(@grasp is :pulling) }
+
 // Keeps the scraps in sight when the window changes.
 pub fn Desk.fit_to(edit self, in_view: Area) {
   if in_view == @in_view { return }
@@ -205,11 +208,7 @@ pub fn Desk.advance(edit self, seconds: F64) {
   @paste.damp.dry(seconds)
   if @grasp is not :tapping(_) { @move_hand(seconds) }
   @look_for_specks()
-  held_flap = if @grasp is :pulling { @flaps.size - 1 } else { -1 }
-  for index, edit flap in @flaps {
-    if index != held_flap { flap.relax(seconds) }
-  }
-
+  for index in 0..@hanging_count() { @flaps[index].relax(seconds) }
   held_piece = @held_scrap()?.piece
   for edit scrap in @scraps { scrap.advance(seconds, scrap.piece == held_piece) }
 }
@@ -265,17 +264,19 @@ fn Desk.pull(edit self) {
   claim peeled_fairly(old @board, @board, old @paste, old @haste())
 
   haste = @haste()
-  @flaps[@flaps.size - 1].pull(edit @board, @paste, @hand, haste)
-  for spot in @flaps[@flaps.size - 1].strip.stubborn_spots { @stubborn_spots.add(spot) }
-  match @flaps[@flaps.size - 1].strip.snag {
+  edit held = @flaps[@flaps.size - 1]
+  held.pull(edit @board, @paste, @hand, haste)
+  is_free = held.strip.is_free(@board)
+  for spot in held.strip.stubborn_spots { @stubborn_spots.add(spot) }
+  match held.strip.snag {
     some(:stubborn) => @remark = :stubborn
     some(:too_quick) if @remark != :stubborn => @remark = :too_quick
     else => {}
   }
 
   // The strip may also have cut loose a flap that was left hanging.
-  @drop_free_flaps(@flaps.size - 1)
-  if @flaps[@flaps.size - 1].strip.is_free(@board) {
+  @drop_free_flaps()
+  if is_free {
     @tear_away(@flaps.size - 1)
     @grasp = :carrying
     if @remark == :pulling { @remark = :freed }

@@ -143,7 +143,11 @@ pub fn pick(edit board: Board, paste: Paste, layer: Layer, spot: Spot, speck: Sp
     }
   }
 
-  Strip { piece, layer, crease: Fold { middle: speck.middle, heading: at(1.0, 0.0) }, front: Set() }
+  // Nothing pulls this strip, but a scrap begins as its flap lay, and curls at a slant to its
+  // crease. A crease through the speck's middle has it set off from its own hole. Any heading would
+  // do.
+  crease = Fold { middle: speck.middle, heading: at(1.0, 0.0) }
+  Strip { piece, layer, crease, front: Set() }
 }
 
 fn stuck_beside(board: Board, layer: Layer, spot: Spot) -> List<Spot> {

@@ -50,7 +50,7 @@ pub fn Scene.draw(edit self, pen: Pen, desk: Desk, fit: Camera) {
 
   // The marks go over every flap, and whatever is in the hand goes over the scraps.
   is_pulling = desk.grasp is :pulling
-  hanging_count = desk.flaps.size - Int(is_pulling)
+  hanging_count = desk.hanging_count()
   @draw_flaps(pen, desk.board, desk.flaps[..hanging_count])
   if is_pulling { @draw_scraps(pen, desk) }
   @draw_flaps(pen, desk.board, desk.flaps[hanging_count..])

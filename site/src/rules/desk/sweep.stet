@@ -4,11 +4,11 @@ part of desk
 // Past this many, the smallest scrap is swept off the desk.
 const most_scraps = 60
 
-// Of the first `count` flaps, each that nothing holds any more goes to rest on the desk.
-fn Desk.drop_free_flaps(edit self, count: Size) {
+// Each hanging flap that's no longer joined to its page goes to rest on the desk.
+fn Desk.drop_free_flaps(edit self) {
   claim identical(@board.holes, old @board.holes)
 
-  for index in reverse 0..count {
+  for index in reverse 0..@hanging_count() {
     if @flaps[index].strip.is_free(@board) {
       @tear_away(index)
       @scraps[@scraps.size - 1].put_down(@in_view)

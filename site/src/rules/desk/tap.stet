@@ -27,7 +27,7 @@ fn Desk.pick_off(edit self, speck: Speck) {
     }
   }
 
-  @drop_free_flaps(@flaps.size)
+  @drop_free_flaps()
   @remark = if @stubborn_spots.is_empty() { :freed } else { :stubborn }
   @chronicle.catch_up(@board, @roundels)
 }
