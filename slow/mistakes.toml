@@ -475,20 +475,20 @@ script = "real_taps.mjs"
 
 ["a flap that's taken hold of may peel any distance"]
 file = "rules/flap.stet"
-right = "in_reach = @hold?.reach(hand)"
-wrong = "in_reach = @hold?.reach(hand * 2.0)"
+right = "@outset?.reach(hand)"
+wrong = "@outset?.reach(hand * 2.0)"
 proof = "Flap.pull"
 
 ["a hold's reach has ten cells of leeway"]
-file = "rules/reach.stet"
-right = "leeway = 3.0"
-wrong = "leeway = 10.0"
+file = "rules/pull_limits.stet"
+right = "reach_leeway = 3.0"
+wrong = "reach_leeway = 10.0"
 test = "than the hand has traveled"
 
 ["a slack flap saves up its run, and then leaps"]
-file = "rules/flap.stet"
-right = "min(longest_run - run, leeway)"
-wrong = "max(longest_run - run, leeway)"
+file = "rules/pull_limits.stet"
+right = "min(@longest_run(hand) - run,"
+wrong = "max(@longest_run(hand) - run,"
 test = "make the fold leap"
 
 ["the page opens before a crash's losses are back"]

@@ -5,6 +5,7 @@ import ../rules/creatures { Creature }
 import ../rules/desk { Desk }
 import ../rules/grid { Layer, Spot, columns, layer_count, spot_count }
 import ../rules/paste { Paste }
+import ../rules/pull_limits { Limits }
 import ../rules/roundel { Roundel }
 import ../rules/scrap { Place, SavedScrap }
 import ../rules/specks { Specks }
@@ -14,6 +15,9 @@ import ../rules/vector { Vector, at }
 // A desk unit is a pixel on this laptop.
 pub const laptop = camera.fitted_to(1280.0, 780.0)
 pub const phone = camera.fitted_to(390.0, 800.0)
+
+// This is for pulling at a bare strip, with no flap to work out its limits.
+pub const no_limits = Limits { reach: none, longest_run: F64.infinity() }
 
 pub fn spot_of(point: Vector) -> Spot {
   grid.spot_at(point) else panic("the point is on the board")

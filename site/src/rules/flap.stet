@@ -4,8 +4,8 @@ import ./board { Board, peeled_fairly }
 import ./fold { Fold }
 import ./paste { Haste, Paste }
 import ./pose { Joint, Pose }
-import ./reach { Hold, leeway }
-import ./strip { Strip, differ_only_in, peeled_within }
+import ./pull_limits { Limits, Outset, Pace, peeled_within }
+import ./strip { Strip, differ_only_in }
 import ./vector { Vector, easing, ramp }
 
 // A flap rolls a little past the level, and then settles onto the page.
@@ -14,10 +14,6 @@ const overshoot = 0.3
 // This is more than the board's diagonal.
 const longest_flap = 1000.0
 
-// An end of the crease runs at most this many times as far as the hand, so it can't leap as a slack
-// flap is drawn taut. A straight pull never needs so much, however the strip flares.
-const quickest_pace = 2.0
-
 // `grip` is where the part that's held used to lie. `fold` is at the strip's crease while the flap
 // is taut, and falls behind that as it's laid back down. `joints` is the shape of its roll.
 pub type Flap {
@@ -25,11 +21,9 @@ pub type Flap {
   grip: Vector,
   pub readonly fold: Fold,
   joints: List<Joint>,
-  // It's none in the pull that scraped the flap up.
-  hold: Hold? = none,
-  // Where the hand was at the latest pull, and how much further the crease could have run then.
-  last_hand: Vector,
-  spare_run: F64 = 0.0,
+  // The reach is measured from this. It's none in the pull that scraped the flap up.
+  outset: Outset? = none,
+  pace: Pace,
 }
 
 // A flap that has just been scraped up by a nail at `hand`. Its first pull counts from the grip,
@@ -38,7 +32,7 @@ pub fn Flap.new(take strip: Strip, hand: Vector) -> Flap {
   crease = strip.crease
   grip = hand - crease.heading * max(crease.ahead(hand) + 2.0, 6.0)
   joints = rolled_back(roll_radius(strip))
-  Flap { strip, grip, fold: crease, joints, last_hand: grip }
+  Flap { strip, grip, fold: crease, joints, pace: Pace.on_scraping_up(grip) }
 }
 
 // The fold isn't sharp, and a longer flap rolls more loosely.
@@ -53,12 +47,11 @@ pub fn Flap.landing_of(self, point: Vector) -> Vector {
 }
 
 pub fn Flap.take_hold(edit self, hand: Vector) {
-  claim identical(@hold, some(Hold { ends: old @strip.ends(), hand }))
+  claim identical(@outset, some(Outset { ends: old @strip.ends(), hand }))
 
   @grip = @fold.mirror(hand + @fold.heading * @roll_length())
-  @hold = Hold { ends: @strip.ends(), hand }
-  @last_hand = hand
-  @spare_run = leeway
+  @outset = Outset { ends: @strip.ends(), hand }
+  @pace = Pace.on_taking_hold(hand)
 }
 
 pub fn Flap.pull(edit self, edit board: Board, paste: Paste, hand: Vector, haste: Haste) {
@@ -68,17 +61,15 @@ pub fn Flap.pull(edit self, edit board: Board, paste: Paste, hand: Vector, haste
   claim peeled_fairly(old board, board, paste, haste)
 
   // Nothing comes up further from the fold that was taken hold of than the hand's travel allows.
-  claim identical(@hold, old @hold)
-  claim if @hold is some(hold) { peeled_within(hold.reach(hand), old board, board) }
+  claim identical(@outset, old @outset)
+  claim if @outset is some(outset) { peeled_within(outset.reach(hand), old board, board) }
 
   direction = (hand - @grip).direction() else return
   past_hand = hand + direction * @roll_length()
   radius = roll_radius(@strip)
-  in_reach = @hold?.reach(hand)
-  longest_run = @spare_run + quickest_pace * @last_hand.distance_to(hand)
-  run = @strip.pull(edit board, paste, @grip, past_hand, haste, in_reach, longest_run)
-  @last_hand = hand
-  @spare_run = min(longest_run - run, leeway)
+  limits = Limits { reach: @outset?.reach(hand), longest_run: @pace.longest_run(hand) }
+  run = @strip.pull(edit board, paste, @grip, past_hand, haste, limits)
+  @pace.record(hand, run)
   if roll_radius(@strip) != radius { @joints = rolled_back(roll_radius(@strip)) }
   @fold = @fold_toward(past_hand - @grip)
 }

@@ -1,6 +1,6 @@
 import ../helpers/measures { encloses }
 import ../helpers/play
-import ../helpers/samples { spot_of }
+import ../helpers/samples { no_limits, spot_of }
 import ./paste { Paste }
 import ./strip
 
@@ -30,7 +30,7 @@ test "a scrap is drawn with the very edge of its hole" {
   (paste, grip) = (Paste { seed: 2 }, at(101.0, 271.0))
   spot = spot_of(grip)
   var flap = strip.begin(edit board, paste, spot, at(1.0, 0.0)) else panic("the paste gives")
-  flap.pull(edit board, paste, grip, at(900.0, 271.0), 60)
+  flap.pull(edit board, paste, grip, at(900.0, 271.0), 60, no_limits)
 
   scrap = of_piece(board, 0)
   [_, hole] = of_page(board, 0, whole_board) else panic("there's one hole")

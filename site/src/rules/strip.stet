@@ -7,7 +7,7 @@ import ./board { Board, peeled_fairly }
 import ./fold { Fold }
 import ./grid { Layer, Spot }
 import ./paste { Haste, Paste, sheet_strength }
-import ./reach { Reach }
+import ./pull_limits { Limits, Reach, is_within, peeled_within }
 import ./specks { Speck }
 import ./vector { Vector, at, ramp }
 
@@ -167,19 +167,8 @@ pub fn Strip.ends(self) -> [Vector; 2] {
   [@crease.middle - half, @crease.middle + half]
 }
 
-// No cell has changed that's out of reach.
-pub spec fn peeled_within(reach: Reach?, before: Board, after: Board) -> Bool {
-  every layer: Layer {
-    every spot: Spot {
-      after.is_stuck(layer, spot) == before.is_stuck(layer, spot) or is_within(reach, spot)
-    }
-  }
-}
-
-fn is_within(reach: Reach?, spot: Spot) -> Bool { reach?.has(spot) else true }
-
-// Peels as far as it takes for the point that was at `grip` to get to `hand`. It stops short at the
-// edge of `reach`, or once an end of the crease has run `longest_run`. Returns how far that ran.
+// Peels as far as it takes for the point that was at `grip` to get to `hand`, unless the limits
+// stop it short. Returns how far an end of the crease ran.
 pub fn Strip.pull(
   edit self,
   edit board: Board,
@@ -187,25 +176,24 @@ pub fn Strip.pull(
   grip: Vector,
   hand: Vector,
   haste: Haste,
-  reach: Reach? = none,
-  longest_run: F64 = F64.infinity(),
+  limits: Limits,
 ) -> ignorable F64 {
   proved require @hangs_from(board)
   claim @hangs_from(board) and @piece == old @piece and differ_only_in(@piece, old board, board)
   claim peeled_fairly(old board, board, paste, haste)
-  claim peeled_within(reach, old board, board)
+  claim peeled_within(limits.reach, old board, board)
 
   @snag = none
   @stubborn_spots.clear()
   wanted = fold.between(grip, hand) else return 0.0
   var run = 0.0
   while not @is_free(board) and @is_taut(grip, hand, wanted) {
-    if run >= longest_run or not @front.all(spot => is_within(reach, spot)) { break }
+    if run >= limits.longest_run or not @front.all(spot => is_within(limits.reach, spot)) { break }
     [left, right] = @ends()
     distance = @advance_crease(wanted)
     @steer_tears(distance, board, paste, haste)
     run += max(left.distance_to(@ends()[0]), right.distance_to(@ends()[1]))
-    @peel_to_crease(edit board, paste, haste, reach)
+    @peel_to_crease(edit board, paste, haste, limits.reach)
     @draw_in_ends()
   }
 

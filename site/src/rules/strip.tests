@@ -1,5 +1,5 @@
 import ../helpers/play
-import ../helpers/samples { spot_of }
+import ../helpers/samples { no_limits, spot_of }
 import ./vector { at }
 
 const rightward = at(1.0, 0.0)
@@ -15,7 +15,8 @@ fn peel(edit board: Board, paste: Paste, from: Vector, stops: [Vector], haste: H
   var hand = from
   for stop in stops {
     for part in 1..=50 {
-      strip.pull(edit board, paste, from, hand + (stop - hand) * (F64(part) / 50.0), haste)
+      point = hand + (stop - hand) * (F64(part) / 50.0)
+      strip.pull(edit board, paste, from, point, haste, no_limits)
     }
 
     hand = stop

@@ -5,9 +5,22 @@ import ../helpers/play { press_at }
 import ../helpers/samples { phone }
 import ./desk { Desk }
 import ./dice { Dice }
-import ./grid { Spot, cell_size, center_of }
+import ./grid { center_of }
 import ./opening
-import ./vector { Vector, at, toward }
+import ./vector { at, toward }
+
+// The crease runs from column 50 to column 70 of row 50, and the hand has gone 5 cells.
+test "the reach is 3 cells further than the hand has gone, to each side and past each end" {
+  outset = Outset { ends: [at(101.0, 101.0), at(141.0, 101.0)], hand: at(0.0, 0.0) }
+  reach = outset.reach(at(6.0, 8.0))
+  for (column, row) in [(60, 58), (60, 42), (42, 50), (78, 50)] {
+    expect reach.has(row * grid.columns + column)
+  }
+
+  for (column, row) in [(60, 59), (60, 41), (41, 50), (79, 50), (78, 51)] {
+    expect not reach.has(row * grid.columns + column)
+  }
+}
 
 // Board 2 opens with a loose corner. These are the top end of its fold, and its tip.
 const top_of_fold = at(138.0, 15.0)
