@@ -71,19 +71,19 @@ test = "wasn't seen before"
 
 ["patches reach one cell past a change"]
 file = "scene/stack.stet"
-right = "const reach = 14"
-wrong = "const reach = 1"
+right = "const fringe = 14"
+wrong = "const fringe = 1"
 test = "painted afresh"
 
 ["patches stop short of a change's shadow"]
 file = "scene/stack.stet"
-right = "..]).grown(reach))"
-wrong = "..]).grown(1))"
+right = "changed.grown(fringe)"
+wrong = "changed.grown(1)"
 test = "painted afresh"
 
 ["patches look no further than they paint"]
 file = "scene/stack.stet"
-right = "region.grown(reach)"
+right = "region.grown(fringe)"
 wrong = "region"
 test = "painted afresh"
 
@@ -331,8 +331,8 @@ test = "25 cells or fewer"
 
 ["a speck's ring shrinks with the window"]
 file = "rules/specks.stet"
-right = "max(@reach * scale + 4.0, 9.0)"
-wrong = "max(@reach + 4.0, 9.0) * scale"
+right = "max(@radius * scale + 4.0, 9.0)"
+wrong = "max(@radius + 4.0, 9.0) * scale"
 test = "on a phone too"
 
 ["a fourth notice replaces the oldest unseen"]

@@ -186,7 +186,7 @@ pub fn Board.pull(edit self, number: Size, spot: Spot, paste: Paste, haste: Hast
 
   // It peels when the paste is weaker than the sheet, and tears otherwise.
   claim if old @is_exposed(sheet, spot) {
-    is_weaker = paste.hold_at(sheet, spot, haste) < sheet_strength(sheet)
+    is_weaker = paste.strength_at(sheet, spot, haste) < sheet_strength(sheet)
     result == if is_weaker { Outcome.peeled } else { Outcome.torn }
   } else {
     result == if old @is_stuck(sheet, spot) { Outcome.covered } else { Outcome.already_up }

@@ -75,11 +75,12 @@ pub fn Flap.pull(edit self, edit board: Board, paste: Paste, hand: Vector, haste
 }
 
 // The fold follows the hand as far as it can without crossing the crease, where the page is stuck.
-fn Flap.fold_toward(self, reach: Vector) -> Fold {
+// `stretch` runs from the grip to the hand.
+fn Flap.fold_toward(self, stretch: Vector) -> Fold {
   forward = @strip.crease.heading
-  swing = forward.angle_to(reach).clamp(-1.3, 1.3) * ramp(reach.dot(forward), 0.0, 30.0)
+  swing = forward.angle_to(stretch).clamp(-1.3, 1.3) * ramp(stretch.dot(forward), 0.0, 30.0)
   heading = forward.turned(swing)
-  var distance = max(reach.dot(heading), 0.0) / 2.0
+  var distance = max(stretch.dot(heading), 0.0) / 2.0
   for end in @strip.ends() { distance = min(distance, (end - @grip).dot(heading)) }
   Fold { middle: @grip + heading * distance, heading }
 }

@@ -64,12 +64,12 @@ pub fn patch_from(first: Spot, edit is_seen: List<Bool>, has: fn(Spot) -> Bool) 
   patch
 }
 
-// The spots in a square that reaches this many cells to each side of a point.
-pub fn spots_around(point: Vector, reach: Int) -> List<Spot> {
+// The spots in a square that extends this many cells to each side of a point.
+pub fn spots_around(point: Vector, cells: Int) -> List<Spot> {
   (column, row) = (line_at(point.x), line_at(point.y))
   var spots = List<Spot>()
-  for down in -reach..=reach {
-    for across in -reach..=reach {
+  for down in -cells..=cells {
+    for across in -cells..=cells {
       spots.push(spot_in(column + across, row + down) else continue)
     }
   }

@@ -6,7 +6,7 @@ import ./vector { Vector }
 const stride = 5.0
 
 // The nail catches an edge within this many cells.
-const reach = 8
+const catching_cells = 8
 
 // Where there's no edge, this much scraping digs one up.
 const digging_distance = 70.0
@@ -45,7 +45,7 @@ fn Nail.dig(edit self, board: Board) -> Spot? {
 
 // The nearest exposed cell at an edge that faces the nail as it moves along `heading`.
 fn edge_near(board: Board, position: Vector, heading: Vector) -> Spot? {
-  edges = grid.spots_around(position, reach).filter(spot => {
+  edges = grid.spots_around(position, catching_cells).filter(spot => {
     (grid.center_of(spot) - position).dot(heading) < stride and faces(board, spot, heading)
   })
 

@@ -14,7 +14,7 @@ pub type Haste = Int where 0 <= it <= 100
 pub fn sheet_strength(layer: Layer) -> Int { 100 - 2 * layer }
 
 // Water softens paste, and a quick pull stiffens it.
-pub fn hold(dry: DryPaste, dampness: Dampness, haste: Haste) -> Int {
+pub fn strength(dry: DryPaste, dampness: Dampness, haste: Haste) -> Int {
   claim if dampness == 0 and haste == 0 { result == dry }
 
   softened = dry * (120 - dampness) / 120
@@ -23,17 +23,17 @@ pub fn hold(dry: DryPaste, dampness: Dampness, haste: Haste) -> Int {
 
 pub proof fn water_never_strengthens(dry: DryPaste, less: Dampness, more: Dampness, haste: Haste) {
   require less <= more
-  claim hold(dry, more, haste) <= hold(dry, less, haste)
+  claim strength(dry, more, haste) <= strength(dry, less, haste)
 }
 
 pub proof fn haste_never_loosens(dry: DryPaste, dampness: Dampness, slow: Haste, fast: Haste) {
   require slow <= fast
-  claim hold(dry, dampness, slow) <= hold(dry, dampness, fast)
+  claim strength(dry, dampness, slow) <= strength(dry, dampness, fast)
 }
 
 // Nobody is ever left with a patch that can't be shifted.
 pub proof fn soaked_paste_always_gives(dry: DryPaste, haste: Haste, layer: Layer) {
-  claim hold(dry, 100, haste) < sheet_strength(layer)
+  claim strength(dry, 100, haste) < sheet_strength(layer)
 }
 
 // The paste of a whole board. The seed decides where it was spread thick and thin.
@@ -51,13 +51,13 @@ pub fn Paste.dry_at(self, layer: Layer, spot: Spot) -> DryPaste {
   (34.0 + 8.0 * freshness + 20.0 * brushed + 170.0 * stubbornness).to_int_clamped(0, 240)
 }
 
-pub fn Paste.hold_at(self, layer: Layer, spot: Spot, haste: Haste) -> Int {
-  hold(@dry_at(layer, spot), @damp.of_spot(spot), haste)
+pub fn Paste.strength_at(self, layer: Layer, spot: Spot, haste: Haste) -> Int {
+  strength(@dry_at(layer, spot), @damp.of_spot(spot), haste)
 }
 
 // Whether the paste under a cell lets go before the sheet does.
 pub fn Paste.gives(self, layer: Layer, spot: Spot, haste: Haste) -> Bool {
-  @hold_at(layer, spot, haste) < sheet_strength(layer)
+  @strength_at(layer, spot, haste) < sheet_strength(layer)
 }
 
 // The same three rules hold of each cell of a board, on every layer, with the water that's over it.
@@ -71,6 +71,6 @@ pub proof fn cells_keep_those_rules(
 ) {
   require drier.seed == wetter.seed and drier.damp.of_spot(spot) <= wetter.damp.of_spot(spot)
   require slow <= fast
-  claim wetter.hold_at(layer, spot, slow) <= drier.hold_at(layer, spot, fast)
+  claim wetter.strength_at(layer, spot, slow) <= drier.strength_at(layer, spot, fast)
   claim if wetter.damp.of_spot(spot) == 100 { wetter.gives(layer, spot, fast) }
 }

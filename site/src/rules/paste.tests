@@ -1,11 +1,11 @@
 import ../helpers/samples { spot_of }
 import ./vector { at }
 
-expect hold(60, 0, 100) == 108
-expect hold(240, 100, 0) == 40
+expect strength(60, 0, 100) == 108
+expect strength(240, 100, 0) == 40
 
 fn is_stubborn(paste: Paste, layer: Layer, spot: Spot) -> Bool {
-  paste.hold_at(layer, spot, 0) >= sheet_strength(layer)
+  paste.strength_at(layer, spot, 0) >= sheet_strength(layer)
 }
 
 test "a few hundredths of a board are too stubborn to peel dry" {

@@ -10,8 +10,8 @@ const lean = at(-0.14, -0.42)
 const sharpest_joint = 0.17
 
 // The line between two bands. It's `along` the piece from the anchor as the piece lies flat, and
-// `reach` from it once it's bent. At a `tilt` of 0 the face is up, and at pi the underside is.
-pub data Joint { along: F64 = 0.0, reach: F64 = 0.0, height: F64 = 0.0, tilt: F64 }
+// `offset` from it once it's bent. At a `tilt` of 0 the face is up, and at pi the underside is.
+pub data Joint { along: F64 = 0.0, offset: F64 = 0.0, height: F64 = 0.0, tilt: F64 }
 
 // The line `anchor` on the board is carried to `place` on the desk. The joints are in order along
 // the piece, and it's seen at `scale` times its size.
@@ -34,7 +34,7 @@ fn walk(distance: F64, stride: F64, tilt_at: fn(F64) -> F64) -> List<Joint> {
   for done in 1..=count {
     tilt = tilt_at(here.along + stride / 2.0)
     here.along += stride
-    here.reach += stride * tilt.cos()
+    here.offset += stride * tilt.cos()
     here.height += stride * tilt.sin()
     here.tilt = tilt_at(here.along)
     if done == count or (here.tilt - last_tilt).abs() >= sharpest_joint {
@@ -48,7 +48,7 @@ fn walk(distance: F64, stride: F64, tilt_at: fn(F64) -> F64) -> List<Joint> {
 
 // Where a point of a joint is seen.
 pub fn Pose.seen_at(self, joint: Joint, aside: F64) -> Vector {
-  @place.middle + (@place.heading * joint.reach + lean * joint.height) * @scale + @across() * aside
+  @place.middle + (@place.heading * joint.offset + lean * joint.height) * @scale + @across() * aside
 }
 
 // How one unit to the right along any joint is seen.

@@ -223,15 +223,15 @@ pub fn Scrap.advance(edit self, seconds: F64, is_held: Bool) {
 pub fn Scrap.is_at_rest(self) -> Bool { @lie == @goal }
 
 // The middle stays flat for this far each way, and the ends roll up at about this radius.
-fn flat_reach(half_length: F64) -> F64 { min(half_length * 0.3, 45.0) }
+fn flat_span(half_length: F64) -> F64 { min(half_length * 0.3, 45.0) }
 fn roll_radius(half_length: F64) -> F64 { 12.0 + half_length * 0.075 }
 
 fn Scrap.curled_half_size(self) -> Vector {
-  at(min(@half_size.x, flat_reach(@half_size.x) + 1.5 * roll_radius(@half_size.x)), @half_size.y)
+  at(min(@half_size.x, flat_span(@half_size.x) + 1.5 * roll_radius(@half_size.x)), @half_size.y)
 }
 
 fn posed(anchor: Fold, half_size: Vector, lie: Lie) -> Pose {
-  (flat, radius, extent) = (flat_reach(half_size.x), roll_radius(half_size.x), half_size.x + 20.0)
+  (flat, radius, extent) = (flat_span(half_size.x), roll_radius(half_size.x), half_size.x + 20.0)
   joints = pose.bend(extent, extent, along => {
     // The end that was peeled first has been bent longest, and rolls the tighter.
     rolled = max(along.abs() - flat, 0.0)

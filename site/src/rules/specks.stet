@@ -9,13 +9,13 @@ import ./vector { Vector }
 const ringed_from_percent = 95
 const most_cells = 25
 
-// A whole patch of one page's stuck cells. All of it is drawn within `reach` of `middle`.
-pub data Speck { layer: Layer, spots: List<Spot>, middle: Vector, reach: F64 }
+// A whole patch of one page's stuck cells. All of it is drawn within `radius` of `middle`.
+pub data Speck { layer: Layer, spots: List<Spot>, middle: Vector, radius: F64 }
 
 // A ring is measured in pixels, so that it shows on a phone. `scale` is the pixels in a desk unit.
 pub const ring_line_width = 4.5
 
-pub fn Speck.ring_radius(self, scale: F64) -> F64 { max(@reach * scale + 4.0, 9.0) }
+pub fn Speck.ring_radius(self, scale: F64) -> F64 { max(@radius * scale + 4.0, 9.0) }
 
 fn Speck.has_in_ring(self, point: Vector, scale: F64) -> Bool {
   @middle.distance_to(point) * scale <= @ring_radius(scale) + ring_line_width / 2.0
@@ -80,5 +80,5 @@ fn measured(spots: [Spot], layer: Layer) -> Speck {
   edge = outline.trace(outline.region_of(spots), layer, spot => spots.has(spot)).flat_map(it => it)
   area = vector.bounds(edge, 0.0)
   middle = (area.low + area.high) / 2.0
-  Speck { layer, spots, middle, reach: middle.distance_to(area.high) }
+  Speck { layer, spots, middle, radius: middle.distance_to(area.high) }
 }

@@ -60,17 +60,17 @@ test "specks that lie on each other share a ring, and one on a large patch has i
   expect ringed_sizes(edit specks, board) == [1, 20] and specks.ringed_layers == [0, 1]
 }
 
-test "a speck at the rim is within its reach, as it's drawn" {
+test "a speck at the rim is within its radius, as it's drawn" {
   var board = Board(), specks = Specks()
   for layer in 0..layer_count { peel_all_but(edit board, layer, block(0, 0, 25, 25)) }
   specks.catch_up(board)
   [speck] = specks.with_rings() else panic("there's one ring")
   for layer in 0..layer_count {
     edge = outline.of_page(board, layer, outline.whole_board).flat_map(it => it)
-    expect edge.all(point => point.distance_to(speck.middle) < speck.reach + 2.0)
+    expect edge.all(point => point.distance_to(speck.middle) < speck.radius + 2.0)
   }
 
-  expect speck.reach < 32.0
+  expect speck.radius < 32.0
 }
 
 fn specks_of(left: [Spot]) -> Specks {

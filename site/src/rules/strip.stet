@@ -235,7 +235,7 @@ fn Strip.slant_at(self, end: Vector, board: Board, paste: Paste, haste: Haste) -
   spot = grid.spot_at(end) else return min(along_edge, 0.0)
   if not board.is_stuck(@layer, spot) { return min(along_edge, 0.0) }
 
-  load = min(F64(paste.hold_at(@layer, spot, haste)) / F64(sheet_strength(@layer)), 1.2)
+  load = min(F64(paste.strength_at(@layer, spot, haste)) / F64(sheet_strength(@layer)), 1.2)
   opening_flare = 1.35 * (-@length / 48.0).exp()
   wander = 0.8 * fibers.sample(end.x + 1000.0 * F64(@layer), end.y)
   thin_neck = 0.25 * ramp(@half_width, 12.0, 3.0)

@@ -31,7 +31,7 @@ fn joint_at(before: Joint, after: Joint, along: F64) -> Joint {
   share = (along - before.along) / (after.along - before.along)
   Joint {
     along,
-    reach: before.reach + (after.reach - before.reach) * share,
+    offset: before.offset + (after.offset - before.offset) * share,
     height: before.height + (after.height - before.height) * share,
     tilt: before.tilt + (after.tilt - before.tilt) * share,
   }

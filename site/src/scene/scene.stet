@@ -117,7 +117,7 @@ fn mark_stubborn(pen: Pen, spots: Set<Spot>, scale: F64) {
 
   pen.begin_path()
   for cross in crosses {
-    for reach in [at(arm, arm), at(arm, -arm)] { add_line(pen, [cross - reach, cross + reach]) }
+    for slant in [at(arm, arm), at(arm, -arm)] { add_line(pen, [cross - slant, cross + slant]) }
   }
 
   pen.line_cap = :round

@@ -6,8 +6,8 @@ import ../rules/board { Board }
 import ../rules/grid { Layer, board_height, board_width, cell_size, layer_count }
 import ../rules/outline { Region }
 
-// A cell's shadow and frayed edge reach this many cells past it.
-const reach = 14
+// A cell's shadow and frayed edge spread this many cells past it.
+const fringe = 14
 
 // `painted` is how many cells each piece had at the last painting.
 pub type Stack { pub readonly picture: Pen, painted: List<Size> }
@@ -22,7 +22,8 @@ pub fn Stack.catch_up(edit self, board: Board, pages: [Pen]) {
   for number, piece in board.pieces {
     if number == @painted.size { @painted.push(0) }
     if piece.spots.size > @painted[number] {
-      paint(@picture, board, pages, outline.region_of(piece.spots[@painted[number]..]).grown(reach))
+      changed = outline.region_of(piece.spots[@painted[number]..])
+      paint(@picture, board, pages, changed.grown(fringe))
       @painted[number] = piece.spots.size
     }
   }
@@ -39,7 +40,7 @@ fn paint(pen: Pen, board: Board, pages: [Pen], region: Region) {
   paint_backing(pen, pages[layer_count])
   for layer in reverse 0..layer_count {
     // This looks further than it paints, so the straight sides where it stops looking never show.
-    loops = outline.of_page(board, layer, region.grown(reach))
+    loops = outline.of_page(board, layer, region.grown(fringe))
     if not loops.is_empty() { paint_layer(pen, path_of(loops), pages[layer]) }
   }
 

@@ -63,11 +63,11 @@ fn root(edit scribe: Scribe, from: Vector, angle: F64, length: F64, forks: Int) 
 }
 
 // A toothed leaf, which droops to one side.
-fn blade(pen: Pen, base: Vector, reach: Vector, droop: F64, color: Str) {
-  across = reach.rightward()
+fn blade(pen: Pen, base: Vector, span: Vector, droop: F64, color: Str) {
+  across = span.rightward()
   rib = List.filled_by(21, i => {
     share = F64(i) / 20.0
-    base + reach * share + across * (droop * 0.22 * share * share)
+    base + span * share + across * (droop * 0.22 * share * share)
   })
 
   widths = List.filled_by(21, i => {

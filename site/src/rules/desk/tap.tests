@@ -88,14 +88,14 @@ test "a patch of 26 can't be tapped off, and the sponge picks nothing" {
   expect desk.board == before.board and desk.paste.damp.of_spot(nine[4]) > 0
 }
 
-test "a flap that hung by the speck alone comes free, and one with another hold stays" {
-  other_hold = each(List<Spot>(), block(100, 110, 1, 1))
-  var desk = desk_with_flap(left_of_nine, nine + other_hold)
+test "a flap that hung by the speck alone comes free, and one that hangs by more stays" {
+  other_cells = each(List<Spot>(), block(100, 110, 1, 1))
+  var desk = desk_with_flap(left_of_nine, nine + other_cells)
   tap(edit desk, middle_of_nine)
   expect desk.board.pieces[1].spots.sorted() == left_of_nine
-  expect desk.board.pieces[2].spots.sorted() == nine and desk.flaps.size == other_hold.size
+  expect desk.board.pieces[2].spots.sorted() == nine and desk.flaps.size == other_cells.size
   expect scrap_sizes_on(desk).filter(it => it <= 1000)
-    == if other_hold.is_empty() { [9, 1000] } else { [9] }
+    == if other_cells.is_empty() { [9, 1000] } else { [9] }
 }
 
 test "a creature on a flap is rescued by a tap that frees it, unless the speck has a cell of it" {
