@@ -195,7 +195,7 @@ proof = "Desk.begin_drag"
 file = "rules/desk.stet"
 right = "  @tool = tool\n"
 wrong = "  @tool = tool\n  @flaps.truncate(20)\n"
-proof = "Desk.take_up"
+proof = "Desk.choose_tool"
 
 ["a flap is pulled as if the hand were creeping"]
 file = "rules/desk.stet"
@@ -289,7 +289,7 @@ test = "peels on as that one does"
 
 ["a pull puts its save over a newer one"]
 file = "session.stet"
-right = "if not take_up_saved() { keeper.keep(@desk) }"
+right = "if not load_newer_desk() { keeper.keep(@desk) }"
 wrong = "keeper.keep(@desk)"
 test = "first to let go wins"
 
@@ -493,13 +493,13 @@ test = "make the fold leap"
 
 ["the page opens before a crash's losses are back"]
 file = "keeper.stet"
-right = "_ = await Storage.get_file(key)"
+right = "_ = await Storage.get_file(board_key)"
 wrong = "_ = await Window.next_frame()"
 script = "early_hand.mjs"
 
 ["a save that's put back as the page opens is taken for an unreadable one"]
 file = "session.stet"
-right = "not @is_open or "
+right = "not @has_board or "
 wrong = ""
 script = "early_hand.mjs"
 

@@ -18,12 +18,12 @@ view Page() {
       on.mount={wood.keep_painted(element)}
     ></canvas>
     // Until the saved work is back, there's nothing that could change it.
-    if session.is_open { <DeskCanvas/> }
+    if session.has_board { <DeskCanvas/> }
     <header>
       <h1>"Peel the Old Pages"</h1>
-      if session.is_open { <Ledger/> }
+      if session.has_board { <Ledger/> }
     </header>
-    if session.is_open {
+    if session.has_board {
       <Footer/>
       <keys.Help/>
       <album_view.AlbumDialog/>

@@ -19,7 +19,7 @@ view ToolButton(tool: Tool, children: view()) {
   <button
     aria-pressed={session.desk.tool == tool}
     aria-keyshortcuts={keys.key_for(tool)}
-    on.click={session.take_up(tool)}
+    on.click={session.choose_tool(tool)}
   >
     children()
     <span class="key" aria-hidden="true"><shortcuts.KeyCaps keys={keys.key_for(tool)}/></span>

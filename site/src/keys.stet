@@ -20,16 +20,16 @@ pub table key_for(tool: Tool) -> shortcuts.Keys {
 
 pub const album_key: shortcuts.Keys = "a"
 
-type Shortcut = take_up(Tool) | open_album
+type Shortcut = choose_tool(Tool) | open_album
 
 pub fn run_shortcut(event: KeyEvent) {
   var commands = Tool.all.map(tool => {
-    shortcuts.Command { id: Shortcut.take_up(tool), label: tool.name, keys: key_for(tool) }
+    shortcuts.Command { id: Shortcut.choose_tool(tool), label: tool.name, keys: key_for(tool) }
   })
 
   commands.push(shortcuts.Command { id: Shortcut.open_album, label: "album", keys: album_key })
   match @listener.press(event, commands) {
-    some(:take_up(tool)) => session.take_up(tool)
+    some(:choose_tool(tool)) => session.choose_tool(tool)
     some(:open_album) => album_view.open()
     none => {}
   }

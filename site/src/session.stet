@@ -19,7 +19,7 @@ pub var desk = Desk(0)
 
 // Counts each time that a desk is begun or brought back.
 pub var desks_laid = 0
-pub live is_open = @desks_laid > 0
+pub live has_board = @desks_laid > 0
 
 type Holder = pointer(id: Int) | keys
 
@@ -59,10 +59,10 @@ task open_page {
     notices.warn("Your album couldn’t be read, so it begins again from this board.")
   }
 
-  if take_up_saved() {
+  if load_newer_desk() {
     keeper.keep_album(@desk)
   } else {
-    if keeper.has_save() {
+    if keeper.has_saved_board() {
       notices.warn("Your saved board couldn’t be read, so this is a new one.")
     }
 
@@ -98,10 +98,10 @@ fn begin(seed: u32) {
   keeper.keep(@desk)
 }
 
-// Says whether there was a newer desk to take up. Any pull that's under way is dropped for it.
-fn take_up_saved() -> ignorable Bool {
+// Says whether there was a newer desk to load. Any pull that's under way is dropped for it.
+fn load_newer_desk() -> ignorable Bool {
   var newer = keeper.newer_desk(window_camera().in_view) else return false
-  newer.take_up(@desk.tool)
+  newer.choose_tool(@desk.tool)
   newer.point_at(@desk.hand)
   lay(newer)
   keeper.collect_rescues(@desk)
@@ -110,19 +110,19 @@ fn take_up_saved() -> ignorable Bool {
 
 // Reading a desk takes a while, which could hold up the tab that's being peeled. The first
 // reading is left to open_page.
-fn take_up_if_visible() {
-  if not @is_open or not Window.is_visible() { return }
-  take_up_saved()
+fn catch_up_if_visible() {
+  if not @has_board or not Window.is_visible() { return }
+  load_newer_desk()
   keeper.read_album()
 }
 
-live other_tabs = storage.watch(keeper.key, on.outside_change: take_up_if_visible())
-live other_albums = storage.watch(keeper.album_key, on.outside_change: take_up_if_visible())
+live other_tabs = storage.watch(keeper.board_key, on.outside_change: catch_up_if_visible())
+live other_albums = storage.watch(keeper.album_key, on.outside_change: catch_up_if_visible())
 
-task take_up_on_returning {
+task catch_up_on_returning {
   loop {
     await Window.wait_for(["visibilitychange"])
-    take_up_if_visible()
+    catch_up_if_visible()
   }
 }
 
@@ -136,7 +136,7 @@ fn lay(take desk: Desk) {
 pub fn press(event: PointerEvent) {
   if event.button != 0 or @holder is some(:pointer(_)) { return }
   let_go()
-  take_up_saved()
+  load_newer_desk()
   follow(event)
   @holder = :pointer(event.id)
   @desk.press(scale: window_camera().scale)
@@ -185,7 +185,7 @@ pub fn toggle_grasp() {
   if @holder is some(:pointer(_)) { return }
   nudge(Vector {})
   if @desk.grasp is :open {
-    take_up_saved()
+    load_newer_desk()
     @desk.press(scale: window_camera().scale)
     @holder = :keys
     speaker.wake()
@@ -201,8 +201,8 @@ pub fn leave_keys() {
   @is_stale = true
 }
 
-pub fn take_up(tool: Tool) {
-  @desk.take_up(tool)
+pub fn choose_tool(tool: Tool) {
+  @desk.choose_tool(tool)
   save_if_opened()
   @is_stale = true
 }
@@ -223,7 +223,7 @@ pub fn let_go() {
 fn save_if_opened() {
   if @holder is none or @desk.grasp is not :open { return }
   @holder = none
-  if not take_up_saved() { keeper.keep(@desk) }
+  if not load_newer_desk() { keeper.keep(@desk) }
 }
 
 // A button that's let go in another window is never reported.

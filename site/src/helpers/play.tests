@@ -27,9 +27,9 @@ pub fn drag_through(edit desk: Desk, points: [Vector], stride: F64) {
 
 // Drags the sponge in the same way, and goes back to the fingers.
 pub fn sponge_through(edit desk: Desk, points: [Vector], stride: F64) {
-  desk.take_up(:sponge)
+  desk.choose_tool(:sponge)
   drag_through(edit desk, points, stride)
-  desk.take_up(:fingers)
+  desk.choose_tool(:fingers)
 }
 
 // Presses, moves and lets go between two frames, so that no time passes.

@@ -106,7 +106,7 @@ pub fn Desk.fit_to(edit self, in_view: Area) {
   for edit scrap in @scraps { scrap.fit_to(in_view) }
 }
 
-pub fn Desk.take_up(edit self, tool: Tool) {
+pub fn Desk.choose_tool(edit self, tool: Tool) {
   if tool == @tool { return }
   @let_go()
   @tool = tool

@@ -208,10 +208,10 @@ test "a stubborn patch stays behind unless it's been sponged, and not yet dried"
   (is_sponged, seconds_waited) = each((false, 0), (true, 0), (true, 30))
   var desk = Desk(seed)
   if is_sponged {
-    desk.take_up(:sponge)
+    desk.choose_tool(:sponge)
     drag(edit desk, at(480.0, 320.0), at(640.0, 310.0), speed: 150.0)
     expect desk.board.pieces.is_empty()
-    desk.take_up(:fingers)
+    desk.choose_tool(:fingers)
   }
 
   for _ in 0..seconds_waited { desk.advance(1.0) }
@@ -224,7 +224,7 @@ test "a stubborn patch stays behind unless it's been sponged, and not yet dried"
 test "a wipe of the sponge leaves no gaps, at any frame rate" (seconds: u8) {
   frame = 0.01 + F64(seconds) / 255.0
   var desk = Desk(seed)
-  desk.take_up(:sponge)
+  desk.choose_tool(:sponge)
   press_at(edit desk, at(0.0, 271.0))
   while desk.hand.x < 760.0 {
     desk.point_at(desk.pointer + at(400.0 * frame, 0.0))
@@ -241,7 +241,7 @@ test "taking up the sponge lets go of the flap" {
   var desk = Desk(seed)
   press_at(edit desk, at(0.0, 271.0))
   glide(edit desk, at(200.0, 271.0), 300.0)
-  desk.take_up(:sponge)
+  desk.choose_tool(:sponge)
   glide(edit desk, at(600.0, 271.0), 300.0)
   expect desk.flaps.size == 1
     and state_at(desk, 0, 125.0, 271.0) == :stuck
@@ -266,9 +266,9 @@ test "the cells that held are marked until the fingers next press" {
     expect grid.neighbors_of(spot).any(neighbor => not desk.board.is_stuck(0, neighbor))
   }
 
-  desk.take_up(:sponge)
+  desk.choose_tool(:sponge)
   drag(edit desk, at(480.0, 320.0), at(640.0, 310.0))
-  desk.take_up(:fingers)
+  desk.choose_tool(:fingers)
   settle(edit desk)
   expect desk.stubborn_spots == marked
   press_at(edit desk, at(-100.0, -20.0))
@@ -293,7 +293,7 @@ test "the remark tells how a pull ended" {
 }
 
 type Step =
-  | take_up(Tool)
+  | choose_tool(Tool)
   | press(x: u8, y: u8)
   | glide(x: u8, y: u8, is_quick: Bool)
   | release
@@ -310,7 +310,7 @@ test "whatever the hand does, each piece is a flap or a scrap" (any_seed: u32, s
       :press(x, y) => press_at(edit desk, point_for(x, y))
       :glide(x, y, is_quick) =>
         glide(edit desk, point_for(x, y), if is_quick { 3000.0 } else { 500.0 })
-      :take_up(tool) => desk.take_up(tool)
+      :choose_tool(tool) => desk.choose_tool(tool)
       :release => desk.release()
       :let_go => desk.let_go()
       :settle => settle(edit desk)

@@ -13,13 +13,13 @@ import ./vector { Vector, toward }
 fn peel_toward(edit desk: Desk, start: Vector, middle: Vector) {
   heading = (middle - start).direction() else panic("it starts some way off")
   past = middle + heading * 50.0
-  desk.take_up(:sponge)
+  desk.choose_tool(:sponge)
   for aside in [-60.0, 0.0, 60.0] {
     shift = heading.rightward() * aside
     play.drag_through(edit desk, [start + shift, past + shift], 15.0)
   }
 
-  desk.take_up(:fingers)
+  desk.choose_tool(:fingers)
 
   // The pull is slow until the creature is on the flap, and only then hurries to free it.
   press_at(edit desk, start)

@@ -49,12 +49,12 @@ test "on a laptop, hardly any scrap has to shrivel" {
 
 test "a scrap of most of a page shrivels to fit, and has its full size when it's picked up" {
   var desk = Desk(2)
-  desk.take_up(:sponge)
+  desk.choose_tool(:sponge)
   for x in 0..=760 by 20 {
     for y in 0..=540 by 20 { play.drag_through(edit desk, [at(F64(x), F64(y))], 1.0) }
   }
 
-  desk.take_up(:fingers)
+  desk.choose_tool(:fingers)
   play.drag_through(edit desk, [at(-5.0, 270.0), at(1700.0, 270.0)], 10.0)
 
   // A window of this shape leaves the least room for scraps.

@@ -70,7 +70,7 @@ test "a press that's cut short picks nothing" {
   press_at(edit desk, middle_of_nine)
   match each("let go", "tool", "resize") {
     "let go" => desk.let_go()
-    "tool" => desk.take_up(:sponge)
+    "tool" => desk.choose_tool(:sponge)
     else => desk.fit_to(phone.in_view)
   }
 
@@ -83,7 +83,7 @@ test "a patch of 26 can't be tapped off, and the sponge picks nothing" {
   var desk = copy before
   expect desk.specks.with_rings().map(speck => speck.spots.size) == [9]
   tap(edit desk, at(605.0, 405.0))
-  desk.take_up(:sponge)
+  desk.choose_tool(:sponge)
   tap(edit desk, middle_of_nine)
   expect desk.board == before.board and desk.paste.damp.of_spot(nine[4]) > 0
 }
