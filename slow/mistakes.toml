@@ -27,15 +27,14 @@ wrong = "    @just_freed.clear()\n    @tear_away(@flaps.size - 1)\n"
 test = "don't sweep each other away"
 
 ["the right button presses too"]
-file = "session.stet"
+file = "input.stet"
 right = "event.button != 0 or "
 wrong = ""
 test = "right button"
 
 ["the hand stays closed in another tab"]
-file = "session.stet"
-right = """["blur", "pagehide"])
-    let_go()"""
+file = "input.stet"
+right = "[\"blur\", \"pagehide\"])\n    session.let_go()"
 wrong = """["blur", "pagehide"])"""
 test = "another tab"
 
@@ -234,7 +233,7 @@ wrong = "< -jut_at(nearest, layer) * 0.0"
 test = "seen there"
 
 ["a slow frame counts as a short one"]
-file = "session.stet"
+file = "frames.stet"
 right = "advance((now - then) / 1000.0)"
 wrong = "advance(min(now - then, 100.0) / 1000.0)"
 test = "peels as much at any frame rate"
@@ -246,7 +245,7 @@ wrong = "min(now - last_frame, 100.0)"
 test = "as far at any frame rate"
 
 ["water dries in a hidden tab"]
-file = "session.stet"
+file = "frames.stet"
 right = "    @last_frame = none\n"
 wrong = ""
 test = "not while the tab is hidden"
@@ -258,9 +257,9 @@ wrong = "wipe(@hand, @hand"
 test = "leaves no gaps"
 
 ["the pointer goes on pulling after a resize"]
-file = "session.stet"
-right = "if fit.size != @pointed_size { let_go() }"
-wrong = "if fit.size != @pointed_size { @is_stale = true }"
+file = "input.stet"
+right = "if fit.size != @pointed_size { session.let_go() }"
+wrong = "if fit.size != @pointed_size { frames.redraw() }"
 test = "after any resize"
 
 ["a resize puts every scrap down afresh"]
@@ -295,12 +294,12 @@ test = "first to let go wins"
 
 ["a pull that a resize ends is left unsaved"]
 file = "session.stet"
-right = "  @desk.fit_to(fit.in_view)\n  save_if_opened()\n"
-wrong = "  @desk.fit_to(fit.in_view)\n"
+right = "change(it => it.fit_to(in_view))"
+wrong = "@desk.fit_to(in_view)"
 test = "however the hand comes to open"
 
 ["a saved board's address stays after a new board"]
-file = "session.stet"
+file = "startup.stet"
 right = "  router.replace(\"/\")\n"
 wrong = ""
 test = "outlasts the address"
@@ -390,9 +389,9 @@ wrong = "  @album.collect"
 test = "hasn't been heard of"
 
 ["an unreadable album isn't replaced as the page opens"]
-file = "session.stet"
-right = "    keeper.keep_album(@desk)\n"
-wrong = "    keeper.collect_rescues(@desk)\n"
+file = "startup.stet"
+right = "    keeper.keep_album(session.desk)\n"
+wrong = "    keeper.collect_rescues(session.desk)\n"
 test = "unreadable album begins"
 
 ["a new board loses the rescue in the hand"]
@@ -420,9 +419,9 @@ wrong = ""
 script = "emptied_canvas.mjs"
 
 ["the desk's lost canvas is drawn again from pictures that were lost too"]
-file = "session.stet"
+file = "frames.stet"
 right = "on_contextrestored(_ => repaint())"
-wrong = "on_contextrestored(_ => let_go())"
+wrong = "on_contextrestored(_ => redraw())"
 script = "emptied_canvas.mjs"
 
 ["a tap digs through the page under its speck"]
@@ -450,14 +449,14 @@ wrong = "tap_leeway"
 test = "may stray 8 pixels"
 
 ["a tap by the keys goes by a laptop's rings"]
-file = "session.stet"
-right = "press(scale: window_camera().scale)\n    @holder = :keys"
-wrong = "press()\n    @holder = :keys"
+file = "input.stet"
+right = "session.press(session.window_camera().scale)"
+wrong = "session.press(if by == :keys { 1.0 } else { session.window_camera().scale })"
 test = "as far out as the ring is drawn"
 
 ["a canceled touch is a tap"]
-file = "session.stet"
-right = "if @holder == some(:pointer(event.id)) { let_go() }"
+file = "input.stet"
+right = "if @holder == some(:pointer(event.id)) { session.let_go() }"
 wrong = "release(event)"
 test = "a canceled touch picks nothing"
 
@@ -498,15 +497,15 @@ wrong = "_ = await Window.next_frame()"
 script = "early_hand.mjs"
 
 ["a save that's put back as the page opens is taken for an unreadable one"]
-file = "session.stet"
-right = "not @has_board or "
+file = "other_tabs.stet"
+right = "not session.has_board or "
 wrong = ""
 script = "early_hand.mjs"
 
 ["the pointer goes by a window of whole pixels"]
-file = "session.stet"
-right = "@desk.point_at(fit.to_desk("
-wrong = "@desk.point_at(camera.fitted_to(fit.size.x.floor(), fit.size.y.floor()).to_desk("
+file = "rules/camera.stet"
+right = "{ (pixel - @origin) / @scale }"
+wrong = "{\n  whole = fitted_to(@size.x.floor(), @size.y.floor())\n  (pixel - whole.origin) / whole.scale\n}"
 script = "odd_windows.mjs"
 
 ["the canvas is taken to have all of the screen's pixels"]

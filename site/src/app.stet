@@ -3,10 +3,16 @@ import widgets/dialog
 import ./album_view
 import ./art/wood
 import ./controls
+import ./frames
+import ./input
 import ./keys
 import ./ledger { Ledger }
 import ./notices { Notices }
 import ./session
+
+// Nothing calls these two. Importing them starts their tasks.
+import ./other_tabs
+import ./startup
 
 view Page() {
   <main class="dark" on.keydown={keys.run_shortcut(event)}>
@@ -43,11 +49,11 @@ view DeskCanvas() {
     aria-describedby="keys"
     class.has-sponge={session.desk.tool == :sponge}
     class.is-holding={session.desk.grasp is not :open}
-    on.mount={await session.animate(element)}
-    on.pointerdown={session.press(event)}
-    on.pointermove={session.hear_move(event)}
-    on.pointerup={session.release(event)}
-    on.pointercancel={session.cancel(event)}
+    on.mount={await frames.animate(element)}
+    on.pointerdown={input.press(event)}
+    on.pointermove={input.hear_move(event)}
+    on.pointerup={input.release(event)}
+    on.pointercancel={input.cancel(event)}
     // A long touch may open a menu, which would cut a tap short.
     on.contextmenu={if session.desk.grasp is :tapping(_) { event.prevent_default() }}
     // The focus, and so the list of keys, is kept for those who come by the keyboard.

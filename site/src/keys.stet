@@ -1,6 +1,7 @@
 // Peeling without a pointer.
 import widgets/shortcuts
 import ./album_view
+import ./input
 import ./rules/desk { Tool }
 import ./rules/vector { Vector, at }
 import ./session
@@ -40,7 +41,7 @@ pub fn press(event: KeyEvent) {
   if event.ctrl or event.alt or event.meta { return }
   match event.key {
     "ArrowLeft" | "ArrowRight" | "ArrowUp" | "ArrowDown" => @held_arrows.add(event.key)
-    " " | "Enter" => if not event.repeat { session.toggle_grasp() }
+    " " | "Enter" => if not event.repeat { input.toggle_grasp() }
     else => return
   }
 
@@ -54,7 +55,7 @@ pub fn release(event: KeyEvent) {
 
 pub fn leave() {
   @held_arrows.clear()
-  session.leave_keys()
+  input.leave_keys()
 }
 
 fn heading() -> Vector {
@@ -72,7 +73,7 @@ task lead_hand {
   loop {
     now = await Window.next_frame()
     speed = if @is_quick { quick_speed } else { steady_speed }
-    session.nudge(heading() * (speed * (now - last_frame) / 1000.0))
+    input.nudge(heading() * (speed * (now - last_frame) / 1000.0))
     last_frame = now
   }
 }
