@@ -142,6 +142,8 @@ footer button[aria-pressed="true"] { background: var(--cream); color: #3a2210 }
 
 dialog.album { width: min(860px, 100vw - 16px); max-width: none; padding: 16px }
 
+/* The bars change their heights at these limits, so src/rules/camera.stet has to have the same ones.
+   They're halves so that a zoomed window, whose size isn't whole, counts as the nearest whole size. */
 @media (width < 759.5px), (height < 499.5px) {
   h1 { font-size: 22px }
   .remark { font-size: 15px }
@@ -171,7 +173,8 @@ dialog.album { width: min(860px, 100vw - 16px); max-width: none; padding: 16px }
   .toasts { --toasts-inset: auto 16px 96px auto }
 }
 
-/* With less room than this, the album's button is only its picture. */
+/* The other limits are whole, since they leave the bars' heights alone and the camera ignores them.
+   With less room than this, the album's button is only its picture. */
 @media (max-width: 959px) {
   .open-album .key { display: none }
   .open-album .word { position: absolute; width: 1px; height: 1px; overflow: hidden; clip-path: inset(50%) }

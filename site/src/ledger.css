@@ -49,7 +49,8 @@ li:not(.is-found) .creatures { grid-row: 1 / -1; flex-direction: column }
   from { filter: drop-shadow(0 0 12px #ffd966) brightness(1.8) }
 }
 
-/* With less room, each leaf is just its swatch, its share and its creatures. */
+/* With less room, each leaf is just its swatch, its share and its creatures. The height is
+   where the bars get shorter, and style.css says why it's a half. */
 @media (max-width: 1179px), (height < 499.5px) {
   .title, .verb { position: absolute; width: 1px; height: 1px; overflow: hidden; clip-path: inset(50%) }
   .share { grid-row: 1 / 3; align-self: center }

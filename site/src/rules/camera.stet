@@ -8,11 +8,18 @@ import ./vector { Area, Vector, at }
 // that the bars leave clear.
 pub data Camera { size: Vector, scale: F64, origin: Vector, in_view: Area }
 
+// The bars change their heights at 500, 640 and 760 pixels, here and in the styles alike. Each
+// limit is half a pixel lower, so that a zoomed window counts as the nearest whole size. At a zoom
+// of 110%, for one, a height that should be 500 is measured as 499.99997.
+const least_tall = 499.5
+const least_for_one_row = 639.5
+const least_wide = 759.5
+
 pub fn fitted_to(width: F64, height: F64) -> Camera {
-  // These limits and heights go with the layouts in style.css.
-  (top_bar, bottom_bar) = if height < 499.5 {
-    if width < 639.5 { (60.0, 92.0) } else { (44.0, 52.0) }
-  } else if width < 759.5 {
+  // These heights go with the layouts in style.css.
+  (top_bar, bottom_bar) = if height < least_tall {
+    if width < least_for_one_row { (60.0, 92.0) } else { (44.0, 52.0) }
+  } else if width < least_wide {
     (108.0, 124.0)
   } else {
     (76.0, 104.0)
