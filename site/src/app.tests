@@ -1,6 +1,6 @@
 import test_tabs { css, role, wait }
 import ./helpers/colors { color_at, is_marked, is_sea }
-import ./helpers/tabs { open_desk, point_at, pull, shares }
+import ./helpers/tabs { fates, open_desk, point_at, pull, shares }
 import ./rules/vector { at }
 
 with test_tabs
@@ -11,6 +11,19 @@ test "the board lies in the middle of the desk, with its cream page on top" {
   margin = color_at(tab, at(380.0, 10.0))
   expect margin.r > 190 and margin.g > 170 and margin.b > 130
   expect color_at(tab, at(-160.0, 150.0)).a == 0
+}
+
+// This is the first pull that README.md describes.
+test "on board 2, pulling the loose corner to the right and a little down uncovers the crab" {
+  set_time_limit(2m)
+  tab = open_desk()
+  expect fates(tab)[3] == "Creature: hidden" and shares(tab)[0] == "9% peeled"
+  tab.screenshot("first-pull-before")
+  pull(tab, at(170.0, 115.0), at(570.0, 215.0), 60)
+  tab.pointer_up()
+  wait(1s)
+  tab.screenshot("first-pull")
+  expect fates(tab)[3] == "Crab: in sight" and tab.has_text(css(".remark"), "still attached")
 }
 
 test "pulling an edge uncovers the next page as far as the fold, and no further" {
