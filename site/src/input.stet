@@ -9,7 +9,7 @@ type Holder = pointer(id: Int) | keys
 
 var last_to_press = Holder.keys
 
-// What has closed the hand, however that comes to open. Other pointers are ignored until it does.
+// What has closed the hand. Other pointers are ignored until it opens.
 live holder: Holder? = if session.desk.grasp is :open { none } else { @last_to_press }
 
 // The canvas's size at the pointer's latest move. At any other size, the desk has moved under it.

@@ -29,8 +29,7 @@ fn open_in(tab: BrowserTab, address: Str, width: Int, height: Int) {
   wait(100ms)
 }
 
-// Saves a desk as another tab would. If this one doesn't hear of that, it finds it when it next
-// opens.
+// Saves a desk as another tab would. If this tab doesn't hear of it, it's found on the next visit.
 pub fn lay(tab: BrowserTab, desk: Desk, is_heard: Bool = true) {
   tab.store(:unsent, "board", save.text_of(desk), is_heard: is_heard)
   wait(100ms)

@@ -144,8 +144,7 @@ pub fn pick(edit board: Board, paste: Paste, layer: Layer, spot: Spot, speck: Sp
   }
 
   // Nothing pulls this strip, but a scrap begins as its flap lay, and curls at a slant to its
-  // crease. A crease through the speck's middle has it set off from its own hole. Any heading would
-  // do.
+  // crease. This crease has it set off from its own hole, and its heading only decides the curl.
   crease = Fold { middle: speck.middle, heading: at(1.0, 0.0) }
   Strip { piece, layer, crease, front: Set() }
 }
